@@ -1,0 +1,133 @@
+// Patterns such as "last Thursday monthly", and the dates that they give.
+import time { Date }
+import ./source { bad_phrase }
+
+pub table Weekday | number: Int | title: Str {
+  monday          | 1           | "Monday"
+  tuesday         | 2           | "Tuesday"
+  wednesday       | 3           | "Wednesday"
+  thursday        | 4           | "Thursday"
+  friday          | 5           | "Friday"
+  saturday        | 6           | "Saturday"
+  sunday          | 7           | "Sunday"
+}
+
+pub type Ordinal = first | second | third | fourth | fifth | last
+
+// The days that a pattern picks from each of its weeks or months.
+pub type Days =
+  | of_week(List<Weekday>)
+  | weekdays_of_month(List<Ordinal>, Weekday)
+  | day_of_month(time.Day)
+  | last_of_month
+
+// How many weeks or months it takes a pattern to come round.
+pub type Interval = Int where 1 <= it <= 99
+
+pub data Pattern {
+  days: Days,
+  interval: Interval,
+  starts: Date,
+  anchor: Date,  // The first date that it gives. Its weeks or months are counted from here.
+}
+
+// Whether `date` is the first, second or other such weekday of its month.
+fn Ordinal.fits(self, date: Date) -> Bool {
+  match self {
+    :last => date.day + 7 > time.days_in_month(date.year, date.month)
+    else => (date.day - 1) / 7 == Int(self)
+  }
+}
+
+fn Days.picks(self, date: Date) -> Bool {
+  match self {
+    :of_week(weekdays) => weekdays.any(weekday => weekday.number == date.weekday())
+    :weekdays_of_month(ordinals, weekday) => {
+      weekday.number == date.weekday() and ordinals.any(ordinal => ordinal.fits(date))
+    }
+    :day_of_month(day) => date.day == day
+    :last_of_month => date.day == time.days_in_month(date.year, date.month)
+  }
+}
+
+// Numbers the weeks, which begin on Monday. Day 0 was a Thursday.
+fn week_number(date: Date) -> Int { (date.day_number() + 3).floor_div(7) }
+
+// The number of weeks or months from the anchor's to the date's.
+fn Pattern.periods_until(self, date: Date) -> Int {
+  if @days is :of_week(_) {
+    week_number(date) - week_number(@anchor)
+  } else {
+    @anchor.year_month().months_until(date.year_month())
+  }
+}
+
+pub fn Pattern.gives(self, date: Date) -> Bool {
+  date >= @starts and @days.picks(date) and @periods_until(date).floor_mod(@interval) == 0
+}
+
+// Reads a pattern that applies from `starts` on.
+pub fn Pattern.read(phrase: Str, starts: Date) -> Pattern {
+  words = source.list_words(phrase.lower_ascii()).filter(word => word != "the")
+  (days, interval) = read_words(words.map(word => word[..])) else fail bad_phrase(
+    "'{phrase}' isn't a pattern such as 'every other Tuesday' or 'last Thursday monthly'"
+  )
+
+  var anchor = starts
+  while not days.picks(anchor) {
+    anchor = anchor.plus_days(1) else fail bad_phrase("the calendar ends before '{phrase}' is due")
+  }
+
+  Pattern { days, interval, starts, anchor }
+}
+
+fn read_words(words: [Str]) -> (Days, Interval)? {
+  match words {
+    ["every", "other", ..] => (try read_weekdays(words[2..]), 2)
+    ["every", ..] => (try read_weekdays(words[1..]), 1)
+    else => {
+      split = try words.find_where(word => word is "every" | "weekly" | "monthly")
+      (unit, interval) = try read_frequency(words[split..])
+      match unit {
+        :week => (try read_weekdays(words[..split]), interval)
+        :month => (try read_month_days(words[..split]), interval)
+      }
+    }
+  }
+}
+
+type Unit = week | month
+
+fn read_frequency(words: [Str]) -> (Unit, Interval)? {
+  match words {
+    ["weekly"] => (:week, 1)
+    ["monthly"] => (:month, 1)
+    ["every", unit] => (try Unit.from_name(unit), 1)
+    ["every", "other", unit] => (try Unit.from_name(unit), 2)
+    ["every", count, units] => {
+      (try Unit.from_name(units.trim_suffix("s")), try Interval.of(try count.to_int()))
+    }
+    else => none
+  }
+}
+
+fn read_weekdays(words: [Str]) -> Days? {
+  if words.is_empty() or words.any(word => Weekday.from_name(word) is none) { return none }
+  :of_week(Weekday.all.filter(weekday => words.has(weekday.name)))
+}
+
+fn read_month_days(words: [Str]) -> Days? {
+  match words {
+    ["last", "day"] => :last_of_month
+    ["day", number] => :day_of_month(try time.Day.of(try number.to_int()))
+    else => {
+      weekday = try Weekday.from_name(try words.last())
+      ordinals = words[..words.size - 1]
+      if ordinals.is_empty() or ordinals.any(word => Ordinal.from_name(word) is none) {
+        return none
+      }
+
+      :weekdays_of_month(Ordinal.all.filter(ordinal => ordinals.has(ordinal.name)), weekday)
+    }
+  }
+}
