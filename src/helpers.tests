@@ -1,3 +1,10 @@
 import time { Date }
 
 pub fn day(text: Str) -> Date { Date.parse(text) else panic("a test's dates are valid") }
+
+pub const london = """
+  starts 2027-01-01 at +00:00
+  change 2027-03-28 01:00 to +01:00
+  change 2027-10-31 02:00 to +00:00
+  ends 2027-12-31
+  """
