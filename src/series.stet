@@ -1,0 +1,105 @@
+// A series of meetings, and what its terms, breaks and exceptions do to the dates of its pattern.
+//
+// A meeting is always known by its planned date, which is the one that the pattern gives it.
+import time { Date }
+import ./dates { Minute, Span }
+import ./pattern { Pattern }
+import ./timeline { Timeline }
+
+// An end that's earlier than the start is on the next day.
+pub data Hours { start: Minute, end: Minute } where start != end
+
+// A term or a break.
+pub data Period { title: Text, span: Span }
+
+pub data Move { to: Date, hours: Hours? = none, place: Text? = none }
+pub type Action = cancel | move(Move)
+pub data Exception { line: Int, action: Action }
+
+pub data Series {
+  name: Text,
+  line: Int,
+  pattern: Timeline<Pattern>,
+  hours: Timeline<Hours>,
+  title: Timeline<Text>,
+  place: Timeline<Text>,  // Empty if it has none.
+  audiences: Timeline<List<Text>>,
+  ends: Date? = none,
+  terms: List<Period> = [],  // If there are any, it meets only during these.
+  breaks: List<Period> = [],
+  exceptions: Map<Date, Exception> = Map(),  // By planned date.
+}
+
+pub fn Series.is_in_term(self, date: Date) -> Bool {
+  @terms.is_empty() or @terms.any(term => term.span.has(date))
+}
+
+pub fn Series.break_on(self, date: Date) -> read Period? {
+  @breaks.first_where(period => period.span.has(date))
+}
+
+// Whether a meeting is planned for this date, before breaks and exceptions have their say.
+pub fn Series.is_planned(self, date: Date) -> Bool {
+  date <= (@ends else date) and @pattern.on(date).gives(date) and @is_in_term(date)
+}
+
+pub fn Series.move_of(self, planned: Date) -> read Move? {
+  :move(move) = (try @exceptions.get(planned)).action else return none
+  move
+}
+
+pub fn Series.is_cancelled(self, planned: Date) -> Bool {
+  @exceptions.get(planned)?.action is some(:cancel)
+}
+
+// The date under which the meeting that's planned for `planned` is listed, if it's listed at all.
+// A move outranks a break, at either end.
+pub fn Series.listed_date(self, planned: Date) -> Date? {
+  if not @is_planned(planned) { return none }
+  if @move_of(planned) is some(move) { return move.to }
+  if @break_on(planned) is none { planned } else { none }
+}
+
+// Maps the planned date of each meeting that's listed in the window to the date it's listed under.
+pub fn Series.listings(self, window: Span) -> Map<Date, Date> {
+  // A moved meeting is listed at its new date alone, however far it came.
+  claim every planned: Date {
+    if @is_planned(planned) and @exceptions.get(planned)?.action is some(:move(move)) {
+      result.get(planned) == if window.has(move.to) { some(move.to) } else { none }
+    }
+  }
+
+  // No other meeting in the window is lost, unless it's in a break.
+  claim every planned: Date {
+    if @is_planned(planned) and window.has(planned) and @move_of(planned) is none {
+      result.get(planned) == planned or @breaks.any(period => period.span.has(planned))
+    }
+  }
+
+  // Nobody is sent to a meeting in a break, out of term or after the end, unless it was moved
+  // there.
+  claim every planned, date in result {
+    @pattern.on(planned).gives(planned)
+      and (@move_of(planned) is some(move) and move.to == date
+        or date == planned
+          and (every period in @breaks { date < period.span.first or period.span.last < date })
+          and (@terms.is_empty()
+            or any term in @terms { term.span.first <= date <= term.span.last })
+          and (if @ends is some(last) { date <= last }))
+  }
+
+  var found = Map<Date, Date>()
+
+  // A meeting can be moved into the window from any distance.
+  candidates = window.dates() + @exceptions.keys()
+  for at, planned in candidates {
+    invariant every key, date in found { @listed_date(key) == date and window.has(date) }
+    invariant every done in candidates[..at] {
+      if @listed_date(done) is some(date) and window.has(date) { found.has(done) }
+    }
+
+    if @listed_date(planned) is some(date) and window.has(date) { found[planned] = date }
+  }
+
+  found
+}
