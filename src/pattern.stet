@@ -1,5 +1,6 @@
 // Patterns such as "last Thursday monthly", and the dates that they give.
 import time { Date }
+import ./dates { Span }
 import ./source { bad_phrase }
 
 pub table Weekday | number: Int | title: Str {
@@ -65,6 +66,22 @@ fn Pattern.periods_until(self, date: Date) -> Int {
 pub fn Pattern.gives(self, date: Date) -> Bool {
   date >= @starts and @days.picks(date) and @periods_until(date).floor_mod(@interval) == 0
 }
+
+// Roughly how many days it takes the pattern to come round.
+pub fn Pattern.cycle_days(self) -> Int {
+  @interval * if @days is :of_week(_) { 7 } else { 31 }
+}
+
+// The week, fortnight, month or other round of the pattern that `date` is in.
+pub fn Pattern.cycle_around(self, date: Date) -> Span {
+  cycle = @cycle_number(date)
+  var first = date, last = date
+  while first.plus_days(-1) is some(before) and @cycle_number(before) == cycle { first = before }
+  while last.plus_days(1) is some(after) and @cycle_number(after) == cycle { last = after }
+  Span { first, last }
+}
+
+fn Pattern.cycle_number(self, date: Date) -> Int { @periods_until(date).floor_div(@interval) }
 
 // Reads a pattern that applies from `starts` on.
 pub fn Pattern.read(phrase: Str, starts: Date) -> Pattern {
