@@ -1,0 +1,111 @@
+// The outline of a plan file: headings such as "series choir: Choir", each with indented details.
+import ./source { BadPhrase, Line, bad_phrase }
+
+pub table Kind | details: Str {
+  calendar     | ""
+  audience     | ""
+  person       | "in"
+  term         | "dates"
+  holiday      | "dates only except"
+  series       | "for meets at starts ends during place from cancel move"
+}
+
+pub data Block { kind: Kind, heading: Line, name: Text, title: Text, details: List<Line> = [] }
+
+const name_characters = ascii_set("abcdefghijklmnopqrstuvwxyz0123456789-.")
+
+// "break" is a reserved word in Stet, so its case has another name.
+pub fn Kind.keyword(self) -> Str {
+  if self is :holiday { "break" } else { @name }
+}
+
+pub fn read(text: Str) -> List<Block> {
+  var blocks = List<Block>(), seen = Set<(Kind, Text)>()
+  for line in source.lines(text) {
+    if line.is_indented {
+      edit block =
+        blocks.last() else fail line.mistake("this indented line has no heading above it")
+      block.add_detail(line)
+      continue
+    }
+
+    block = read_heading(line)
+    if seen.has((block.kind, block.name)) {
+      fail line.mistake("there's another {line.keyword} called '{block.name}'")
+    }
+
+    seen.add((block.kind, block.name))
+    blocks.push(block)
+  }
+
+  blocks
+}
+
+fn read_heading(heading: Line) -> Block {
+  kind = Kind.all.first_where(each => each.keyword() == heading.keyword) else {
+    keywords = Kind.all.map(each => "{each.keyword()}").join(", ")
+    fail heading.mistake("a line that isn't indented has to begin with one of: {keywords}")
+  }
+
+  (name, title) = heading.rest.cut(':')
+  if (title else "").is_blank() {
+    fail heading.mistake("expected '{heading.keyword} NAME: Title'")
+  }
+
+  if not is_name(name.trim()) {
+    fail heading.mistake("a name has a-z, 0-9, '-' and '.', and begins with a letter or a digit")
+  }
+
+  if name.trim() == "and" {
+    fail heading.mistake("'and' separates names, so it can't be one")
+  }
+
+  Block { kind, heading, name: name.trim(), title: (title else "").trim() }
+}
+
+// Names become file names and identifiers, so they have one case and nothing that needs escaping.
+fn is_name(word: Str) -> Bool {
+  word.get(0) is some('a'..='z' | '0'..='9') and word.bytes.all(byte => name_characters.has(byte))
+}
+
+fn Block.add_detail(edit self, line: Line) {
+  if not @kind.details.words().has(line.keyword) {
+    allowed = if @kind.details.is_empty() { "nothing" } else { @kind.details.replace(" ", ", ") }
+    fail line.mistake("'{line.keyword}' can't go under '{@kind.keyword()}', which takes: {allowed}")
+  }
+
+  if line.rest.is_empty() {
+    fail line.mistake("something has to follow '{line.keyword}'")
+  }
+
+  @details.push(line)
+}
+
+pub fn Block.all(self, keyword: Str) -> List<Line> {
+  @details.filter(line => line.keyword == keyword)
+}
+
+// Reads a detail that may be given once at most.
+pub fn Block.optional<T: Owned>(self, keyword: Str, reader: fn(Str) -> T fails BadPhrase) -> T? {
+  lines = @all(keyword)
+  if lines.get(1) is some(second) { fail second.mistake("'{keyword}' is given twice") }
+  (try lines.first()).read(reader)
+}
+
+pub fn Block.required<T: Owned>(self, keyword: Str, reader: fn(Str) -> T fails BadPhrase) -> T {
+  @optional(keyword, reader)
+    else fail @heading.mistake("{@kind.keyword()} {@name} has no '{keyword}' line")
+}
+
+// Reads a list of names, each of which has to be one of `known`.
+pub fn read_names(phrase: Str, kind: Kind, known: Set<Text>) -> List<Text> {
+  names = source.list_words(phrase)
+  if names.is_empty() { fail bad_phrase("expected a name") }
+  for name in names {
+    if not known.has(name) {
+      fail bad_phrase("there's no {kind.keyword()} called '{name}'")
+    }
+  }
+
+  Set.of(names).keys()
+}
