@@ -8,3 +8,19 @@ pub const london = """
   change 2027-10-31 02:00 to +00:00
   ends 2027-12-31
   """
+
+pub const school: Str = embed "../example/school.plan"
+
+// A plan whose one series, choir, meets on Thursdays in 2027. `more` begins on line 8.
+pub fn choir_with(more: Str) -> Text {
+  """
+    calendar test.example: Test
+    audience singers: Singers
+    series choir: Choir
+      for singers
+      meets every Thursday
+      at 19:00 to 20:00
+      starts 2027-01-01
+    {more}
+    """
+}

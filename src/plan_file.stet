@@ -1,0 +1,191 @@
+// Reads a plan file. README.md describes the format.
+import time { Date }
+import ./blocks { Block, Kind, read_names }
+import ./dates { Span }
+import ./pattern { Pattern }
+import ./plan { Plan, Reader }
+import ./series { Action, Exception, Hours, Move, Period, Series }
+import ./source { Line, Mistake, bad_phrase, first_word, read_date }
+import ./timeline { Change, Timeline }
+
+// `only` and `except` are names of series.
+data Break { period: Period, only: List<Text>?, except: List<Text> }
+
+// What a series can refer to. It may be declared anywhere in the file.
+data Declared { audiences: Set<Text>, terms: Map<Text, Period>, breaks: List<Break> }
+
+pub fn read(text: Str) -> Plan {
+  all = blocks.read(text)
+  calendars = of_kind(all, :calendar)
+  calendar = calendars.first()
+    else fail Mistake { line: 1, message: "a plan needs a line 'calendar NAME: Title'" }
+  if calendars.get(1) is some(second) { fail second.heading.mistake("a plan has one calendar") }
+
+  series_names = names_of(all, :series)
+  declared = Declared {
+    audiences: names_of(all, :audience),
+    terms: Map.of_pairs(of_kind(all, :term).map(block => (block.name, read_term(block)))),
+    breaks: of_kind(all, :holiday).map(block => read_break(block, series_names)),
+  }
+
+  Plan {
+    name: calendar.name,
+    title: calendar.title,
+    readers: of_kind(all, :audience).map(read_audience)
+      + of_kind(all, :person).map(block => read_person(block, declared.audiences)),
+    series: of_kind(all, :series).map(block => read_series(block, declared)),
+  }
+}
+
+fn of_kind(all: [Block], kind: Kind) -> List<Block> { all.filter(block => block.kind == kind) }
+
+fn names_of(all: [Block], kind: Kind) -> Set<Text> {
+  Set.of(of_kind(all, kind).map(block => block.name))
+}
+
+fn read_audience(block: Block) -> Reader {
+  Reader { kind: :audience, name: block.name, title: block.title, audiences: [block.name] }
+}
+
+fn read_person(block: Block, known: Set<Text>) -> Reader {
+  audiences = block.required("in", phrase => read_names(phrase, :audience, known))
+  Reader { kind: :person, name: block.name, title: block.title, audiences }
+}
+
+fn read_period(block: Block) -> Period {
+  Period { title: block.title, span: block.required("dates", read_span) }
+}
+
+fn read_term(block: Block) -> Period {
+  if block.name == "term" {
+    fail block.heading.mistake("'term' stands for all of the terms")
+  }
+
+  read_period(block)
+}
+
+fn read_break(block: Block, series_names: Set<Text>) -> Break {
+  only = block.optional("only", phrase => read_names(phrase, :series, series_names))
+  except = block.optional("except", phrase => read_names(phrase, :series, series_names))
+  if only is not none and except is not none {
+    fail block.heading.mistake("a break can have 'only' or 'except', but not both")
+  }
+
+  Break { period: read_period(block), only, except: except else [] }
+}
+
+fn Break.applies_to(self, name: Text) -> Bool {
+  if @only is some(names) { names.has(name) } else { not @except.has(name) }
+}
+
+fn read_series(block: Block, declared: Declared) -> Series {
+  starts = block.required("starts", read_date)
+  audiences = block.required("for", phrase => read_names(phrase, :audience, declared.audiences))
+  var found = Series {
+    name: block.name,
+    line: block.heading.number,
+    pattern: Timeline.new(block.required("meets", phrase => Pattern.read(phrase, starts))),
+    hours: Timeline.new(block.required("at", read_hours)),
+    title: Timeline.new(block.title),
+    place: Timeline.new(block.optional("place", phrase => "{phrase}") else ""),
+    audiences: Timeline.new(audiences),
+    ends: block.optional("ends", phrase => read_end(phrase, starts)),
+    terms: block.optional("during", phrase => read_during(phrase, declared.terms)) else [],
+    breaks: declared.breaks.filter(each => each.applies_to(block.name)).map(each => each.period),
+  }
+
+  for line in block.details {
+    match line.keyword {
+      "from" => line.read(phrase => add_change(edit found, line.number, phrase, declared.audiences))
+      "cancel" => add_exception(edit found, line, line.read(read_date), :cancel)
+      "move" => {
+        (planned, move) = line.read(read_move)
+        add_exception(edit found, line, planned, :move(move))
+      }
+      else => {}  // These were read above.
+    }
+  }
+
+  found
+}
+
+fn add_change(edit found: Series, line: Int, phrase: Str, audiences: Set<Text>) {
+  (date, rest) = first_word(phrase)
+  from = read_date(date)
+  if from <= found.pattern.first.starts {
+    fail bad_phrase("a change has to come after the series starts")
+  }
+
+  (detail, text) = first_word(rest)
+  if text.is_empty() {
+    fail bad_phrase("expected a line such as 'from 2027-03-01 place Library'")
+  }
+
+  is_added = match detail {
+    "meets" => found.pattern.add(Change { line, from, value: Pattern.read(text, from) })
+    "at" => found.hours.add(Change { line, from, value: read_hours(text) })
+    "title" => found.title.add(Change { line, from, value: "{text}" })
+    "place" => found.place.add(Change { line, from, value: "{text}" })
+    "for" =>
+      found.audiences.add(Change { line, from, value: read_names(text, :audience, audiences) })
+    else => fail bad_phrase("'{detail}' isn't one of: meets, at, title, place, for")
+  }
+
+  if not is_added {
+    fail bad_phrase("another line changes '{detail}' from {from}")
+  }
+}
+
+fn add_exception(edit found: Series, line: Line, planned: Date, take action: Action) {
+  if found.exceptions.get(planned) is some(other) {
+    fail line.mistake("line {other.line} already cancels or moves the meeting of {planned}")
+  }
+
+  found.exceptions[planned] = Exception { line: line.number, action }
+}
+
+fn read_move(phrase: Str) -> (Date, Move) {
+  (timing, place) = phrase.cut_text(" in ")
+  (days, hours) = timing.cut_text(" at ")
+  [planned, "to", to] = days.words().list() else fail bad_phrase(
+    "expected 'move DATE to DATE', then perhaps 'at TIME to TIME' and 'in PLACE'"
+  )
+
+  move = Move {
+    to: read_date(to),
+    hours: hours.map(read_hours),
+    place: place.map(text => "{text}"),
+  }
+
+  (read_date(planned), move)
+}
+
+fn read_hours(phrase: Str) -> Hours {
+  [first, "to", last] = phrase.words().list()
+    else fail bad_phrase("'{phrase}' isn't a pair of times such as '19:00 to 20:30'")
+  start = source.read_minute(first)
+  end = source.read_minute(last)
+  if start == end {
+    fail bad_phrase("a meeting can't start and end at the same time")
+  }
+
+  Hours { start, end }
+}
+
+fn read_span(phrase: Str) -> Span {
+  (first, last) = phrase.cut_text(" to ")
+  start = read_date(first)
+  Span { first: start, last: read_end(last else first, start) }
+}
+
+fn read_end(word: Str, start: Date) -> Date {
+  end = read_date(word)
+  if end < start { fail bad_phrase("this ends before it starts") }
+  end
+}
+
+fn read_during(phrase: Str, terms: Map<Text, Period>) -> List<Period> {
+  if phrase == "term" and not terms.is_empty() { return terms.values() }
+  names = read_names(phrase, :term, Set.of(terms.keys()))
+  terms.filter((name, _) => names.has(name)).values()
+}

@@ -1,0 +1,57 @@
+import ./helpers { choir_with, day, school }
+
+fn refusal(text: Str) -> Text {
+  _ = read(text) catch mistake { return "{mistake.line}: {mistake.message}" }
+  "accepted"
+}
+
+test "the example plan" {
+  example = read(school)
+  expect example.readers.map(reader => "{reader.kind.folder}/{reader.name} {reader.audiences.size}")
+    == ["audiences/staff 1", "audiences/parents 1", "people/ann 2"]
+  expect example.series.map(each => (each.name[..], each.terms.size, each.breaks.size))
+    == [("council", 0, 1), ("choir", 2, 2), ("briefing", 2, 1)]
+
+  hours = Hours { start: 18 * 60, end: 19 * 60 + 30 }
+  expect example.series[0].move_of(day("2027-03-25"))
+    == Move { to: day("2027-04-01"), hours, place: "Main hall" }
+  expect example.series[0].is_cancelled(day("2027-05-27"))
+}
+
+test "a break can spare a series, and a place can have 'at' and 'in' in it" {
+  choir = read(choir_with("""
+      move 2027-01-07 to 2027-01-08 in The Inn at Eyam in town
+    break snow: Snow
+      dates 2027-01-14
+      except choir
+    """)).series[0]
+  expect choir.breaks.is_empty()
+  expect choir.move_of(day("2027-01-07"))
+    == Move { to: day("2027-01-08"), place: "The Inn at Eyam in town" }
+}
+
+test "a mistake is refused, with its line" {
+  (more, expected) = each(
+    ("calendar b: B", "8: a plan has one calendar"),
+    ("series b: B", "8: series b has no 'starts' line"),
+    ("person ann: Ann\n in signers", "9: there's no audience called 'signers'"),
+    ("term term: T", "8: 'term' stands for all of the terms"),
+    ("term t: T\n dates 2027-02-01 to 2027-01-01", "9: this ends before it starts"),
+    ("break b: B\n only choir\n except choir", "8: a break can have 'only' or 'except'"),
+    ("break b: B\n only band", "9: there's no series called 'band'"),
+    (" during term", "8: there's no term called 'term'"),
+    (" ends 2026-12-31", "8: this ends before it starts"),
+    (" cancel 2027-02-30", "8: '2027-02-30' isn't a date"),
+    (" move 2027-01-07 2027-01-08", "8: expected 'move DATE to DATE'"),
+    (" cancel 2027-01-07\n move 2027-01-07 to 2027-01-08", "9: line 8 already cancels or moves"),
+    (" from 2027-01-01 place Hall", "8: a change has to come after the series starts"),
+    (" from 2027-02-01 place", "8: expected a line such as"),
+    (" from 2027-02-01 colour red", "8: 'colour' isn't one of"),
+    (" from 2027-02-01 at 19:00", "8: '19:00' isn't a pair of times"),
+    (" from 2027-02-01 at 19:00 to 19:00", "8: a meeting can't start and end at the same time"),
+    (" from 2027-02-01 place A\n from 2027-02-01 place B", "9: another line changes 'place'"),
+  )
+  expect refusal(choir_with(more)).first_bytes(expected.size) == expected
+}
+
+expect refusal("") == "1: a plan needs a line 'calendar NAME: Title'"
