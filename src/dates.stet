@@ -2,6 +2,7 @@
 import time { Date }
 
 pub const minutes_per_day = 24 * 60
+pub const last_date = Date { year: 9999, month: 12, day: 31 }
 
 // A range of dates that includes both ends.
 pub data Span { first: Date, last: Date }
@@ -9,6 +10,19 @@ pub data Span { first: Date, last: Date }
 pub fn Span.has(self, date: Date) -> Bool { @first <= date <= @last }
 
 pub fn Span.dates(self) -> List<Date> { @first.through(@last) }
+
+// Splits all time from the first of `starts` into a span for each. They have to be in order.
+pub fn spans_from(starts: [Date]) -> List<Span> {
+  List.filled_by(starts.size, at => {
+    last = if starts.get(at + 1) is some(next) {
+      next.plus_days(-1) else panic("an earlier start comes before it")
+    } else {
+      last_date
+    }
+
+    Span { first: starts[at], last }
+  })
+}
 
 // A time on the local clock, in minutes after midnight.
 pub type Minute = Int where 0 <= it < minutes_per_day

@@ -103,3 +103,16 @@ pub fn Series.listings(self, window: Span) -> Map<Date, Date> {
 
   found
 }
+
+// The first date in `span` on which a meeting is planned and there's no break.
+pub fn Series.first_meeting(self, span: Span) -> Date? {
+  last_term_day = @terms.map(term => term.span.last).max() else span.last
+  last = min(min(span.last, last_term_day), @ends else span.last)
+  var date = span.first
+  while date <= last {
+    if @is_planned(date) and @break_on(date) is none { return date }
+    date = try date.plus_days(1)
+  }
+
+  none
+}

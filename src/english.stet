@@ -1,0 +1,117 @@
+// Describes in plain English when a series meets.
+import time { Date }
+import ./dates { minute_text }
+import ./pattern { Pattern }
+import ./series { Hours, Series }
+
+pub fn sentence(series: Series) -> Text {
+  routines = routines(series)
+  var parts = List<Text>()
+  if routines.is_empty() {
+    parts.push("Has no regular meetings")
+  } else {
+    parts.push("Meets {routines.join(", then ")}")
+    parts += limits(series)
+  }
+
+  if exceptions(series) is some(text) { parts.push(text) }
+  "{parts.join(", ")}."
+}
+
+// Describes each spell in which the pattern and the hours stay the same. It gives the spell's first
+// meeting, since "every other Tuesday" doesn't say which Tuesdays.
+fn routines(series: Series) -> List<Text> {
+  var starts = [series.pattern.first.starts]
+    + series.pattern.changes.map(change => change.from)
+    + series.hours.changes.map(change => change.from)
+  starts.sort()
+  starts.dedup()
+
+  dates.spans_from(starts).filter_map(spell => {
+    first = try series.first_meeting(spell)
+    days = pattern_text(series.pattern.on(first))
+    last = min(spell.last, series.ends else spell.last)
+    range = if last == dates.last_date {
+      "starting {date_text(first)}"
+    } else {
+      "between {date_text(first)} and {date_text(last)}"
+    }
+
+    "{days} {hours_text(series.hours.on(first))} {range}"
+  })
+}
+
+fn limits(series: Series) -> List<Text> {
+  var parts = List<Text>()
+  if not series.terms.is_empty() {
+    parts.push("only during {list_text(series.terms.map(term => term.title))}")
+  }
+
+  breaks = series.breaks.filter(period => period.span.dates().any(date => series.is_planned(date)))
+  if not breaks.is_empty() {
+    parts.push("except during {list_text(breaks.map(period => period.title))}")
+  }
+
+  parts
+}
+
+// This only counts them, so that a moved meeting's old date isn't shown.
+fn exceptions(series: Series) -> Text? {
+  listed = series.exceptions.keys().filter(planned => series.listed_date(planned) is not none)
+  cancelled = listed.count(planned => series.is_cancelled(planned))
+  counts = [(listed.size - cancelled, "moved"), (cancelled, "cancelled")]
+    .filter(((count, _)) => count > 0)
+    .map(((count, verb)) => "{count.with_noun("meeting", "meetings")} {verb}")
+  if counts.is_empty() { none } else { "with {list_text(counts)}" }
+}
+
+fn pattern_text(pattern: Pattern) -> Text {
+  months = every_text(pattern.interval, "month")
+  match pattern.days {
+    :of_week(weekdays) => {
+      names = list_text(weekdays.map(weekday => "{weekday.title}"))
+      if pattern.interval == 1 { return "every {names}" }
+      if pattern.interval == 2 and weekdays.size == 1 { return "every other {names}" }
+      "on {names} {every_text(pattern.interval, "week")}"
+    }
+    :weekdays_of_month(ordinals, weekday) => {
+      "on the {list_text(ordinals.map(ordinal => "{ordinal.name}"))} {weekday.title} of {months}"
+    }
+    :day_of_month(day) => {
+      "on the {nth(day)} of {months}{if day > 28 { " that has one" } else { "" }}"
+    }
+    :last_of_month => "on the last day of {months}"
+  }
+}
+
+fn every_text(interval: Int, unit: Str) -> Text {
+  match interval {
+    1 => "every {unit}"
+    2 => "every other {unit}"
+    else => "every {nth(interval)} {unit}"
+  }
+}
+
+fn nth(number: Int) -> Text {
+  suffix = match number % 10 {
+    _ if number / 10 == 1 => "th"
+    1 => "st"
+    2 => "nd"
+    3 => "rd"
+    else => "th"
+  }
+
+  "{number}{suffix}"
+}
+
+fn hours_text(hours: Hours) -> Text {
+  next_day = if hours.end < hours.start { " the next day" } else { "" }
+  "from {minute_text(hours.start)} to {minute_text(hours.end)}{next_day}"
+}
+
+fn date_text(date: Date) -> Text { "{date.day} {time.month_names[date.month - 1]} {date.year}" }
+
+fn list_text(items: [Text]) -> Text {
+  if items.size <= 2 { return items.join(" and ") }
+  "{items[..items.size - 1].join(", ")} and {items[items.size - 1]}"
+}

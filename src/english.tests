@@ -1,0 +1,42 @@
+import ./helpers { choir_with, day }
+import ./plan_file
+
+fn choir_sentence(more: Str) -> Text { sentence(plan_file.read(choir_with(more)).series[0]) }
+
+test "each kind of pattern" {
+  (phrase, expected) = each(
+    ("every Friday, Monday, Tuesday", "every Monday, Tuesday and Friday"),
+    ("Tuesday every 2 weeks", "every other Tuesday"),
+    ("every other Monday and Friday", "on Monday and Friday every other week"),
+    ("Monday every 3 weeks", "on Monday every 3rd week"),
+    ("last and second Sunday monthly", "on the second and last Sunday of every month"),
+    ("day 22 every 12 months", "on the 22nd of every 12th month"),
+    ("day 31 monthly", "on the 31st of every month that has one"),
+    ("last day every other month", "on the last day of every other month"),
+  )
+  expect pattern_text(Pattern.read(phrase, day("2027-01-01"))) == expected
+}
+
+test "the sentence follows changes, and leaves out those that come after the end" {
+  more = " from 2027-03-01 at 23:00 to 01:00\n from 2027-06-01 meets every Monday\n ends 2027-05-31"
+  expect choir_sentence(more)
+    == "Meets every Thursday from 19:00 to 20:00 between 7 January 2027 and 28 February 2027, then "
+      + "every Thursday from 23:00 to 01:00 the next day between 4 March 2027 and 31 May 2027."
+}
+
+test "only the breaks and exceptions that affect the series are mentioned" {
+  more = """
+      cancel 2027-01-14
+      cancel 2027-01-21
+      cancel 2027-01-22
+    break snow: the snow
+      dates 2027-01-07
+    break fair: the fair
+      dates 2027-01-09
+    """
+  expect choir_sentence(more)
+    == "Meets every Thursday from 19:00 to 20:00 starting 14 January 2027, except during the "
+      + "snow, with 2 meetings cancelled."
+}
+
+expect choir_sentence(" ends 2027-01-02") == "Has no regular meetings."
