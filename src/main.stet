@@ -5,12 +5,13 @@ import ./english
 import ./plan { Plan }
 import ./plan_file
 import ./source { Mistake }
+import ./warnings
 
 // Expands a plan of recurring meetings into a calendar feed and a month grid for each audience.
 data Options { command: Command }
 
 type Command =
-  | check(plan: cli.File)  // say when each series meets
+  | check(plan: cli.File)  // say when each series meets, and report lines that match no meeting
 
 Options is cli.Cli { command as "COMMAND" }
 
@@ -31,9 +32,21 @@ fn print_sentences(plan: Plan) {
   io.write_stdout(lines.join("")) catch e { fail Failure.write_failed("calfeeds: {e.unquoted()}") }
 }
 
-fn run(command: Command) {
+// Prints the mistakes in the order of their lines, and returns the exit code.
+fn report(file: cli.File, mistakes: [Mistake]) -> u8 {
+  for mistake in mistakes.sorted_by(each => each.line) { io.print_error(at_line(file, mistake)) }
+  if mistakes.is_empty() { 0 } else { 1 }
+}
+
+fn check_plan(file: cli.File) -> u8 {
+  plan = read_input(file, plan_file.read)
+  print_sentences(plan)
+  report(file, plan.series.flat_map(warnings.of_series))
+}
+
+fn run(command: Command) -> u8 {
   match command {
-    :check(file) => print_sentences(read_input(file, plan_file.read))
+    :check(file) => check_plan(file)
   }
 }
 
@@ -46,8 +59,6 @@ fn main() -> u8 {
     }
 
     io.print_error(message)
-    return code
+    code
   }
-
-  0
 }

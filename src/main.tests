@@ -27,3 +27,15 @@ test "a plan that can't be read exits with 2" with scenarios {
       == CommandResult { exit_code: 2, stderr: "calfeeds: absent: no such file or folder\n" }
   })
 }
+
+test "check reports an exception that matches nothing, and exits with 1" with scenarios {
+  with_tool(() => {
+    write_file("plan", choir_with(" cancel 2027-01-08"))
+    expect run_command("check plan") == CommandResult {
+      exit_code: 1,
+      stdout: "Choir: Meets every Thursday from 19:00 to 20:00 starting 7 January 2027.\n",
+      stderr: "plan:8: choir has no meeting to cancel on 2027-01-08: "
+        + "the pattern doesn't give that date\n",
+    }
+  })
+}

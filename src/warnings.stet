@@ -1,0 +1,81 @@
+// Finds the lines of a plan that match no meeting, and so don't do what their author meant.
+import time { Date }
+import ./dates { Span }
+import ./series { Exception, Series }
+import ./source { Mistake }
+import ./timeline { Timeline }
+
+// This looks at the series' whole life, and not only at the dates that are being published.
+pub fn of_series(series: Series) -> List<Mistake> {
+  var found = unmatched_exceptions(series)
+  found += idle_changes(series, series.pattern)
+  found += idle_changes(series, series.hours)
+  found += idle_changes(series, series.title)
+  found += idle_changes(series, series.place)
+  found += idle_changes(series, series.audiences)
+  if not has_meeting(series, Span { first: series.pattern.first.starts, last: dates.last_date }) {
+    found.push(Mistake { line: series.line, message: "{series.name} never meets" })
+  }
+
+  found
+}
+
+fn unmatched_exceptions(series: Series) -> List<Mistake> {
+  // An exception is reported if its meeting isn't listed, and no other line is.
+  claim every planned, exception in series.exceptions {
+    if series.listed_date(planned) is none {
+      any found in result { found.line == exception.line }
+    }
+  }
+
+  claim every found in result {
+    any planned, exception in series.exceptions {
+      found.line == exception.line and series.listed_date(planned) is none
+    }
+  }
+
+  var unmatched = List<Mistake>()
+  for planned, exception in series.exceptions {
+    if series.listed_date(planned) is none {
+      unmatched.push(Mistake { line: exception.line, message: explain(series, planned, exception) })
+    }
+  }
+
+  unmatched
+}
+
+fn explain(series: Series, date: Date, exception: Exception) -> Text {
+  verb = if exception.action is :cancel { "cancel" } else { "move" }
+  "{series.name} has no meeting to {verb} on {date}: {why_none(series, date)}"
+}
+
+fn why_none(series: Series, date: Date) -> Text {
+  moved_here = series.exceptions.keys().first_where(planned => series.listed_date(planned) == date)
+  if moved_here is some(planned) { return "the one that was moved there is known as {planned}" }
+  if date < series.pattern.first.starts { return "that's before the series starts" }
+  if date > (series.ends else date) { return "that's after the series ends" }
+  if not series.pattern.on(date).gives(date) { return "the pattern doesn't give that date" }
+  if not series.is_in_term(date) { return "that's out of term" }
+
+  period = series.break_on(date) else panic("nothing else can keep a meeting from being listed")
+  "that's during {period.title}"
+}
+
+fn idle_changes<T>(series: Series, timeline: Timeline<T>) -> List<Mistake> {
+  var idle = List<Mistake>()
+  for at, spell in dates.spans_from(timeline.changes.map(change => change.from)) {
+    if not has_meeting(series, spell) {
+      message = "this change from {spell.first} applies to no meeting of {series.name}"
+      idle.push(Mistake { line: timeline.changes[at].line, message })
+    }
+  }
+
+  idle
+}
+
+// A meeting that was moved out of a break counts too.
+fn has_meeting(series: Series, span: Span) -> Bool {
+  series.first_meeting(span) is not none or series.exceptions.any((planned, _) => {
+    span.has(planned) and series.listed_date(planned) is not none
+  })
+}

@@ -1,0 +1,44 @@
+import ./helpers { choir_with, school }
+import ./plan_file
+
+fn warnings_for(text: Str) -> List<Text> {
+  plan_file.read(text).series.flat_map(of_series).map(found => "{found.line}: {found.message}")
+}
+
+const snow = "\nbreak snow: the snow\n dates 2027-01-14"
+
+expect warnings_for(school).is_empty()
+
+test "an exception that matches nothing is reported, with the reason" {
+  (date, more, reason) = each(
+    ("2027-01-08", "", "the pattern doesn't give that date"),
+    ("2026-12-31", "", "that's before the series starts"),
+    ("2027-01-14", "\n ends 2027-01-13", "that's after the series ends"),
+    ("2027-01-14", "\n from 2027-01-14 meets every Friday", "the pattern doesn't give that date"),
+    ("2027-01-14", "\n during t\nterm t: T\n dates 2027-01-07", "that's out of term"),
+    ("2027-01-14", snow, "that's during the snow"),
+    (
+      "2027-01-08",
+      "\n move 2027-01-07 to 2027-01-08",
+      "the one that was moved there is known as 2027-01-07",
+    ),
+  )
+  expect warnings_for(choir_with(" cancel {date}{more}"))
+    == ["8: choir has no meeting to cancel on {date}: {reason}"]
+}
+
+test "a move has to match too, but can come from a break" {
+  expect warnings_for(choir_with(" move 2099-01-02 to 2027-01-08"))
+    == ["8: choir has no meeting to move on 2099-01-02: the pattern doesn't give that date"]
+  expect warnings_for(choir_with(" move 2027-01-14 to 2027-01-15{snow}")).is_empty()
+}
+
+test "a change that reaches no meeting is reported" {
+  detail =
+    each("place Hall", "title Band", "for singers", "at 10:00 to 11:00", "meets every Monday")
+  cut_off = each("ends 2027-01-09", "from 2027-01-10 {detail}")
+  expect warnings_for(choir_with(" from 2027-01-08 {detail}\n {cut_off}"))
+    == ["8: this change from 2027-01-08 applies to no meeting of choir"]
+}
+
+expect warnings_for(choir_with(" ends 2027-01-02")) == ["3: choir never meets"]
