@@ -1,0 +1,84 @@
+// One dated meeting, with everything that a feed or a grid shows of it.
+import time { Date }
+import ./clock_table { ClockTable, Instant, Reading }
+import ./dates { minutes_per_day }
+import ./identity { Identity }
+import ./series { Hours, Series }
+
+pub type Status = as_planned | moved | cancelled
+
+// What's the same for every meeting of a series.
+pub data About { name: Text, sentence: Text }
+
+pub data Occurrence {
+  id: Text,
+  about: Frozen<About>,
+  status: Status,
+  date: Date,
+  times: Times,
+  title: Text,
+  place: Text,
+  audiences: List<Text>,
+}
+
+// `is_delayed` means that the clocks jump over the time at which it should have started.
+pub data Times { start: Instant, end: Instant, is_delayed: Bool }
+
+// The meeting that's planned for `planned` and listed under `date`.
+pub fn Occurrence.new(
+  calendar: Str,
+  series: Series,
+  about: Frozen<About>,
+  planned: Date,
+  date: Date,
+  clock: ClockTable,
+) -> Occurrence {
+  move = series.move_of(planned)
+  Occurrence {
+    id: identifier(calendar, series.name, Identity.of(series.pattern, planned)),
+    about,
+    status: if move is not none {
+      :moved
+    } else if series.is_cancelled(planned) {
+      :cancelled
+    } else {
+      :as_planned
+    },
+    date,
+    times: Times.on(date, hours_of(series, planned), clock),
+    title: series.title.on(planned),
+    place: move?.place else series.place.on(planned),
+    audiences: series.audiences.on(planned),
+  }
+}
+
+pub fn hours_of(series: Series, planned: Date) -> Hours {
+  series.move_of(planned)?.hours else series.hours.on(planned)
+}
+
+// Subscribers' calendars store these, so changing the format would duplicate every meeting.
+fn identifier(calendar: Str, series_name: Str, identity: Identity) -> Text {
+  change = if identity.change == 0 { "" } else { "_{identity.change}" }
+  "{series_name}_{identity.date}{change}@{calendar}"
+}
+
+fn Times.on(date: Date, hours: Hours, clock: ClockTable) -> Times {
+  // It starts when the local clock shows its date and hour, if the clock ever does.
+  spec wanted = date.day_number() * 1440 + hours.start
+  claim result.is_delayed or result.start + clock.offset_at(result.start) == wanted
+  claim every instant: Instant {
+    if instant + clock.offset_at(instant) == wanted {
+      not result.is_delayed and result.start <= instant
+    }
+  }
+
+  opens = clock_table.reading(date, hours.start)
+  length = (hours.end - hours.start).floor_mod(minutes_per_day)
+  if clock.first_showing(opens) is some(start) {
+    return Times { start, end: clock.instant_of(Reading(opens + length)), is_delayed: false }
+  }
+
+  // It keeps its length, since its usual end may now be earlier than its start.
+  start = clock.instant_of(opens)
+  Times { start, end: start + length, is_delayed: true }
+}

@@ -1,0 +1,75 @@
+import time
+import ./helpers { choir_with, day, london, school }
+import ./plan_file
+
+fn expanded(text: Str, first: Str, last: Str) -> Schedule {
+  window = Span { first: day(first), last: day(last) }
+  Schedule.expand(plan_file.read(text), ClockTable.read(london), window)
+}
+
+fn utc(instant: Int) -> Text { time.format(Moment.from_seconds(instant * 60))[5..16] }
+
+fn summaries(occurrences: [Occurrence]) -> List<Text> {
+  occurrences.map(each => {
+    status = if each.status is :as_planned { "" } else { " {each.status}" }
+    "{each.id.cut('@').0} {utc(each.times.start)} {utc(each.times.end)}{status}"
+  })
+}
+
+test "meetings keep their local hour when the clocks go forward" {
+  expect summaries(expanded(choir_with(""), "2027-03-25", "2027-04-01").occurrences)
+    == ["choir_2027-03-25 03-25T19:00 03-25T20:00", "choir_2027-04-01 04-01T18:00 04-01T19:00"]
+}
+
+test "a meeting that's moved across a clock change keeps its identifier and its local hour" {
+  text = choir_with(" move 2027-03-25 to 2027-03-29\n cancel 2027-04-01")
+  expect summaries(expanded(text, "2027-03-25", "2027-04-01").occurrences) == [
+    "choir_2027-03-25 03-29T18:00 03-29T19:00 moved",
+    "choir_2027-04-01 04-01T18:00 04-01T19:00 cancelled",
+  ]
+}
+
+test "a meeting that runs through a clock change ends at its local hour" {
+  text = choir_with(" move 2027-01-07 to 2027-10-30 at 22:00 to 06:00")
+  expect summaries(expanded(text, "2027-10-30", "2027-10-30").occurrences)
+    == ["choir_2027-01-07 10-30T21:00 10-31T06:00 moved"]
+}
+
+test "a meeting whose start is skipped keeps its length, and is reported" {
+  text = choir_with(" move 2027-01-07 to 2027-03-28 at 01:45 to 02:15")
+  schedule = expanded(text, "2027-03-28", "2027-03-28")
+  expect summaries(schedule.occurrences) == ["choir_2027-01-07 03-28T01:45 03-28T02:15 moved"]
+  expect schedule.warnings == [
+    Mistake { line: 3, message: "choir: the clocks skip 01:45 on 2027-03-28, so it starts late" },
+  ]
+}
+
+test "a meeting can't run past the end of the clock table" {
+  text = choir_with(" move 2027-01-07 to 2027-12-31 at 22:00 to 02:00")
+  expect expanded(text, "2027-12-01", "2027-12-31") fails Mistake { line: 3, .. }
+}
+
+test "a moved meeting takes the details of its planned date, apart from those that the move names" {
+  text = choir_with("""
+      from 2027-01-10 title Band
+      from 2027-01-10 place Hall
+      move 2027-01-07 to 2027-01-11
+      move 2027-01-14 to 2027-01-08 in Yard
+    """)
+  expect expanded(text, "2027-01-01", "2027-01-21").occurrences
+      .map(each => "{each.title}/{each.place}")
+    == ["Band/Yard", "Choir/", "Band/Hall"]
+}
+
+test "a person in two audiences gets their shared meeting once" {
+  schedule = expanded(school, "2027-01-18", "2027-01-28")
+  feeds = plan_file.read(school).readers.map(reader => {
+    schedule.for_reader(reader).map(each => each.about.name).join(" ")
+  })
+
+  expect feeds == [
+    "briefing briefing briefing council",
+    "choir council",
+    "briefing choir briefing briefing council",
+  ]
+}
