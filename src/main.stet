@@ -1,9 +1,14 @@
 // calfeeds: expands a plan of recurring meetings into calendar feeds and printable month grids.
 import cli
 import io
+import time { Date }
+import ./clock_table { ClockTable }
+import ./dates { Span }
 import ./english
 import ./plan { Plan }
 import ./plan_file
+import ./publish
+import ./schedule { Schedule }
 import ./source { Mistake }
 import ./warnings
 
@@ -12,8 +17,20 @@ data Options { command: Command }
 
 type Command =
   | check(plan: cli.File)  // say when each series meets, and report lines that match no meeting
+  | build(plan: cli.File, Build)  // write the feeds and the grids
+
+data Build {
+  clock: cli.File,  // the table of clock changes
+  from: Date,       // the first date to publish
+  to: Date,         // the last date to publish
+  out: cli.File,    // the folder to write to
+} where from <= to, "--to is before --from"
 
 Options is cli.Cli { command as "COMMAND" }
+
+Build is cli.Cli {
+  clock as "--clock FILE", from as "--from DATE", to as "--to DATE", out as "--out FOLDER"
+}
 
 // The ways that a run can fail. Each holds the message for the user.
 type Failure = bad_input(Text) | write_failed(Text)
@@ -32,21 +49,54 @@ fn print_sentences(plan: Plan) {
   io.write_stdout(lines.join("")) catch e { fail Failure.write_failed("calfeeds: {e.unquoted()}") }
 }
 
-// Prints the mistakes in the order of their lines, and returns the exit code.
-fn report(file: cli.File, mistakes: [Mistake]) -> u8 {
+fn report(file: cli.File, mistakes: [Mistake]) {
   for mistake in mistakes.sorted_by(each => each.line) { io.print_error(at_line(file, mistake)) }
-  if mistakes.is_empty() { 0 } else { 1 }
 }
 
 fn check_plan(file: cli.File) -> u8 {
   plan = read_input(file, plan_file.read)
   print_sentences(plan)
-  report(file, plan.series.flat_map(warnings.of_series))
+  mistakes = plan.series.flat_map(warnings.of_series)
+  report(file, mistakes)
+  if mistakes.is_empty() { 0 } else { 1 }
+}
+
+fn build_feeds(file: cli.File, options: Build) -> u8 {
+  plan = read_input(file, plan_file.read)
+  clock = read_input(options.clock, ClockTable.read)
+  if not (clock.covers.has(options.from) and clock.covers.has(options.to)) {
+    covered = "{clock.covers.first} to {clock.covers.last}"
+    fail Failure.bad_input("calfeeds: {options.clock.text()} only covers {covered}")
+  }
+
+  schedule = Schedule.expand(plan, clock, Span {
+    first: options.from,
+    last: options.to,
+  }) catch mistake {
+    fail Failure.bad_input(at_line(file, mistake))
+  }
+
+  mistakes = plan.series.flat_map(warnings.of_series) + schedule.warnings
+  report(file, mistakes)
+
+  leftovers = {
+    publish.write_files(options.out.path(), plan, schedule, Clock.now())
+    publish.leftovers(options.out.path(), plan)
+  } catch e {
+    fail Failure.write_failed("calfeeds: {e.unquoted()}")
+  }
+
+  for name in leftovers {
+    io.print_error("calfeeds: {options.out.text()}/{name} is for nobody in the plan")
+  }
+
+  if mistakes.is_empty() and leftovers.is_empty() { 0 } else { 1 }
 }
 
 fn run(command: Command) -> u8 {
   match command {
     :check(file) => check_plan(file)
+    :build(file, options) => build_feeds(file, options)
   }
 }
 

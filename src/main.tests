@@ -39,3 +39,96 @@ test "check reports an exception that matches nothing, and exits with 1" with sc
     }
   })
 }
+
+fn build(plan: Str, from: Str = "2027-01-01", to: Str = "2027-12-31") -> CommandResult {
+  run_command("build {plan} --clock london --from {from} --to {to} --out site")
+}
+
+fn written(name: Str) -> Text { read_file("site/{name}") else panic("{name} wasn't written") }
+
+// Leaves out the time of the run.
+fn feed_lines(name: Str) -> List<Text> {
+  written(name)
+    .split_text("\r\n")
+    .filter(line => not line.starts_with("DTSTAMP:"))
+    .map(line => "{line}")
+}
+
+test "build writes a whole feed" with scenarios {
+  expected = """
+    BEGIN:VCALENDAR
+    VERSION:2.0
+    PRODID:-//calfeeds//EN
+    METHOD:PUBLISH
+    X-WR-CALNAME:Riverside School: Ann Lee
+    BEGIN:VEVENT
+    UID:council_2027-03-25@riverside.example
+    DTSTART:20270401T170000Z
+    DTEND:20270401T183000Z
+    SUMMARY:School council
+    LOCATION:Main hall
+    DESCRIPTION:Meets on the last Thursday of every month from 19:00 to 20:30 s
+     tarting 28 January 2027\\, with 1 meeting moved and 1 meeting cancelled.
+    STATUS:CONFIRMED
+    END:VEVENT
+    END:VCALENDAR
+
+    """
+  with_tool(() => {
+    expect build("school", "2027-03-27", "2027-04-11") == CommandResult {}
+    expect feed_lines("people/ann.ics").join("\n") == expected
+  })
+}
+
+test "a cancelled meeting stays in the feed, and says so" with scenarios {
+  with_tool(() => {
+    expect build("school", "2027-05-27", "2027-05-27") == CommandResult {}
+    expect feed_lines("audiences/staff.ics").has("STATUS:CANCELLED")
+    expect feed_lines("audiences/staff.ics").has("SUMMARY:Cancelled: School council")
+  })
+}
+
+test "build reports an unmatched exception outside its dates, and still writes" with scenarios {
+  with_tool(() => {
+    write_file("plan", choir_with(" cancel 2030-01-01"))
+    stderr = "plan:8: choir has no meeting to cancel on 2030-01-01: "
+      + "the pattern doesn't give that date\n"
+    expect build("plan") == CommandResult { exit_code: 1, stderr }
+    expect written("audiences/singers.ics").count("BEGIN:VEVENT") == 52
+  })
+}
+
+test "bad input writes nothing" with scenarios {
+  with_tool(() => {
+    expect build("school", to: "2028-01-01") == CommandResult {
+      exit_code: 2,
+      stderr: "calfeeds: london only covers 2027-01-01 to 2027-12-31\n",
+    }
+
+    expect build("school", "2026-12-31").exit_code == 2
+    expect build("school", "2027-02-01", "2027-01-01").stderr.contains("--to is before --from")
+    expect build("london").exit_code == 2
+    expect read_file("site/audiences/staff.ics") is none
+  })
+}
+
+test "a folder that can't be written exits with 3" with scenarios {
+  with_tool(() => {
+    write_file("site", "a file is in the way")
+    expect build("school").exit_code == 3
+  })
+}
+
+test "the feed of someone who has left the plan is reported, and not removed" with scenarios {
+  with_tool(() => {
+    write_file("plan", choir_with("person bo: Bo\n in singers"))
+    expect build("plan") == CommandResult {}
+    write_file("plan", choir_with(""))
+    expect build("plan") == CommandResult {
+      exit_code: 1,
+      stderr: "calfeeds: site/people/bo.ics is for nobody in the plan\n",
+    }
+
+    expect written("people/bo.ics").contains("Bo")
+  })
+}

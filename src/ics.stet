@@ -1,0 +1,83 @@
+// Writes a feed in the iCalendar format (RFC 5545).
+//
+// Each meeting is an event of its own, in UTC, so no calendar app has to expand a pattern or know
+// the organization's clock changes.
+import zone
+import ./clock_table { Instant }
+import ./occurrence { Occurrence }
+
+const max_line_bytes = 75
+
+// A calendar has to hold at least one component, so one with no events gets this.
+const placeholder = [
+  "BEGIN:VTIMEZONE",
+  "TZID:UTC",
+  "BEGIN:STANDARD",
+  "DTSTART:19700101T000000",
+  "TZOFFSETFROM:+0000",
+  "TZOFFSETTO:+0000",
+  "END:STANDARD",
+  "END:VTIMEZONE",
+]
+
+pub fn feed(title: Str, occurrences: [Occurrence], now: Moment) -> Text {
+  var out = ""
+  add_line(edit out, "BEGIN:VCALENDAR")
+  add_line(edit out, "VERSION:2.0")
+  add_line(edit out, "PRODID:-//calfeeds//EN")
+  add_line(edit out, "METHOD:PUBLISH")
+  add_line(edit out, "X-WR-CALNAME:{escape(title)}")
+
+  stamp = moment_text(now)
+  for meeting in occurrences { add_event(edit out, meeting, stamp) }
+  if occurrences.is_empty() {
+    for line in placeholder { add_line(edit out, line) }
+  }
+
+  add_line(edit out, "END:VCALENDAR")
+  out
+}
+
+fn add_event(edit out: Text, meeting: Occurrence, stamp: Str) {
+  // Some apps ignore STATUS, so the title says it too.
+  (status, prefix) = if meeting.status is :cancelled {
+    ("CANCELLED", "Cancelled: ")
+  } else {
+    ("CONFIRMED", "")
+  }
+
+  add_line(edit out, "BEGIN:VEVENT")
+  add_line(edit out, "UID:{meeting.id}")
+  add_line(edit out, "DTSTAMP:{stamp}")
+  add_line(edit out, "DTSTART:{instant_text(meeting.times.start)}")
+  add_line(edit out, "DTEND:{instant_text(meeting.times.end)}")
+  add_line(edit out, "SUMMARY:{prefix}{escape(meeting.title)}")
+  if not meeting.place.is_empty() { add_line(edit out, "LOCATION:{escape(meeting.place)}") }
+  add_line(edit out, "DESCRIPTION:{escape(meeting.about.sentence)}")
+  add_line(edit out, "STATUS:{status}")
+  add_line(edit out, "END:VEVENT")
+}
+
+fn moment_text(moment: Moment) -> Text { zone.format("%Y%m%dT%H%M%SZ", moment) }
+
+fn instant_text(instant: Instant) -> Text { moment_text(Moment.from_seconds(instant * 60)) }
+
+// Line breaks would need escaping too, but a plan's text can't hold any.
+fn escape(text: Str) -> Text {
+  text.replace(`\`, `\\`).replace(";", `\;`).replace(",", `\,`)
+}
+
+// A long line is folded between two characters, and goes on after a space.
+fn add_line(edit out: Text, line: Str) {
+  var rest = line, room = max_line_bytes
+  while rest.size > room {
+    piece = rest.first_bytes(room)
+    out.add(piece)
+    out.add("\r\n ")
+    rest = rest[piece.size..]
+    room = max_line_bytes - 1
+  }
+
+  out.add(rest)
+  out.add("\r\n")
+}

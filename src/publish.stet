@@ -1,0 +1,32 @@
+// Writes each reader's files into the output folder.
+import io
+import system { Path }
+import ./ics
+import ./plan { Plan, ReaderKind }
+import ./schedule { Schedule }
+
+// Each file is replaced whole, so a web server never hands out half of a feed.
+pub fn write_files(out: Path, plan: Plan, schedule: Schedule, now: Moment) {
+  for kind in ReaderKind.all { io.make_folders("{out}/{kind.folder}") }
+
+  for reader in plan.readers {
+    folder: Path = "{out}/{reader.kind.folder}"
+    title = "{plan.title}: {reader.title}"
+    occurrences = schedule.for_reader(reader)
+    io.save("{folder}/{reader.name}.ics", ics.feed(title, occurrences, now))
+  }
+}
+
+// Lists the files of readers who are no longer in the plan, which would otherwise go stale unseen.
+pub fn leftovers(out: Path, plan: Plan) -> List<Text> {
+  current = Set.of(plan.readers.map(reader => (reader.kind, reader.name)))
+  var found = List<Text>()
+  for kind in ReaderKind.all {
+    for file in io.list_names("{out}/{kind.folder}") {
+      (name, some("ics")) = file.cut_last('.') else continue
+      if not current.has((kind, name)) { found.push("{kind.folder}/{file}") }
+    }
+  }
+
+  found
+}
