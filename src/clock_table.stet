@@ -37,6 +37,10 @@ pub fn ClockTable.offset_at(self, instant: Instant) -> Int {
   @changes.last_where(change => change.instant() <= instant)?.after else @first_offset
 }
 
+pub fn ClockTable.minute_at(self, instant: Instant) -> Minute {
+  (instant + @offset_at(instant)).floor_mod(minutes_per_day)
+}
+
 // Returns the first instant at which the clock shows `wanted`, or none if it jumps over it.
 pub fn ClockTable.first_showing(self, wanted: Reading) -> Instant? {
   claim if result is some(found) { found + @offset_at(found) == wanted }

@@ -126,9 +126,19 @@ test "the feed of someone who has left the plan is reported, and not removed" wi
     write_file("plan", choir_with(""))
     expect build("plan") == CommandResult {
       exit_code: 1,
-      stderr: "calfeeds: site/people/bo.ics is for nobody in the plan\n",
+      stderr: "calfeeds: site/people/bo.html is for nobody in the plan\n"
+        + "calfeeds: site/people/bo.ics is for nobody in the plan\n",
     }
 
     expect written("people/bo.ics").contains("Bo")
+  })
+}
+
+test "each reader gets a grid of their own meetings" with scenarios {
+  with_tool(() => {
+    expect build("school", to: "2027-01-31") == CommandResult {}
+    expect written("audiences/staff.html").count("08:15–08:30 Staff briefing") == 7
+    expect not written("audiences/parents.html").contains("briefing")
+    expect written("people/ann.html").count("19:00–20:30 School council") == 1
   })
 }

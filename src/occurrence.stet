@@ -1,7 +1,7 @@
 // One dated meeting, with everything that a feed or a grid shows of it.
 import time { Date }
 import ./clock_table { ClockTable, Instant, Reading }
-import ./dates { minutes_per_day }
+import ./dates { Minute, minutes_per_day }
 import ./identity { Identity }
 import ./series { Hours, Series }
 
@@ -16,6 +16,8 @@ pub data Occurrence {
   status: Status,
   date: Date,
   times: Times,
+  local_start: Minute,
+  local_end: Minute,
   title: Text,
   place: Text,
   audiences: List<Text>,
@@ -34,6 +36,7 @@ pub fn Occurrence.new(
   clock: ClockTable,
 ) -> Occurrence {
   move = series.move_of(planned)
+  times = Times.on(date, hours_of(series, planned), clock)
   Occurrence {
     id: identifier(calendar, series.name, Identity.of(series.pattern, planned)),
     about,
@@ -45,7 +48,9 @@ pub fn Occurrence.new(
       :as_planned
     },
     date,
-    times: Times.on(date, hours_of(series, planned), clock),
+    times,
+    local_start: clock.minute_at(times.start),
+    local_end: clock.minute_at(times.end),
     title: series.title.on(planned),
     place: move?.place else series.place.on(planned),
     audiences: series.audiences.on(planned),

@@ -1,6 +1,7 @@
 // Writes each reader's files into the output folder.
 import io
 import system { Path }
+import ./grid
 import ./ics
 import ./plan { Plan, ReaderKind }
 import ./schedule { Schedule }
@@ -14,6 +15,7 @@ pub fn write_files(out: Path, plan: Plan, schedule: Schedule, now: Moment) {
     title = "{plan.title}: {reader.title}"
     occurrences = schedule.for_reader(reader)
     io.save("{folder}/{reader.name}.ics", ics.feed(title, occurrences, now))
+    io.save("{folder}/{reader.name}.html", grid.page(title, occurrences, schedule.window).text())
   }
 }
 
@@ -23,7 +25,7 @@ pub fn leftovers(out: Path, plan: Plan) -> List<Text> {
   var found = List<Text>()
   for kind in ReaderKind.all {
     for file in io.list_names("{out}/{kind.folder}") {
-      (name, some("ics")) = file.cut_last('.') else continue
+      (name, some("ics" | "html")) = file.cut_last('.') else continue
       if not current.has((kind, name)) { found.push("{kind.folder}/{file}") }
     }
   }

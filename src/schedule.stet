@@ -8,6 +8,7 @@ import ./series { Series }
 import ./source { Mistake }
 
 pub type Schedule {
+  pub readonly window: Span,
   pub readonly occurrences: List<Occurrence>,
   pub readonly warnings: List<Mistake>,
 }
@@ -42,7 +43,7 @@ pub fn Schedule.expand(plan: Plan, clock: ClockTable, window: Span) -> Schedule 
 
   occurrences.sort_by(meeting => (meeting.times.start, meeting.id[..]))
   check_ids(occurrences)
-  Schedule { occurrences, warnings }
+  Schedule { window, occurrences, warnings }
 }
 
 fn blame(series: Series, message: Str) -> Mistake {

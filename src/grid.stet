@@ -1,0 +1,77 @@
+// Draws a reader's meetings as a web page that prints one month to a sheet.
+import markup
+import time { Date, YearMonth }
+import ./dates { Span, minute_text }
+import ./occurrence { Occurrence }
+import ./pattern { Weekday }
+
+const style: Html = embed "grid_style.html"
+
+pub fn page(title: Str, occurrences: [Occurrence], window: Span) -> Html {
+  by_date = occurrences.group_by(meeting => meeting.date)
+  months = window.first.year_month().through(window.last.year_month())
+  sheets = months.map(month => sheet(title, month, by_date, window))
+  """
+    <!doctype html>
+    <html lang="en">
+    <meta charset="utf-8">
+    <title>{title}</title>
+    {style}{sheets}</html>
+
+    """
+}
+
+fn sheet(title: Str, month: YearMonth, by_date: Map<Date, List<Occurrence>>, window: Span) -> Html {
+  blank: Html = "<td class='outside'></td>"
+  var cells = List.filled(month.first_day().weekday() - 1, blank), legend = Map<Text, Html>()
+  for date in month.first_day().through(month.last_day()) {
+    var entries = List<Html>()
+    if by_date.get(date) is some(meetings) {
+      for meeting in meetings {
+        entries.push(entry(meeting))
+        _ = legend.get_or_insert_by(meeting.about.name, () => legend_entry(meeting))
+      }
+    }
+
+    // A day that wasn't published is shaded, so that it doesn't look free.
+    cells.push(
+      if window.has(date) {
+        "<td><b>{date.day}</b>{entries}</td>"
+      } else {
+        "<td class='outside'>{date.day}</td>"
+      }
+    )
+  }
+
+  cells.grow_to(cells.size.round_up(7), blank)
+  headings = Weekday.all.map(heading)
+  weeks = cells.chunks(7).map(week)
+  """
+    <section>
+    <header><h1>{time.month_names[month.month - 1]} {month.year}</h1><p>{title}</p></header>
+    <table>
+    <thead><tr>{headings}</tr></thead>
+    {weeks}</table>
+    <ul>{legend.values()}</ul>
+    </section>
+
+    """
+}
+
+fn heading(weekday: Weekday) -> Html { "<th>{weekday.title}</th>" }
+
+fn week(cells: [Html]) -> Html { "<tr>{cells.list()}</tr>\n" }
+
+fn entry(meeting: Occurrence) -> Html {
+  hours = "{minute_text(meeting.local_start)}–{minute_text(meeting.local_end)}"
+  place: Html = if meeting.place.is_empty() { "" } else { "<small>{meeting.place}</small>" }
+  match meeting.status {
+    :as_planned => "<p>{hours} {meeting.title}{place}</p>"
+    :moved => "<p>{hours} {meeting.title} <i>(moved)</i>{place}</p>"
+    :cancelled => "<p><s>{hours} {meeting.title}</s> <i>(cancelled)</i></p>"
+  }
+}
+
+fn legend_entry(meeting: Occurrence) -> Html {
+  "<li><b>{meeting.title}:</b> {meeting.about.sentence}</li>"
+}
