@@ -1,3 +1,4 @@
+import zone
 import ./helpers { day, london }
 
 fn in_utc(text: Str, date: Str, minute: Str) -> Text {
@@ -47,3 +48,35 @@ test "a mistake in the table names its line" {
 }
 
 expect ClockTable.read("") fails Mistake { line: 1, .. }
+
+type Quarters = Int where -48 <= it <= 56
+type Changes = List<(Minute, Quarters)> where it.size <= 4
+
+fn offset_text(minutes: Int) -> Text {
+  "{if minutes < 0 { "-" } else { "+" }}{dates.minute_text(minutes.abs())}"
+}
+
+test "any table agrees with the zone library" (first: Quarters, changes: Changes) {
+  var text = "starts 2027-01-01 at {offset_text(first * 15)}\n", before = Int(first) * 15
+  var theirs = List<(Moment, zone.Offset)>()
+  for at, (minute, quarters) in changes {
+    date = day("2027-01-01").with_day(3 + 4 * at)
+    text += "change {date} {dates.minute_text(minute)} to {offset_text(quarters * 15)}\n"
+    moment = date.start_of_day() + 1m * (minute - before)
+    theirs.push((moment, zone.Offset { seconds: quarters * 900, name: "" }))
+    before = quarters * 15
+  }
+
+  ours = ClockTable.read(text + "ends 2027-01-31")
+  reference = zone.Zone.from_changes(zone.Offset { seconds: first * 900, name: "" }, theirs)
+  for date in day("2027-01-01").through(day("2027-01-18")) {
+    for minute in 0..minutes_per_day by 30 {
+      wall = zone.LocalTime { date, time: time.TimeOfDay.from_ms_since_midnight(minute * 60_000) }
+      expected = match reference.to_moment(wall) {
+        :unique(moment) | :ambiguous(moment, _) | :skipped(_, moment) => moment
+      }
+
+      expect ours.instant_of(reading(date, minute)) * 60 == expected.seconds()
+    }
+  }
+}

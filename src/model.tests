@@ -1,0 +1,215 @@
+// Compares the feeds of generated plans with a slow model, which shares no code with the program.
+import time { Date }
+import ./clock_table { ClockTable }
+import ./dates { Span }
+import ./helpers { day, london }
+import ./ics
+import ./plan_file
+import ./schedule { Schedule }
+import ./warnings
+
+// A day counted from Monday 1 March 2027. The clocks go forward on day 27.
+type Day = Int where 0 <= it <= 69
+type Weekday = Int where 0 <= it <= 6
+type Interval = Int where 1 <= it <= 3
+type Nth = Int where 0 <= it <= 4
+type Hour = Int where 2 <= it <= 22
+
+type Rule = weekly(Weekday, Interval) | nth(Nth, Weekday) | last(Weekday)
+type Audiences = red | blue | both
+
+// An exception names a day outright, or picks one of the days that the patterns give.
+type Pick = exactly(Day) | due(Day)
+
+type Edit =
+  | cancel(Pick)
+  | move(Pick, Day, Hour?)
+  | rest(Day, Day)
+  | at(Day, Hour)
+  | give(Day, Audiences)
+
+data World { rule: Rule, new_rule: (Day, Rule)?, term: (Day, Day)?, edits: List<Edit> }
+data Event { start: Text, id: Text, is_cancelled: Bool }
+
+const weekdays = ["Monday", "Tuesday", "Wednesday", "Thursday", "Friday", "Saturday", "Sunday"]
+const ordinals = ["first", "second", "third", "fourth", "fifth"]
+
+fn date(days: Int) -> Date { day("2027-03-01").plus_days(days) else panic("it's in 2027") }
+
+fn Rule.phrase(self) -> Text {
+  match self {
+    :weekly(weekday, weeks) => "{weekdays[weekday]} every {weeks} weeks"
+    :nth(nth, weekday) => "{ordinals[nth]} {weekdays[weekday]} monthly"
+    :last(weekday) => "last {weekdays[weekday]} monthly"
+  }
+}
+
+// Finds the days as a person would, by stepping along a wall calendar.
+fn Rule.days(self, from: Int) -> List<Int> {
+  var found = List<Int>()
+  match self {
+    :weekly(weekday, weeks) => {
+      var next = from
+      while next % 7 != weekday { next += 1 }
+      while next < 92 {
+        found.push(next)
+        next += 7 * weeks
+      }
+    }
+    :nth(nth, weekday) =>
+      found = columns(weekday).filter_map(column => column.get(nth).map(n => Int(n)))
+    :last(weekday) => found = columns(weekday).map(column => column[column.size - 1])
+  }
+
+  found.filter(each => each >= from)
+}
+
+// The days with this weekday in each of March, April and May.
+fn columns(weekday: Int) -> List<List<Int>> {
+  List.filled_by(92, n => n).filter(n => n % 7 == weekday).group_by(n => date(n).month).values()
+}
+
+fn World.due_days(self) -> List<Int> {
+  (from, rule) = @new_rule else return @rule.days(0)
+  @rule.days(0).filter(each => each <= from) + rule.days(from + 1)
+}
+
+fn World.picked(self, pick: Pick) -> Int {
+  due = @due_days()
+  match pick {
+    :exactly(n) => n
+    :due(n) => if due.is_empty() { n } else { due[n % due.size] }
+  }
+}
+
+// Two edits with the same subject would be refused, so only the first of them is kept.
+fn World.subject(self, change: Edit) -> Text {
+  match change {
+    :cancel(pick) | :move(pick, _, _) => "meeting {@picked(pick)}"
+    :rest(a, b) => "rest {a} {b}"
+    :at(from, _) => "at {from}"
+    :give(from, _) => "give {from}"
+  }
+}
+
+fn between(a: Int, b: Int) -> Text { "{date(min(a, b))} to {date(max(a, b))}" }
+fn is_between(n: Int, a: Int, b: Int) -> Bool { a <= n <= b or b <= n <= a }
+fn hours(hour: Int) -> Text { "{hour.zero_pad(2)}:00 to {hour.zero_pad(2)}:45" }
+
+fn World.text(self) -> Text {
+  var top = "calendar c: C\naudience red: R\naudience blue: B\nperson pat: P\n in red, blue\n"
+  var series = "series s: S\n for red, blue\n starts 2027-03-01\n at {hours(19)}\n"
+  series += " meets {@rule.phrase()}\n"
+  if @new_rule is some((from, rule)) { series += " from {date(from + 1)} meets {rule.phrase()}\n" }
+  if @term is some((a, b)) {
+    top += "term t: T\n dates {between(a, b)}\n"
+    series += " during term\n"
+  }
+
+  for change in @edits {
+    match change {
+      :cancel(pick) => series += " cancel {date(@picked(pick))}\n"
+      :move(pick, to, hour) => {
+        series += " move {date(@picked(pick))} to {date(to)}"
+        series += if hour is some(given) { " at {hours(given)}\n" } else { "\n" }
+      }
+      :rest(a, b) => top += "break b{a}-{b}: B\n dates {between(a, b)}\n"
+      :at(from, hour) => series += " from {date(from + 1)} at {hours(hour)}\n"
+      :give(from, who) => {
+        series += " from {date(from + 1)} for {if who is :both { "red, blue" } else { who.name }}\n"
+      }
+    }
+  }
+
+  top + series
+}
+
+// `hour` is local, and `audiences` are those whose feeds it's in.
+data Meeting { planned: Int, day: Int, hour: Int, audiences: Audiences, is_cancelled: Bool }
+
+fn World.meeting(self, planned: Int) -> Meeting? {
+  if @term is some((a, b)) and not is_between(planned, a, b) { return none }
+
+  var meeting = Meeting { planned, day: planned, hour: 19, audiences: :both, is_cancelled: false }
+  for earlier in 0..planned {
+    for change in @edits {
+      if change is :at(from, hour) and from == earlier { meeting.hour = hour }
+      if change is :give(from, who) and from == earlier { meeting.audiences = who }
+    }
+  }
+
+  for change in @edits {
+    if change is :cancel(pick) and @picked(pick) == planned { meeting.is_cancelled = true }
+    if change is :move(pick, to, hour) and @picked(pick) == planned {
+      return Meeting { ..meeting, day: to, hour: hour else meeting.hour }
+    }
+  }
+
+  if @edits.any(change => change is :rest(a, b) and is_between(planned, a, b)) { return none }
+  meeting
+}
+
+fn Meeting.event(self, id: Str) -> Event {
+  utc_hour = if @day >= 27 { @hour - 1 } else { @hour }
+  start = "{date(@day)}T{utc_hour.zero_pad(2)}0000Z".replace("-", "")
+  Event { start, id, is_cancelled: @is_cancelled }
+}
+
+// Runs the real code, and reads the events back out of the feeds of red, blue and pat.
+fn real_feeds(text: Str, first: Int, last: Int) -> List<List<Event>> {
+  plan = plan_file.read(text)
+  window = Span { first: date(first), last: date(last) }
+  schedule = Schedule.expand(plan, ClockTable.read(london), window)
+  plan.readers.map(reader => {
+    feed = ics.feed("", schedule.for_reader(reader), Moment.epoch())
+    feed.split_text("BEGIN:VEVENT").list()[1..].map(event => Event {
+      start: property(event, "DTSTART:"),
+      id: property(event, "UID:"),
+      is_cancelled: property(event, "STATUS:") == "CANCELLED",
+    })
+  })
+}
+
+fn property(event: Str, name: Str) -> Text {
+  event.lines().filter_map(line => line.strip_prefix(name)).join("|")
+}
+
+test "feeds and reports match the model, and no edit changes an identifier" (
+  drawn: World,
+  window: (Day, Day)?,
+) {
+  var world = World { ..drawn, edits: [] }
+  for change in drawn.edits.first_items(12) {
+    if not world.edits.any(kept => drawn.subject(kept) == drawn.subject(change)) {
+      world.edits.push(change)
+    }
+  }
+
+  // Each meeting has to have the identifier that it had before there were any edits.
+  unedited = real_feeds(World { ..world, term: none, edits: [] }.text(), 0, 91)[0]
+  due = world.due_days()
+  expect unedited.size == due.size
+
+  (a, b) = window else (0, 69)
+  for reader, feed in real_feeds(world.text(), min(a, b), max(a, b)) {
+    var expected = List<Event>()
+    for at, planned in due {
+      meeting = world.meeting(planned) else continue
+      is_theirs = reader == 2 or meeting.audiences is :both or Int(meeting.audiences) == reader
+      if is_theirs and is_between(meeting.day, a, b) {
+        expected.push(meeting.event(unedited[at].id))
+      }
+    }
+
+    expect feed == expected.sorted_by(event => (event.start[..], event.id[..]))
+  }
+
+  reports = plan_file.read(world.text()).series.flat_map(warnings.of_series)
+  for change in world.edits {
+    if change is :cancel(pick) | :move(pick, _, _) {
+      planned = world.picked(pick)
+      is_reported = reports.any(report => report.message.contains(" on {date(planned)}:"))
+      expect is_reported == (not due.has(planned) or world.meeting(planned) is none)
+    }
+  }
+}
