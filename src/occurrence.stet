@@ -35,6 +35,9 @@ pub fn Occurrence.new(
   date: Date,
   clock: ClockTable,
 ) -> Occurrence {
+  // Nothing else goes into the identifier, so no other edit can change it.
+  claim result.id == identifier(calendar, series.name, Identity.of(series.pattern, planned))
+
   move = series.move_of(planned)
   times = Times.on(date, hours_of(series, planned), clock)
   Occurrence {
