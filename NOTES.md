@@ -3,6 +3,10 @@
 ## Open questions
 SPEC.md is a brief. These are the choices that its owner is likeliest to want changed.
 
+- **Should identifiers survive rewriting a pattern in place?** Nothing is saved between runs, so
+  they can't always. They survive a `from DATE meets …` line that's added after the others. If a
+  `meets` line is rewritten or removed, or one is put before another, a meeting from there on may
+  get another identifier. Covering that too would take a saved record of earlier runs.
 - **Does "every other week" start again each term?** It doesn't. It counts calendar weeks, through
   breaks and holidays, so that editing a term or a break never shifts other meetings. To start it
   again, write `from DATE meets …`.
@@ -22,3 +26,26 @@ SPEC.md is a brief. These are the choices that its owner is likeliest to want ch
 5. My feed has every meeting of my audiences, once each, and nobody else's.
 6. Nothing meets in a break or out of term, unless I moved it there.
 7. A change from a given date leaves the meetings before that date alone.
+
+## Other rules that a user would notice
+- Weeks begin on Monday. "Every other" and "every N" count from the first date that fits, on or
+  after `starts` or `from`, even if that's in a break or out of term. N is at most 99.
+- A month that has no 31st or no fifth Friday has no meeting.
+- A meeting can be moved out of a break or into one. Cancelling one in a break is reported, since
+  there's nothing to cancel, and so is moving one from a date that's out of term.
+- A meeting is always named by the date that the pattern now gives it, even once it's moved. Two
+  exceptions for one meeting are refused, as are two changes to one detail from the same date.
+- Exceptions and changes are matched against the series' whole life, whatever dates are published.
+  A series that never meets is reported too. A break that hits no meeting isn't.
+- A meeting belongs to the local date on which it starts, for breaks, terms and the published dates.
+- A time that the clock shows twice means the first. A start that the clock skips is late by the
+  size of the jump, keeps its length, and is reported by `build`.
+- A meeting that ends on the day after the clock table does is refused. The table's years are from
+  0001 to 9998.
+- A series' sentence is in each of its events, and below each month in which it's listed. It counts
+  cancellations and moves without giving their dates.
+- Feeds are for subscribing to. Their times are in UTC, DTSTAMP is the time of the run, and there's
+  no SEQUENCE.
+- Nothing is ever deleted from the output folder. A feed or a grid for someone who is no longer in
+  the plan is reported.
+- Only the first mistake in an input file is given.
