@@ -58,6 +58,7 @@ pub fn ClockTable.first_showing(self, wanted: Reading) -> Instant? {
     if @offset_at(instant) == offset and instant <= (first else instant) { first = instant }
   }
 
+  // The loop tried every offset that an instant can have, so it missed none.
   prove every instant: Instant { @offsets.has(@offset_at(instant)) }
   first
 }

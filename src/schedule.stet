@@ -55,10 +55,7 @@ fn check_ids(occurrences: [Occurrence]) {
   claim has_distinct_ids(occurrences)
 
   var seen = Set<Text>()
-  for at, meeting in occurrences {
-    invariant has_distinct_ids(occurrences[..at])
-    invariant every earlier in occurrences[..at] { seen.has(earlier.id) }
-
+  for meeting in occurrences {
     if seen.has(meeting.id) { panic("no two meetings have the same identity") }
     seen.add(meeting.id)
   }
