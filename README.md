@@ -93,16 +93,19 @@ gives its meetings new identifiers, but you can always change a title.
 Proved, for every input:
 - When a series is expanded, a moved meeting is listed under its new date alone. No other meeting is
   lost unless it's in a break, and none is listed in a break, out of term or after the end unless it
-  was moved there. Which dates a pattern gives is only tested.
+  was moved there. That a series plans every date that its pattern, terms and end allow, and which
+  dates a pattern gives, are only tested.
 - An identifier is worked out from just the two names, the series' patterns and the date that they
   gave the meeting. That it follows a meeting through a change of pattern is only tested.
 - A local start time becomes the first instant at which the clock shows it, if the clock ever does.
   Looking up the offset for an instant, end times and skipped times are only tested.
-- A cancellation or a move is picked out for a report if, and only if, it has no meeting to act on.
+- A cancellation or a move is picked out for a report if, and only if, the expansion has no meeting
+  for it. Printing the report is only tested.
 - A reader's share of the meetings has all of their audiences' and no others, and no identifier twice.
 - The place, hours or other detail for a date are those of the latest change on or before that date.
 
-Checked on every run: no two meetings have the same identifier.
+Checked on every run: no two meetings have the same identifier. The proof about a reader's share
+rests on that check.
 
 Only tested: reading the two files, the sentences, the other reports, and the text of the feeds and
 the grids. Generated plans are compared with a slow model from the plan's text to the feed's.
