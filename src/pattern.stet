@@ -32,6 +32,52 @@ pub data Pattern {
   anchor: Date,  // The first date that it gives. Its weeks or months are counted from here.
 }
 
+// What a pattern means, as you'd read it off a wall calendar. It shares no code with `gives`.
+pub spec fn falls_on(pattern: Pattern, date: Date) -> Bool {
+  anchor = pattern.anchor
+  elapsed = if pattern.days is :of_week(_) {
+    (monday_of(date) - monday_of(anchor)) / 7
+  } else {
+    (date.year - anchor.year) * 12 + date.month - anchor.month
+  }
+
+  pattern.starts <= date
+    and is_one_of(pattern.days, date)
+    and elapsed.floor_mod(pattern.interval) == 0
+}
+
+spec fn monday_of(date: Date) -> Int { time.epoch_day(date) + 1 - time.weekday_of(date) }
+
+spec fn is_one_of(days: Days, date: Date) -> Bool {
+  match days {
+    :of_week(weekdays) => any weekday in weekdays { is_weekday(weekday, date) }
+    :weekdays_of_month(ordinals, weekday) => {
+      is_weekday(weekday, date) and any ordinal in ordinals { is_nth(ordinal, date) }
+    }
+    :day_of_month(day) => date.day == day
+    :last_of_month => days_left_in_month(date) == 0
+  }
+}
+
+spec fn is_weekday(weekday: Weekday, date: Date) -> Bool {
+  time.weekday_of(date) == Int(weekday) + 1
+}
+
+spec fn is_nth(ordinal: Ordinal, date: Date) -> Bool {
+  match ordinal {
+    :first => date.day <= 7
+    :second => 8 <= date.day <= 14
+    :third => 15 <= date.day <= 21
+    :fourth => 22 <= date.day <= 28
+    :fifth => 29 <= date.day
+    :last => days_left_in_month(date) < 7
+  }
+}
+
+spec fn days_left_in_month(date: Date) -> Int {
+  time.month_length(date.year, date.month) - date.day
+}
+
 // Whether `date` is the first, second or other such weekday of its month.
 fn Ordinal.fits(self, date: Date) -> Bool {
   match self {
@@ -41,6 +87,8 @@ fn Ordinal.fits(self, date: Date) -> Bool {
 }
 
 fn Days.picks(self, date: Date) -> Bool {
+  claim result == is_one_of(self, date)
+
   match self {
     :of_week(weekdays) => weekdays.any(weekday => weekday.number == date.weekday())
     :weekdays_of_month(ordinals, weekday) => {
@@ -64,6 +112,8 @@ fn Pattern.periods_until(self, date: Date) -> Int {
 }
 
 pub fn Pattern.gives(self, date: Date) -> Bool {
+  claim result == falls_on(self, date)
+
   date >= @starts and @days.picks(date) and @periods_until(date).floor_mod(@interval) == 0
 }
 
@@ -85,6 +135,14 @@ fn Pattern.cycle_number(self, date: Date) -> Int { @periods_until(date).floor_di
 
 // Reads a pattern that applies from `starts` on.
 pub fn Pattern.read(phrase: Str, starts: Date) -> Pattern {
+  // Its weeks or months are counted from the first date that fits, on or after `starts`.
+  claim if succeeds { result.starts == starts and falls_on(result, result.anchor) }
+  claim if succeeds {
+    every date: Date {
+      if starts <= date < result.anchor { not is_one_of(result.days, date) }
+    }
+  }
+
   words = source.list_words(phrase.lower_ascii()).filter(word => word != "the")
   (days, interval) = read_words(words.map(word => word[..])) else fail bad_phrase(
     "'{phrase}' isn't a pattern such as 'every other Tuesday' or 'last Thursday monthly'"

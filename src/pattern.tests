@@ -49,6 +49,8 @@ test "other phrases are refused" {
     "last Thursday weekly",
     "day 32 monthly",
     "Monday every 0 weeks",
+    "Monday every 100 weeks",
+    "Monday weekly monthly",
     "every Monday Funday",
     "sixth Monday monthly",
   )
@@ -56,3 +58,28 @@ test "other phrases are refused" {
 }
 
 expect Pattern.read("every Monday", day("9999-12-31")) fails source.BadPhrase { .. }
+
+// The claims say which dates a Pattern gives, so all that's left to test is which one a phrase is.
+test "every day of the week or month is read as itself, at any interval" {
+  (interval, weeks, months) = each(
+    (1, "weekly", "monthly"),
+    (2, "every other week", "every other month"),
+    (99, "every 99 weeks", "every 99 months"),
+  )
+
+  var cases: List<(Text, Days)> = [("last day {months}", :last_of_month)]
+  for number in 1..=31 { cases.push(("day {number} {months}", :day_of_month(number))) }
+  for weekday in Weekday.all {
+    cases.push(("{weekday.title} {weeks}", :of_week([weekday])))
+    for ordinal in Ordinal.all {
+      cases.push(
+        ("{ordinal.name} {weekday.title} {months}", :weekdays_of_month([ordinal], weekday))
+      )
+    }
+  }
+
+  for (phrase, days) in cases {
+    pattern = Pattern.read(phrase, day("2027-01-01"))
+    expect pattern.days == days and pattern.interval == interval
+  }
+}
