@@ -30,6 +30,25 @@ pub data Series {
   exceptions: Map<Date, Exception> = Map(),  // By planned date.
 }
 
+// Whether the pattern, the terms and the end all allow a meeting on this date.
+pub spec fn is_due(series: Series, date: Date) -> Bool {
+  pattern.falls_on(series.pattern.on(date), date)
+    and (series.terms.is_empty() or is_during(series.terms, date))
+    and (if series.ends is some(last) { date <= last })
+}
+
+pub spec fn is_during(periods: [Period], date: Date) -> Bool {
+  any period in periods { period.span.first <= date <= period.span.last }
+}
+
+// The date on which the plan's author would look for the meeting that's known as `planned`, or
+// none if there's no such meeting. The claims about schedules and reports all start from this.
+pub spec fn meeting_date(series: Series, planned: Date) -> Date? {
+  if not is_due(series, planned) { return none }
+  if series.exceptions.get(planned)?.action is some(:move(move)) { return move.to }
+  if is_during(series.breaks, planned) { none } else { planned }
+}
+
 pub fn Series.is_in_term(self, date: Date) -> Bool {
   @terms.is_empty() or @terms.any(term => term.span.has(date))
 }
@@ -40,6 +59,8 @@ pub fn Series.break_on(self, date: Date) -> read Period? {
 
 // Whether a meeting is planned for this date, before breaks and exceptions have their say.
 pub fn Series.is_planned(self, date: Date) -> Bool {
+  claim result == is_due(self, date)
+
   date <= (@ends else date) and @pattern.on(date).gives(date) and @is_in_term(date)
 }
 
@@ -55,6 +76,8 @@ pub fn Series.is_cancelled(self, planned: Date) -> Bool {
 // The date under which the meeting that's planned for `planned` is listed, if it's listed at all.
 // A move outranks a break, at either end.
 pub fn Series.listed_date(self, planned: Date) -> Date? {
+  claim result == meeting_date(self, planned)
+
   if not @is_planned(planned) { return none }
   if @move_of(planned) is some(move) { return move.to }
   if @break_on(planned) is none { planned } else { none }
@@ -62,6 +85,15 @@ pub fn Series.listed_date(self, planned: Date) -> Date? {
 
 // Maps the planned date of each meeting that's listed in the window to the date it's listed under.
 pub fn Series.listings(self, window: Span) -> Map<Date, Date> {
+  // It has every meeting whose date is in the window, and nothing else.
+  claim every planned: Date {
+    if meeting_date(self, planned) is some(date) and window.first <= date <= window.last {
+      result.get(planned) == date
+    } else {
+      not result.has(planned)
+    }
+  }
+
   // A moved meeting is listed at its new date alone, however far it came.
   claim every planned: Date {
     if @is_planned(planned) and @exceptions.get(planned)?.action is some(:move(move)) {

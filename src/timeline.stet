@@ -10,6 +10,16 @@ pub fn Timeline.new(take first: T) -> Timeline<T> { Timeline { first, changes: [
 
 // Returns false, and adds nothing, if there's already a change on that date.
 pub fn Timeline.add(edit self, take change: Change<T>) -> Bool {
+  claim result == every other in old @changes { other.from != (old change).from }
+  claim identical(@first, old @first)
+  claim if result {
+    any at, added in @changes {
+      identical(added, old change) and identical(@changes.without(at), old @changes)
+    }
+  } else {
+    identical(@changes, old @changes)
+  }
+
   at = @changes.find_where(other => other.from >= change.from) else @changes.size
   if @changes.get(at)?.from == change.from { return false }
   @changes.insert(at, change)
