@@ -1,4 +1,6 @@
 // The supplied table of clock changes, which turns local times into instants.
+part proofs/clock_table
+
 import time { Date }
 import ./dates { Minute, Span, minutes_per_day }
 import ./source { Line, Mistake, bad_phrase }
@@ -23,6 +25,41 @@ pub type ClockTable {
 }
   claim @offsets.has(@first_offset)
   claim every change in @changes { @offsets.has(change.after) }
+  claim is_chain(@first_offset, @changes)
+
+// Each change starts from the offset that the last one left, and comes after all of the earlier
+// ones, both in UTC and on the local clock.
+spec fn is_chain(first_offset: Offset, changes: [Change]) -> Bool {
+  (every at, change in changes {
+    change.before == if at == 0 { first_offset } else { changes[at - 1].after }
+  })
+    and every i in 0..changes.size, j in 0..i {
+      changes[i].follows(changes[j]) and changes[j].instant() < changes[i].instant()
+    }
+}
+
+// What the local clock shows at `instant`.
+pub spec fn ClockTable.shows(self, instant: Instant) -> Int { instant + @offset_at(instant) }
+
+pub spec fn ClockTable.skips(self, wanted: Int) -> Bool {
+  every instant: Instant { @shows(instant) != wanted }
+}
+
+// Whether `instant` is what the local time `wanted` means. That's when the clock first shows it,
+// or if the clock jumps over it, when it would have shown it without that jump.
+pub spec fn ClockTable.means(self, wanted: Int, instant: Instant) -> Bool {
+  if @skips(wanted) {
+    any jump in @changes { jump.jumps_over(wanted) and instant == wanted - jump.before }
+  } else {
+    @shows(instant) == wanted and every other: Instant {
+      if @shows(other) == wanted { instant <= other }
+    }
+  }
+}
+
+spec fn Change.jumps_over(self, wanted: Int) -> Bool {
+  @reading <= wanted < @reading + @after - @before
+}
 
 pub fn reading(date: Date, minute: Minute) -> Reading {
   date.day_number() * minutes_per_day + minute
@@ -34,10 +71,24 @@ fn Change.instant(self) -> Instant { @reading - @before }
 fn Change.new_reading(self) -> Int { @instant() + @after }
 
 pub fn ClockTable.offset_at(self, instant: Instant) -> Int {
+  // An offset holds until the clock, still running on it, reaches the time of the next change.
+  claim if (if @changes.first() is some(next) { instant + @first_offset < next.reading }) {
+    result == @first_offset
+  }
+
+  claim every at, change in @changes {
+    if change.reading <= instant + change.before
+        and (if @changes.get(at + 1) is some(next) { instant + change.after < next.reading }) {
+      result == change.after
+    }
+  }
+
   @changes.last_where(change => change.instant() <= instant)?.after else @first_offset
 }
 
 pub fn ClockTable.minute_at(self, instant: Instant) -> Minute {
+  claim result == @shows(instant).floor_mod(1440)
+
   (instant + @offset_at(instant)).floor_mod(minutes_per_day)
 }
 
@@ -65,7 +116,11 @@ pub fn ClockTable.first_showing(self, wanted: Reading) -> Instant? {
 
 // As in RFC 5545, a time that the clock jumps over is read as if the clock hadn't changed yet.
 pub fn ClockTable.instant_of(self, wanted: Reading) -> Instant {
+  claim @means(wanted, result)
+  claim never panics
+
   @first_showing(wanted) else {
+    proof only_a_jump_skips(self, wanted)
     jump = @changes.last_where(change => change.reading <= wanted)
       else panic("only a change can skip a time")
     wanted - jump.before

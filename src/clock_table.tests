@@ -37,6 +37,7 @@ test "a mistake in the table names its line" {
   (good, bad, number) = each(
     ("starts", "begins", 1),
     ("at +00:00", "at 00:00", 1),
+    ("at +00:00", "+00:00", 1),
     ("2027-01-01", "0000-01-01", 1),
     ("2027-03-28", "2026-03-28", 2),
     ("to +01:00", "+01:00", 2),

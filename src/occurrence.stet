@@ -70,6 +70,16 @@ fn identifier(calendar: Str, series_name: Str, identity: Identity) -> Text {
   "{series_name}_{identity.date}{change}@{calendar}"
 }
 
+// Whether these are the times of a meeting on `date` at these local hours.
+pub spec fn Times.fit(self, date: Date, hours: Hours, clock: ClockTable) -> Bool {
+  midnight = time.epoch_day(date) * 1440
+  opens = midnight + hours.start
+  closes = midnight + hours.end + if hours.end < hours.start { 1440 } else { 0 }
+  @is_delayed == clock.skips(opens)
+    and clock.means(opens, @start)
+    and if @is_delayed { @end - @start == closes - opens } else { clock.means(closes, @end) }
+}
+
 fn Times.on(date: Date, hours: Hours, clock: ClockTable) -> Times {
   // It starts when the local clock shows its date and hour, if the clock ever does.
   spec wanted = date.day_number() * 1440 + hours.start
@@ -80,10 +90,18 @@ fn Times.on(date: Date, hours: Hours, clock: ClockTable) -> Times {
     }
   }
 
+  claim result.fit(date, hours, clock)
+
+  // No clock change makes a meeting end before it starts.
+  claim result.start < result.end
+
   opens = clock_table.reading(date, hours.start)
   length = (hours.end - hours.start).floor_mod(minutes_per_day)
   if clock.first_showing(opens) is some(start) {
-    return Times { start, end: clock.instant_of(Reading(opens + length)), is_delayed: false }
+    closes = Reading(opens + length)
+    end = clock.instant_of(closes)
+    proof clock_table.keeps_order(clock, opens, start, closes, end)
+    return Times { start, end, is_delayed: false }
   }
 
   // It keeps its length, since its usual end may now be earlier than its start.
