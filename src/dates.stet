@@ -9,7 +9,16 @@ pub data Span { first: Date, last: Date }
 
 pub fn Span.has(self, date: Date) -> Bool { @first <= date <= @last }
 
-pub fn Span.dates(self) -> List<Date> { @first.through(@last) }
+pub fn Span.dates(self) -> List<Date> {
+  claim every date: Date { result.has(date) == (@first <= date <= @last) }
+  claim are_distinct(result)
+
+  @first.through(@last)
+}
+
+pub spec fn are_distinct(dates: [Date]) -> Bool {
+  every i in 0..dates.size, j in 0..i { dates[i] != dates[j] }
+}
 
 // Splits all time from the first of `starts` into a span for each. They have to be in order.
 pub fn spans_from(starts: [Date]) -> List<Span> {

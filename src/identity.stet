@@ -5,7 +5,10 @@
 //
 // When a new pattern takes over, a date that both patterns give keeps its identity. The other dates
 // of each week or month pair up in order, so Thursday's meeting is still itself on Wednesday.
+part proofs/identity
+
 import time { Date }
+import ./dates { are_distinct }
 import ./pattern { Pattern }
 import ./timeline { Timeline }
 
@@ -16,15 +19,43 @@ pub data Identity {
   change: Int,
 }
 
+// Whether each later pattern starts on the date of its change, as it does in any plan that's read.
+pub spec fn is_aligned(timeline: Timeline<Pattern>) -> Bool {
+  every change in timeline.changes { change.value.starts == change.from }
+}
+
+pub spec fn plans(timeline: Timeline<Pattern>, date: Date) -> Bool {
+  pattern.falls_on(timeline.on(date), date)
+}
+
+// No two meetings in a series' whole life have the same identity.
+pub proof fn is_never_shared(timeline: Timeline<Pattern>, a: Date, b: Date) {
+  require is_aligned(timeline), plans(timeline, a), plans(timeline, b), a != b
+  claim identity_of(timeline, a) != identity_of(timeline, b)
+
+  in_force(timeline, a)
+  in_force(timeline, b)
+  differ(patterns_of(timeline), spell_of(timeline, a), a, spell_of(timeline, b), b)
+}
+
 pub fn Identity.of(timeline: Timeline<Pattern>, planned: Date) -> Identity {
+  claim result == identity_of(timeline, planned)
+
   patterns = [timeline.first] + timeline.changes.map(change => change.value)
   var at = timeline.changes.count(change => change.from <= planned), date = planned
   while at > 0 and predecessor(patterns[at - 1], patterns[at], date) is some(earlier) {
+    invariant 0 <= at < patterns.size
+    invariant origin_of(patterns, at, date)
+      == origin_of(patterns, spell_of(timeline, planned), planned)
+
     date = earlier
     at -= 1
   }
 
   for from in 0..at {
+    invariant every tried in 0..from { not holds_date(patterns, tried, at, date) }
+
+    proof lasts_in_slice(patterns, from, at, from, date)
     if patterns[from].gives(date) and survives(patterns[from..=at], date) {
       return Identity { date, change: at }
     }
@@ -35,8 +66,13 @@ pub fn Identity.of(timeline: Timeline<Pattern>, planned: Date) -> Identity {
 
 // Whether the first pattern's meeting on `planned` still exists once the others have taken over.
 fn survives(patterns: [Pattern], planned: Date) -> Bool {
+  claim result == lasts(patterns, 0, patterns.size - 1, planned)
+
   var date = planned
   for at in 1..patterns.size {
+    invariant lasts(patterns, at - 1, patterns.size - 1, date)
+      == lasts(patterns, 0, patterns.size - 1, planned)
+
     if date < patterns[at].starts { return true }
     date = successor(patterns[at - 1], patterns[at], date) else return false
   }
@@ -60,9 +96,22 @@ fn successor(earlier: Pattern, later: Pattern, date: Date) -> Date? {
 
 // The dates that the later pattern drops and those that it adds, in the cycle that `near` is in.
 fn differences(earlier: Pattern, later: Pattern, near: Date) -> (List<Date>, List<Date>) {
-  slower = if earlier.cycle_days() > later.cycle_days() { earlier } else { later }
-  dates = slower.cycle_around(near).dates().filter(date => date >= later.starts)
-  dropped = dates.filter(date => earlier.gives(date) and not later.gives(date))
-  added = dates.filter(date => later.gives(date) and not earlier.gives(date))
+  claim are_distinct(result.0) and are_distinct(result.1)
+  claim every date: Date {
+    is_near = slower(earlier, later).is_same_cycle(near, date) and later.starts <= date
+    result.0.has(date) == (is_near and earlier.gives(date) and not later.gives(date))
+      and result.1.has(date) == (is_near and later.gives(date) and not earlier.gives(date))
+  }
+
+  claim never panics
+  claim terminates
+
+  cycle = slower(earlier, later).cycle_around(near).dates().filter(date => date >= later.starts)
+  dropped = cycle.filter(date => earlier.gives(date) and not later.gives(date))
+  added = cycle.filter(date => later.gives(date) and not earlier.gives(date))
   (dropped, added)
+}
+
+fn slower(earlier: Pattern, later: Pattern) -> read Pattern {
+  if earlier.cycle_days() > later.cycle_days() { earlier } else { later }
 }

@@ -124,14 +124,55 @@ pub fn Pattern.cycle_days(self) -> Int {
 
 // The week, fortnight, month or other round of the pattern that `date` is in.
 pub fn Pattern.cycle_around(self, date: Date) -> Span {
+  claim every other: Date { result.has(other) == @is_same_cycle(date, other) }
+  claim never panics
+  claim terminates
+
   cycle = @cycle_number(date)
   var first = date, last = date
-  while first.plus_days(-1) is some(before) and @cycle_number(before) == cycle { first = before }
-  while last.plus_days(1) is some(after) and @cycle_number(after) == cycle { last = after }
+  while first.plus_days(-1) is some(before) and @cycle_number(before) == cycle {
+    invariant @cycle_number(first) == cycle
+    decreases time.epoch_day(first) + 719_528
+
+    first = before
+  }
+
+  while last.plus_days(1) is some(after) and @cycle_number(after) == cycle {
+    invariant @cycle_number(last) == cycle
+    decreases 2_932_896 - time.epoch_day(last)
+
+    last = after
+  }
+
+  prove every other: Date { (first <= other <= last) == @is_same_cycle(date, other) } by {
+    cycles_are_in_order(self, first, other)
+    cycles_are_in_order(self, other, last)
+    if first.plus_days(-1) is some(before) {
+      cycles_are_in_order(self, other, before)
+      cycles_are_in_order(self, before, first)
+    }
+
+    if last.plus_days(1) is some(after) {
+      cycles_are_in_order(self, after, other)
+      cycles_are_in_order(self, last, after)
+    }
+  }
+
   Span { first, last }
 }
 
 fn Pattern.cycle_number(self, date: Date) -> Int { @periods_until(date).floor_div(@interval) }
+
+pub spec fn Pattern.is_same_cycle(self, a: Date, b: Date) -> Bool {
+  @cycle_number(a) == @cycle_number(b)
+}
+
+proof fn cycles_are_in_order(pattern: Pattern, a: Date, b: Date) {
+  claim if a <= b { pattern.cycle_number(a) <= pattern.cycle_number(b) }
+
+  time.epoch_day_is_monotonic(b, a)
+  prove if a <= b { pattern.periods_until(a) <= pattern.periods_until(b) }
+}
 
 // Reads a pattern that applies from `starts` on.
 pub fn Pattern.read(phrase: Str, starts: Date) -> Pattern {

@@ -1,0 +1,152 @@
+// Why no two meetings share an identity.
+//
+// Each meeting is traced back to its origin: the pattern that added it, and its date there. Two
+// meetings never have the same origin. If their origins have the same date, then the older meeting
+// still existed when the newer was added, so the newer one was marked with its change's number.
+part of identity
+
+spec fn patterns_of(timeline: Timeline<Pattern>) -> [Pattern] {
+  [timeline.first] + timeline.changes.map(change => change.value)
+}
+
+// The position in `patterns_of` of the pattern that's in force on `date`.
+spec fn spell_of(timeline: Timeline<Pattern>, date: Date) -> Int {
+  timeline.changes.count(change => change.from <= date)
+}
+
+spec data Origin { at: Int, date: Date }
+
+spec fn origin_of(patterns: [Pattern], at: Int, date: Date) -> Origin {
+  claim min(at, 0) <= result.at <= at
+  decreases max(at, 0)
+
+  if 0 < at < patterns.size and predecessor(patterns[at - 1], patterns[at], date) is some(earlier) {
+    origin_of(patterns, at - 1, earlier)
+  } else {
+    Origin { at, date }
+  }
+}
+
+// Whether the meeting that the pattern at `from` puts on `date` still exists at `to`.
+spec fn lasts(patterns: [Pattern], from: Int, to: Int, date: Date) -> Bool {
+  decreases max(to - from, 0)
+
+  if not (0 <= from < to < patterns.size) or date < patterns[from + 1].starts { return true }
+  successor(patterns[from], patterns[from + 1], date) is some(next)
+    and lasts(patterns, from + 1, to, next)
+}
+
+spec fn holds_date(patterns: [Pattern], from: Int, to: Int, date: Date) -> Bool {
+  gives_at(patterns, from, date) and lasts(patterns, from, to, date)
+}
+
+spec fn gives_at(patterns: [Pattern], at: Int, date: Date) -> Bool {
+  0 <= at < patterns.size and patterns[at].gives(date)
+}
+
+spec fn identity_at(patterns: [Pattern], at: Int, date: Date) -> (Date, Int) {
+  origin = origin_of(patterns, at, date)
+  is_taken = any from in 0..origin.at { holds_date(patterns, from, origin.at, origin.date) }
+  (origin.date, if is_taken { origin.at } else { 0 })
+}
+
+// `Identity.of` with recursion in place of its loops, which suits a proof by induction.
+pub spec fn identity_of(timeline: Timeline<Pattern>, planned: Date) -> Identity {
+  (date, change) = identity_at(patterns_of(timeline), spell_of(timeline, planned), planned)
+  Identity { date, change }
+}
+
+// Whether the pattern at `at` gives `date` before the next one takes over.
+spec fn is_held(patterns: [Pattern], at: Int, date: Date) -> Bool {
+  gives_at(patterns, at, date) and if at + 1 < patterns.size { date < patterns[at + 1].starts }
+}
+
+proof fn lasts_in_slice(patterns: [Pattern], first: Int, to: Int, from: Int, date: Date) {
+  require 0 <= first <= from <= to < patterns.size
+  claim lasts(patterns[first..=to], from - first, to - first, date)
+    == lasts(patterns, from, to, date)
+  decreases to - from
+
+  if from < to and successor(patterns[from], patterns[from + 1], date) is some(next) {
+    lasts_in_slice(patterns, first, to, from + 1, next)
+  }
+}
+
+proof fn counts_a_prefix(timeline: Timeline<Pattern>, size: Int, date: Date) {
+  require 0 <= size <= timeline.changes.size
+  claim every at in 0..size {
+    (timeline.changes[at].from <= date)
+      == (at < timeline.changes[..size].count(change => change.from <= date))
+  }
+
+  if size > 0 { counts_a_prefix(timeline, size - 1, date) }
+}
+
+proof fn in_force(timeline: Timeline<Pattern>, date: Date) {
+  require is_aligned(timeline), plans(timeline, date)
+  claim is_held(patterns_of(timeline), spell_of(timeline, date), date)
+
+  counts_a_prefix(timeline, timeline.changes.size, date)
+  prove identical(timeline.on(date), patterns_of(timeline)[spell_of(timeline, date)])
+}
+
+// `successor` undoes `predecessor`, so two meetings never have the same predecessor.
+proof fn pairs_up(earlier: Pattern, later: Pattern, date: Date) {
+  require later.gives(date)
+  claim if predecessor(earlier, later, date) is some(before) {
+    earlier.gives(before) and later.starts <= before and successor(earlier, later, before) == date
+  }
+
+  if not earlier.gives(date) and predecessor(earlier, later, date) is some(before) {
+    prove slower(earlier, later).is_same_cycle(date, before)
+    prove slower(earlier, later).cycle_around(before) == slower(earlier, later).cycle_around(date)
+    prove differences(earlier, later, before) == differences(earlier, later, date)
+    (dropped, added) = differences(earlier, later, date)
+    prove dropped.find(before) == added.find(date)
+  }
+}
+
+proof fn origin_lasts(patterns: [Pattern], at: Int, date: Date, to: Int) {
+  require holds_date(patterns, at, to, date)
+  claim holds_date(
+    patterns,
+    origin_of(patterns, at, date).at,
+    to,
+    origin_of(patterns, at, date).date,
+  )
+
+  if at > 0 and predecessor(patterns[at - 1], patterns[at], date) is some(earlier) {
+    pairs_up(patterns[at - 1], patterns[at], date)
+    origin_lasts(patterns, at - 1, earlier, to)
+  }
+}
+
+// Two dates with one origin are the same meeting, or else the later pattern took the other over.
+proof fn same_origin(patterns: [Pattern], i: Int, a: Date, j: Int, b: Date) {
+  require i <= j, gives_at(patterns, i, a), gives_at(patterns, j, b)
+  require origin_of(patterns, i, a) == origin_of(patterns, j, b)
+  claim if i == j { a == b } else { patterns[i + 1].starts <= a }
+  decreases j
+
+  if j > 0 and predecessor(patterns[j - 1], patterns[j], b) is some(before_b) {
+    pairs_up(patterns[j - 1], patterns[j], b)
+    if i < j {
+      same_origin(patterns, i, a, j - 1, before_b)
+    } else if predecessor(patterns[i - 1], patterns[i], a) is some(before_a) {
+      pairs_up(patterns[i - 1], patterns[i], a)
+      same_origin(patterns, i - 1, before_a, j - 1, before_b)
+    }
+  }
+}
+
+proof fn differ(patterns: [Pattern], i: Int, a: Date, j: Int, b: Date) {
+  require is_held(patterns, i, a), is_held(patterns, j, b), a != b
+  claim identity_at(patterns, i, a) != identity_at(patterns, j, b)
+
+  if origin_of(patterns, i, a) == origin_of(patterns, j, b) {
+    if i <= j { same_origin(patterns, i, a, j, b) } else { same_origin(patterns, j, b, i, a) }
+  }
+
+  origin_lasts(patterns, i, a, origin_of(patterns, j, b).at)
+  origin_lasts(patterns, j, b, origin_of(patterns, i, a).at)
+}
