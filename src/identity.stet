@@ -38,6 +38,87 @@ pub proof fn is_never_shared(timeline: Timeline<Pattern>, a: Date, b: Date) {
   differ(patterns_of(timeline), spell_of(timeline, a), a, spell_of(timeline, b), b)
 }
 
+// Until the pattern changes, a meeting is known by its own date.
+pub proof fn begins_as_its_date(timeline: Timeline<Pattern>, date: Date) {
+  require every change in timeline.changes { date < change.from }
+  claim identity_of(timeline, date) == Identity { date, change: 0 }
+}
+
+// Adding, rewriting or removing changes that come after a meeting leaves its identity alone.
+pub proof fn ignores_later_changes(
+  before: Timeline<Pattern>,
+  after: Timeline<Pattern>,
+  kept: Size,
+  date: Date,
+) {
+  require begin_alike(before, after, kept)
+  require every change in before.changes[kept..] { date < change.from }
+  require every change in after.changes[kept..] { date < change.from }
+  claim identity_of(after, date) == identity_of(before, date)
+
+  counts_a_prefix(before, before.changes.size, date)
+  counts_a_prefix(after, after.changes.size, date)
+  prove spell_of(after, date) == spell_of(before, date) <= kept
+  same_identity(patterns_of(before), patterns_of(after), spell_of(before, date), date)
+}
+
+// When a change is added after the others, a meeting whose date stays keeps its identity.
+pub proof fn stays_with_its_date(before: Timeline<Pattern>, after: Timeline<Pattern>, date: Date) {
+  require adds_a_change(before, after), plans(before, date), plans(after, date)
+  claim identity_of(after, date) == identity_of(before, date)
+
+  if date < latest(after).starts {
+    ignores_later_changes(before, after, before.changes.size, date)
+  } else {
+    inherits(before, after, date, date)
+  }
+}
+
+// If that change trades one date for another in some week, fortnight or month, and leaves the rest
+// of it alone, then it's still the same meeting.
+pub proof fn follows_its_meeting(
+  before: Timeline<Pattern>,
+  after: Timeline<Pattern>,
+  was: Date,
+  now: Date,
+) {
+  require adds_a_change(before, after), trades(latest(before), latest(after), was, now)
+  claim identity_of(after, now) == identity_of(before, was)
+
+  only_pair(latest(before), latest(after), was, now)
+  inherits(before, after, was, now)
+}
+
+// Whether both have the same first pattern and the same first `count` changes, on whatever lines.
+spec fn begin_alike(a: Timeline<Pattern>, b: Timeline<Pattern>, count: Int) -> Bool {
+  a.first == b.first and have_same_changes(a, b, count)
+}
+
+spec fn have_same_changes(a: Timeline<Pattern>, b: Timeline<Pattern>, count: Int) -> Bool {
+  count <= min(a.changes.size, b.changes.size) and every at in 0..count {
+    a.changes[at].from == b.changes[at].from and a.changes[at].value == b.changes[at].value
+  }
+}
+
+spec fn adds_a_change(before: Timeline<Pattern>, after: Timeline<Pattern>) -> Bool {
+  is_aligned(after)
+    and after.changes.size == before.changes.size + 1
+    and begin_alike(before, after, before.changes.size)
+}
+
+spec fn latest(timeline: Timeline<Pattern>) -> Pattern {
+  timeline.changes.last()?.value else timeline.first
+}
+
+spec fn trades(earlier: Pattern, later: Pattern, was: Date, now: Date) -> Bool {
+  earlier.gives(was) and later.gives(now) and every date: Date {
+    (date == was or date == now)
+      == (slower(earlier, later).is_same_cycle(now, date)
+        and later.starts <= date
+        and earlier.gives(date) != later.gives(date))
+  }
+}
+
 pub fn Identity.of(timeline: Timeline<Pattern>, planned: Date) -> Identity {
   claim result == identity_of(timeline, planned)
 

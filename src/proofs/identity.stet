@@ -150,3 +150,58 @@ proof fn differ(patterns: [Pattern], i: Int, a: Date, j: Int, b: Date) {
   origin_lasts(patterns, i, a, origin_of(patterns, j, b).at)
   origin_lasts(patterns, j, b, origin_of(patterns, i, a).at)
 }
+
+// Whether both lists trace every meeting in the same way, as far as the pattern at `last`.
+spec fn agree(ours: [Pattern], theirs: [Pattern], last: Int) -> Bool {
+  0 <= last < min(ours.size, theirs.size) and every at in 0..=last { ours[at] == theirs[at] }
+}
+
+proof fn same_lasting(ours: [Pattern], theirs: [Pattern], from: Int, to: Int, date: Date) {
+  require agree(ours, theirs, to)
+  claim lasts(ours, from, to, date) == lasts(theirs, from, to, date)
+  decreases max(to - from, 0)
+
+  if 0 <= from < to and successor(ours[from], ours[from + 1], date) is some(next) {
+    same_lasting(ours, theirs, from + 1, to, next)
+  }
+}
+
+proof fn same_identity(ours: [Pattern], theirs: [Pattern], at: Int, date: Date) {
+  require agree(ours, theirs, at)
+  claim identity_at(ours, at, date) == identity_at(theirs, at, date)
+
+  if at > 0 and predecessor(ours[at - 1], ours[at], date) is some(earlier) {
+    same_identity(ours, theirs, at - 1, earlier)
+  } else {
+    prove every from in 0..at {
+      holds_date(ours, from, at, date) == holds_date(theirs, from, at, date)
+    } by {
+      same_lasting(ours, theirs, from, at, date)
+    }
+  }
+}
+
+proof fn inherits(before: Timeline<Pattern>, after: Timeline<Pattern>, was: Date, now: Date) {
+  require adds_a_change(before, after), latest(after).gives(now)
+  require predecessor(latest(before), latest(after), now) == was
+  claim identity_of(after, now) == identity_of(before, was)
+
+  count = before.changes.size
+  pairs_up(latest(before), latest(after), now)
+  counts_a_prefix(before, count, was)
+  counts_a_prefix(after, count + 1, now)
+  prove spell_of(before, was) == count and spell_of(after, now) == count + 1
+  prove patterns_of(after)[count] == latest(before)
+    and patterns_of(after)[count + 1] == latest(after)
+  same_identity(patterns_of(before), patterns_of(after), count, was)
+}
+
+proof fn only_pair(earlier: Pattern, later: Pattern, was: Date, now: Date) {
+  require trades(earlier, later, was, now)
+  claim predecessor(earlier, later, now) == was
+
+  (dropped, added) = differences(earlier, later, now)
+  prove dropped.has(was) and added.has(now)
+  prove dropped.has(dropped[0]) and added.has(added[0])
+  prove dropped[0] == was and added[0] == now
+}
