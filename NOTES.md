@@ -7,6 +7,12 @@ SPEC.md is a brief. These are the choices that its owner is likeliest to want ch
   they can't always. They survive a `from DATE meets …` line that's added after the others. If a
   `meets` line is rewritten or removed, or one is put before another, a meeting from there on may
   get another identifier. Covering that too would take a saved record of earlier runs.
+- **Should identifiers survive any edit to `starts`?** They don't. Shifting an "every other" or
+  "every N" pattern to other weeks or months is in effect rewriting it, so a meeting after a
+  `from DATE meets …` line can get another identifier though its date stays (README.md has an
+  example). Such a meeting inherits the identifier that it had before that line was added, and that
+  depends on the weeks. Mending this would take a saved record too, or else a new scheme that changes
+  identifiers which subscribers already have.
 - **Does "every other week" start again each term?** It doesn't. It counts calendar weeks, through
   breaks and holidays, so that editing a term or a break never shifts other meetings. To start it
   again, write `from DATE meets …`.

@@ -89,6 +89,13 @@ others pass theirs on within each week, fortnight or month. So **to change a ser
 `from` line**, and leave the earlier `meets` lines as they are. Renaming a series or the calendar
 gives its meetings new identifiers, but you can always change a title.
 
+**Editing `starts` can change identifiers too.** That happens only if the series has a
+`from DATE meets …` line, and the edit shifts an "every other" or "every N" first pattern to other
+weeks or months. With `meets every other Tuesday` and `from 2027-02-01 meets every other Wednesday`,
+the meeting on 3 February is `choir_2027-02-02` under `starts 2027-01-05`, and `choir_2027-02-09`
+under `starts 2027-01-12`. So move `starts` by whole fortnights or other rounds of the pattern, or
+drop the first meetings with a break.
+
 ## What's proved and what's tested
 Proved, for every input:
 - When a series is expanded, a moved meeting is listed under its new date alone. No other meeting is

@@ -51,7 +51,7 @@ pub proof fn ignores_later_changes(
   kept: Size,
   date: Date,
 ) {
-  require begin_alike(before, after, kept)
+  require is_aligned(before), begin_alike(before, after, kept)
   require every change in before.changes[kept..] { date < change.from }
   require every change in after.changes[kept..] { date < change.from }
   claim identity_of(after, date) == identity_of(before, date)
@@ -87,6 +87,27 @@ pub proof fn follows_its_meeting(
 
   only_pair(latest(before), latest(after), was, now)
   inherits(before, after, was, now)
+}
+
+// Editing `starts` changes no identity, so long as the first pattern keeps its weeks or months.
+pub proof fn ignores_a_start_in_step(
+  before: Timeline<Pattern>,
+  after: Timeline<Pattern>,
+  date: Date,
+) {
+  require pattern.are_in_step(before.first, after.first), is_aligned(before)
+  require after.changes.size == before.changes.size
+  require have_same_changes(before, after, before.changes.size)
+  require every change in before.changes {
+    before.first.starts < change.from and after.first.starts < change.from
+  }
+
+  claim identity_of(after, date) == identity_of(before, date)
+
+  counts_a_prefix(before, before.changes.size, date)
+  counts_a_prefix(after, after.changes.size, date)
+  prove spell_of(after, date) == spell_of(before, date)
+  same_identity(patterns_of(before), patterns_of(after), spell_of(before, date), date)
 }
 
 // Whether both have the same first pattern and the same first `count` changes, on whatever lines.

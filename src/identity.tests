@@ -75,6 +75,18 @@ test "a new meeting on a date that another came from gets its own identity" {
   expect origin(timeline, "2027-03-04") == "2027-03-04#2"
 }
 
+// Each is the Tuesday that the meeting had before the change was added. See NOTES.md.
+test "a start in the other week changes the identities after a change of pattern" {
+  (starts, expected) = each(
+    ("2027-01-05", "2027-02-02"),
+    ("2027-01-12", "2027-02-09"),
+    ("2027-01-13", "2027-02-02"),
+    ("2026-12-22", "2027-02-02"),
+  )
+  timeline = patterns([(starts, "every other Tuesday"), ("2027-02-01", "every other Wednesday")])
+  expect origin(timeline, "2027-02-03") == expected
+}
+
 table Phrase    | text: Str {
   wednesday     | "every Wednesday"
   thursday      | "every Thursday"

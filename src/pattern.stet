@@ -174,6 +174,39 @@ proof fn cycles_are_in_order(pattern: Pattern, a: Date, b: Date) {
   prove if a <= b { pattern.periods_until(a) <= pattern.periods_until(b) }
 }
 
+// Whether both pick the same days of the same weeks or months, whenever they start.
+pub spec fn are_in_step(a: Pattern, b: Pattern) -> Bool {
+  a.days == b.days
+    and a.interval == b.interval
+    and a.periods_until(b.anchor).floor_mod(a.interval) == 0
+}
+
+pub proof fn in_step(a: Pattern, b: Pattern) {
+  require are_in_step(a, b)
+  claim every date: Date {
+    if a.starts <= date and b.starts <= date { a.gives(date) == b.gives(date) }
+  }
+
+  claim every date: Date, other: Date {
+    a.is_same_cycle(date, other) == b.is_same_cycle(date, other)
+  }
+
+  prove every date: Date {
+    a.cycle_number(date) == b.cycle_number(date) + a.cycle_number(b.anchor)
+      and a.periods_until(date).floor_mod(a.interval) == b.periods_until(date).floor_mod(a.interval)
+  } by {
+    prove a.periods_until(date) == b.periods_until(date) + a.periods_until(b.anchor)
+    adds_whole_cycles(b.periods_until(date), a.periods_until(b.anchor), a.interval)
+  }
+}
+
+proof fn adds_whole_cycles(periods: Int, shift: Int, interval: Interval) {
+  require shift.floor_mod(interval) == 0
+  claim (periods + shift).floor_div(interval)
+    == periods.floor_div(interval) + shift.floor_div(interval)
+  claim (periods + shift).floor_mod(interval) == periods.floor_mod(interval)
+}
+
 // Reads a pattern that applies from `starts` on.
 pub fn Pattern.read(phrase: Str, starts: Date) -> Pattern {
   // Its weeks or months are counted from the first date that fits, on or after `starts`.

@@ -153,7 +153,29 @@ proof fn differ(patterns: [Pattern], i: Int, a: Date, j: Int, b: Date) {
 
 // Whether both lists trace every meeting in the same way, as far as the pattern at `last`.
 spec fn agree(ours: [Pattern], theirs: [Pattern], last: Int) -> Bool {
-  0 <= last < min(ours.size, theirs.size) and every at in 0..=last { ours[at] == theirs[at] }
+  0 <= last < min(ours.size, theirs.size) and every at in 1..=last {
+    ours[at] == theirs[at] and are_alike_from(ours[0], theirs[0], ours[at].starts)
+  }
+}
+
+spec fn are_alike_from(a: Pattern, b: Pattern, date: Date) -> Bool {
+  a == b or pattern.are_in_step(a, b) and a.starts <= date and b.starts <= date
+}
+
+proof fn same_pairs(a: Pattern, b: Pattern, later: Pattern, date: Date) {
+  require are_alike_from(a, b, later.starts), later.starts <= date
+  claim predecessor(a, later, date) == predecessor(b, later, date)
+  claim successor(a, later, date) == successor(b, later, date)
+
+  if a != b {
+    pattern.in_step(a, b)
+    (ours, theirs) = (slower(a, later).cycle_around(date), slower(b, later).cycle_around(date))
+    prove every other: Date { ours.has(other) == theirs.has(other) }
+    prove ours.has(date) and ours.has(theirs.first) and ours.has(theirs.last)
+    prove theirs.has(ours.first) and theirs.has(ours.last)
+    prove ours == theirs
+    prove differences(a, later, date) == differences(b, later, date)
+  }
 }
 
 proof fn same_lasting(ours: [Pattern], theirs: [Pattern], from: Int, to: Int, date: Date) {
@@ -161,14 +183,23 @@ proof fn same_lasting(ours: [Pattern], theirs: [Pattern], from: Int, to: Int, da
   claim lasts(ours, from, to, date) == lasts(theirs, from, to, date)
   decreases max(to - from, 0)
 
-  if 0 <= from < to and successor(ours[from], ours[from + 1], date) is some(next) {
-    same_lasting(ours, theirs, from + 1, to, next)
+  if 0 <= from < to and ours[from + 1].starts <= date {
+    same_pairs(ours[from], theirs[from], ours[from + 1], date)
+    if successor(ours[from], ours[from + 1], date) is some(next) {
+      same_lasting(ours, theirs, from + 1, to, next)
+    }
   }
 }
 
 proof fn same_identity(ours: [Pattern], theirs: [Pattern], at: Int, date: Date) {
-  require agree(ours, theirs, at)
+  require agree(ours, theirs, at), if at > 0 { ours[at].starts <= date }
+  require every i in 1..at { ours[i].starts <= ours[i + 1].starts }
   claim identity_at(ours, at, date) == identity_at(theirs, at, date)
+
+  if at > 0 {
+    same_pairs(ours[at - 1], theirs[at - 1], ours[at], date)
+    if ours[0] != theirs[0] { pattern.in_step(ours[0], theirs[0]) }
+  }
 
   if at > 0 and predecessor(ours[at - 1], ours[at], date) is some(earlier) {
     same_identity(ours, theirs, at - 1, earlier)
