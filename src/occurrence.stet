@@ -2,8 +2,8 @@
 import time { Date }
 import ./clock_table { ClockTable, Instant, Reading }
 import ./dates { Minute, minutes_per_day }
-import ./identity { Identity }
-import ./series { Hours, Series }
+import ./identity { Identity, identity_of }
+import ./series { Hours, Series, meeting_date }
 
 pub type Status = as_planned | moved | cancelled
 
@@ -26,6 +26,43 @@ pub data Occurrence {
 // `is_delayed` means that the clocks jump over the time at which it should have started.
 pub data Times { start: Instant, end: Instant, is_delayed: Bool }
 
+// Whether this is the series' meeting that's known as `planned`, with all that the plan says of it.
+pub spec fn Occurrence.is_meeting(
+  self,
+  calendar: Str,
+  series: Series,
+  planned: Date,
+  clock: ClockTable,
+) -> Bool {
+  (usual_hours, usual_place) = (series.hours.on(planned), series.place.on(planned))
+  (status, hours, place) = match series.exceptions.get(planned)?.action {
+    none => (Status.as_planned, usual_hours, usual_place)
+    some(:cancel) => (Status.cancelled, usual_hours, usual_place)
+    some(:move(move)) => (Status.moved, move.hours else usual_hours, move.place else usual_place)
+  }
+
+  meeting_date(series, planned) == @date
+    and @id == identifier_of(calendar, series, planned)
+    and @about.name == series.name
+    and @status == status
+    and @times.fit(@date, hours, clock)
+    and @local_start == clock.shows(@times.start).floor_mod(1440)
+    and @local_end == clock.shows(@times.end).floor_mod(1440)
+    and @title == series.title.on(planned)
+    and @place == place
+    and @audiences == series.audiences.on(planned)
+}
+
+pub spec fn identifier_of(calendar: Str, series: Series, planned: Date) -> [u8] {
+  spelled(calendar, series.name, identity_of(series.pattern, planned))
+}
+
+// The published format. It's stated apart from the code, so that an edit there is noticed.
+spec fn spelled(calendar: [u8], series_name: [u8], identity: Identity) -> [u8] {
+  change: [u8] = if identity.change == 0 { [] } else { "_" + signed_decimal(identity.change) }
+  series_name + "_" + time.date_text(identity.date) + change + "@" + calendar
+}
+
 // The meeting that's planned for `planned` and listed under `date`.
 pub fn Occurrence.new(
   calendar: Str,
@@ -37,6 +74,10 @@ pub fn Occurrence.new(
 ) -> Occurrence {
   // Nothing else goes into the identifier, so no other edit can change it.
   claim result.id == identifier(calendar, series.name, Identity.of(series.pattern, planned))
+  claim result.date == date and result.times.start < result.times.end
+  claim if meeting_date(series, planned) == date and about.name == series.name {
+    result.is_meeting(calendar, series, planned, clock)
+  }
 
   move = series.move_of(planned)
   times = Times.on(date, hours_of(series, planned), clock)
@@ -66,6 +107,8 @@ pub fn hours_of(series: Series, planned: Date) -> Hours {
 
 // Subscribers' calendars store these, so changing the format would duplicate every meeting.
 fn identifier(calendar: Str, series_name: Str, identity: Identity) -> Text {
+  claim result == spelled(calendar, series_name, identity)
+
   change = if identity.change == 0 { "" } else { "_{identity.change}" }
   "{series_name}_{identity.date}{change}@{calendar}"
 }

@@ -73,3 +73,12 @@ test "a person in two audiences gets their shared meeting once" {
     "briefing choir briefing briefing council",
   ]
 }
+
+test "a second meeting that comes from one date has the number of its change in its identifier" {
+  text = choir_with("""
+      from 2027-02-01 meets every Wednesday
+      from 2027-03-01 meets every Wednesday and Thursday
+    """)
+  expect expanded(text, "2027-03-03", "2027-03-04").occurrences.map(each => each.id)
+    == ["choir_2027-03-04@test.example", "choir_2027-03-04_2@test.example"]
+}
