@@ -34,6 +34,8 @@ pub spec fn Occurrence.is_meeting(
   planned: Date,
   clock: ClockTable,
 ) -> Bool {
+  opaque
+
   (usual_hours, usual_place) = (series.hours.on(planned), series.place.on(planned))
   (status, hours, place) = match series.exceptions.get(planned)?.action {
     none => (Status.as_planned, usual_hours, usual_place)

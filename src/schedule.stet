@@ -1,10 +1,11 @@
 // Every meeting of a plan within a range of dates, and each reader's share of them.
+import time { Date }
 import ./clock_table { ClockTable }
 import ./dates { Span }
 import ./english
-import ./occurrence { About, Occurrence }
+import ./occurrence { About, Occurrence, hours_of }
 import ./plan { Plan, Reader }
-import ./series { Series }
+import ./series { Series, meeting_date }
 import ./source { Mistake }
 
 pub type Schedule {
@@ -18,32 +19,126 @@ spec fn has_distinct_ids(occurrences: [Occurrence]) -> Bool {
   every i in 0..occurrences.size, j in 0..i { occurrences[i].id != occurrences[j].id }
 }
 
+// Whether `meetings` has each meeting of the series whose date is in the window.
+spec fn has_all(
+  meetings: [Occurrence],
+  calendar: Str,
+  series: Series,
+  clock: ClockTable,
+  window: Span,
+) -> Bool {
+  every planned: Date {
+    if meeting_date(series, planned) is some(date) and window.first <= date <= window.last {
+      any meeting in meetings { meeting.is_meeting(calendar, series, planned, clock) }
+    }
+  }
+}
+
+spec fn is_from(meeting: Occurrence, calendar: Str, series: Series, clock: ClockTable) -> Bool {
+  any planned: Date { meeting.is_meeting(calendar, series, planned, clock) }
+}
+
+// Whether `meetings` has all of the plan's meetings in the window, and nothing else.
+pub spec fn are_meetings_of(
+  meetings: [Occurrence],
+  plan: Plan,
+  clock: ClockTable,
+  window: Span,
+) -> Bool {
+  (every series in plan.series { has_all(meetings, plan.name, series, clock, window) })
+    and every meeting in meetings {
+      window.first <= meeting.date <= window.last
+        and any series in plan.series { is_from(meeting, plan.name, series, clock) }
+    }
+}
+
+// Whether a meeting in the window starts on the clock table's last day, and ends on the next.
+spec fn overruns(series: Series, clock: ClockTable, window: Span) -> Bool {
+  window.has(clock.covers.last) and any planned: Date {
+    meeting_date(series, planned) == clock.covers.last
+      and hours_of(series, planned).end < hours_of(series, planned).start
+  }
+}
+
 // Lists the meetings in order of their start. The clock table has to cover the window.
 pub fn Schedule.expand(plan: Plan, clock: ClockTable, window: Span) -> Schedule {
   require clock.covers.has(window.first) and clock.covers.has(window.last)
 
+  // Each is there just once, since a Schedule's identifiers are distinct.
+  claim if succeeds {
+    result.window == window and are_meetings_of(result.occurrences, plan, clock, window)
+  }
+
+  claim fails == any series in plan.series { overruns(series, clock, window) }
+
   var occurrences = List<Occurrence>(), warnings = List<Mistake>()
-  for series in plan.series {
-    about = Frozen.of(About { name: series.name, sentence: english.sentence(series) })
-    for planned, date in series.listings(window) {
-      hours = occurrence.hours_of(series, planned)
-      if date == clock.covers.last and hours.end < hours.start {
-        fail blame(series, "the meeting on {date} ends after the clock table does")
-      }
-
-      meeting = Occurrence(plan.name, series, about, planned, date, clock)
-      if meeting.times.is_delayed and meeting.status is not :cancelled {
-        skipped = dates.minute_text(hours.start)
-        warnings.push(blame(series, "the clocks skip {skipped} on {date}, so it starts late"))
-      }
-
-      occurrences.push(meeting)
+  for at, series in plan.series {
+    invariant every done in plan.series[..at] {
+      has_all(occurrences, plan.name, done, clock, window) and not overruns(done, clock, window)
     }
+
+    invariant every meeting in occurrences {
+      window.has(meeting.date)
+        and any done in plan.series[..at] { is_from(meeting, plan.name, done, clock) }
+    }
+
+    occurrences += expand_series(plan.name, series, clock, window, edit warnings)
   }
 
   occurrences.sort_by(meeting => (meeting.times.start, meeting.id[..]))
   check_ids(occurrences)
   Schedule { window, occurrences, warnings }
+}
+
+fn expand_series(
+  calendar: Str,
+  series: Series,
+  clock: ClockTable,
+  window: Span,
+  edit warnings: List<Mistake>,
+) -> List<Occurrence> {
+  claim if succeeds { has_all(result, calendar, series, clock, window) }
+  claim if succeeds {
+    every meeting in result {
+      window.has(meeting.date) and is_from(meeting, calendar, series, clock)
+    }
+  }
+
+  claim fails == overruns(series, clock, window)
+
+  about = Frozen.of(About { name: series.name, sentence: english.sentence(series) })
+  listings = series.listings(window)
+  var meetings = List<Occurrence>()
+  for planned, date in listings {
+    invariant every done, listed in listings {
+      if not _rest.has(done) {
+        (any meeting in meetings { meeting.is_meeting(calendar, series, done, clock) })
+          and not (listed == clock.covers.last
+            and hours_of(series, done).end < hours_of(series, done).start)
+      }
+    }
+
+    invariant every meeting in meetings {
+      window.has(meeting.date) and any done: Date {
+        not _rest.has(done) and meeting.is_meeting(calendar, series, done, clock)
+      }
+    }
+
+    hours = hours_of(series, planned)
+    if date == clock.covers.last and hours.end < hours.start {
+      fail blame(series, "the meeting on {date} ends after the clock table does")
+    }
+
+    meeting = Occurrence(calendar, series, about, planned, date, clock)
+    if meeting.times.is_delayed and meeting.status is not :cancelled {
+      skipped = dates.minute_text(hours.start)
+      warnings.push(blame(series, "the clocks skip {skipped} on {date}, so it starts late"))
+    }
+
+    meetings.push(meeting)
+  }
+
+  meetings
 }
 
 fn blame(series: Series, message: Str) -> Mistake {

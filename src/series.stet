@@ -44,6 +44,8 @@ pub spec fn is_during(periods: [Period], date: Date) -> Bool {
 // The date on which the plan's author would look for the meeting that's known as `planned`, or
 // none if there's no such meeting. The claims about schedules and reports all start from this.
 pub spec fn meeting_date(series: Series, planned: Date) -> Date? {
+  opaque
+
   if not is_due(series, planned) { return none }
   if series.exceptions.get(planned)?.action is some(:move(move)) { return move.to }
   if is_during(series.breaks, planned) { none } else { planned }
