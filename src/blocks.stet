@@ -19,9 +19,22 @@ pub fn Kind.keyword(self) -> Str {
   if self is :holiday { "break" } else { @name }
 }
 
+pub spec fn have_distinct_names(blocks: [Block]) -> Bool {
+  every i in 0..blocks.size, j in 0..i {
+    blocks[i].kind != blocks[j].kind or blocks[i].name != blocks[j].name
+  }
+}
+
 pub fn read(text: Str) -> List<Block> {
+  claim if succeeds {
+    have_distinct_names(result) and every block in result { not block.name.has('_') }
+  }
+
   var blocks = List<Block>(), seen = Set<(Kind, Text)>()
   for line in source.lines(text) {
+    invariant have_distinct_names(blocks)
+    invariant every done in blocks { seen.has((done.kind, done.name)) and not done.name.has('_') }
+
     if line.is_indented {
       edit block =
         blocks.last() else fail line.mistake("this indented line has no heading above it")

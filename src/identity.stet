@@ -19,9 +19,11 @@ pub data Identity {
   change: Int,
 }
 
-// Whether each later pattern starts on the date of its change, as it does in any plan that's read.
+// Whether each change comes after the series starts, and its pattern starts on the change's date.
 pub spec fn is_aligned(timeline: Timeline<Pattern>) -> Bool {
-  every change in timeline.changes { change.value.starts == change.from }
+  every change in timeline.changes {
+    timeline.first.starts < change.from and change.value.starts == change.from
+  }
 }
 
 pub spec fn plans(timeline: Timeline<Pattern>, date: Date) -> Bool {
@@ -95,12 +97,9 @@ pub proof fn ignores_a_start_in_step(
   after: Timeline<Pattern>,
   date: Date,
 ) {
-  require pattern.are_in_step(before.first, after.first), is_aligned(before)
+  require pattern.are_in_step(before.first, after.first), is_aligned(before), is_aligned(after)
   require after.changes.size == before.changes.size
   require have_same_changes(before, after, before.changes.size)
-  require every change in before.changes {
-    before.first.starts < change.from and after.first.starts < change.from
-  }
 
   claim identity_of(after, date) == identity_of(before, date)
 

@@ -2,7 +2,7 @@
 import time { Date }
 import ./clock_table { ClockTable, Instant, Reading }
 import ./dates { Minute, minutes_per_day }
-import ./identity { Identity, identity_of }
+import ./identity { Identity, identity_of, is_aligned }
 import ./series { Hours, Series, meeting_date }
 
 pub type Status = as_planned | moved | cancelled
@@ -63,6 +63,53 @@ pub spec fn identifier_of(calendar: Str, series: Series, planned: Date) -> [u8] 
 spec fn spelled(calendar: [u8], series_name: [u8], identity: Identity) -> [u8] {
   change: [u8] = if identity.change == 0 { [] } else { "_" + signed_decimal(identity.change) }
   series_name + "_" + time.date_text(identity.date) + change + "@" + calendar
+}
+
+// No two meetings of a plan share an identifier, whatever dates are published.
+pub proof fn identifiers_differ(calendar: Str, ours: Series, a: Date, theirs: Series, b: Date) {
+  require is_aligned(ours.pattern), not ours.name.has('_'), not theirs.name.has('_')
+  require meeting_date(ours, a) is not none, meeting_date(theirs, b) is not none
+  require ours.name != theirs.name or (identical(ours, theirs) and a != b)
+  claim identifier_of(calendar, ours, a) != identifier_of(calendar, theirs, b)
+
+  if ours.name == theirs.name { identity.is_never_shared(ours.pattern, a, b) }
+  reads_one_way(
+    calendar,
+    ours.name,
+    identity_of(ours.pattern, a),
+    theirs.name,
+    identity_of(theirs.pattern, b),
+  )
+}
+
+proof fn reads_one_way(
+  calendar: [u8],
+  our_name: [u8],
+  ours: Identity,
+  their_name: [u8],
+  theirs: Identity,
+) {
+  require not our_name.has('_'), not their_name.has('_')
+  claim if spelled(calendar, our_name, ours) == spelled(calendar, their_name, theirs) {
+    our_name == their_name and ours == theirs
+  }
+
+  text = spelled(calendar, our_name, ours)
+  if text == spelled(calendar, their_name, theirs) {
+    time.date_text_round_trip(ours.date, [])
+    time.date_text_round_trip(theirs.date, [])
+    distinct_ints_print_differently(ours.change, theirs.change)
+    cut = our_name.size
+    prove text[cut] == '_' and text[their_name.size] == '_'
+    prove their_name.size == cut
+    prove our_name == text[..cut] == their_name
+    prove time.date_text(ours.date) == text[cut + 1..cut + 11] == time.date_text(theirs.date)
+    if ours.change != 0 and theirs.change != 0 {
+      prove signed_decimal(ours.change)
+        == text[cut + 12..text.size - calendar.size - 1]
+        == signed_decimal(theirs.change)
+    }
+  }
 }
 
 // The meeting that's planned for `planned` and listed under `date`.

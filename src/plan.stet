@@ -1,4 +1,5 @@
 // An organization's plan: its audiences, its people and its series of meetings.
+import ./identity { is_aligned }
 import ./series { Series }
 
 pub table ReaderKind | folder: Str {
@@ -14,4 +15,10 @@ pub data Plan {
   title: Text,
   readers: List<Reader>,
   series: List<Series>,
+}
+
+// What it takes for identifiers to be distinct. In one of those, a '_' ends the series' name.
+pub spec fn Plan.is_well_formed(self) -> Bool {
+  (every each in @series { is_aligned(each.pattern) and not each.name.has('_') })
+    and every i in 0..@series.size, j in 0..i { @series[i].name != @series[j].name }
 }

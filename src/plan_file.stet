@@ -2,6 +2,7 @@
 import time { Date }
 import ./blocks { Block, Kind, read_names }
 import ./dates { Span }
+import ./identity { is_aligned }
 import ./pattern { Pattern }
 import ./plan { Plan, Reader }
 import ./series { Action, Exception, Hours, Move, Period, Series }
@@ -15,6 +16,8 @@ data Break { period: Period, only: List<Text>?, except: List<Text> }
 data Declared { audiences: Set<Text>, terms: Map<Text, Period>, breaks: List<Break> }
 
 pub fn read(text: Str) -> Plan {
+  claim if succeeds { result.is_well_formed() }
+
   all = blocks.read(text)
   calendars = of_kind(all, :calendar)
   calendar = calendars.first()
@@ -79,6 +82,8 @@ fn Break.applies_to(self, name: Text) -> Bool {
 }
 
 fn read_series(block: Block, declared: Declared) -> Series {
+  claim if succeeds { result.name == block.name and is_aligned(result.pattern) }
+
   starts = block.required("starts", read_date)
   audiences = block.required("for", phrase => read_names(phrase, :audience, declared.audiences))
   var found = Series {
@@ -95,6 +100,8 @@ fn read_series(block: Block, declared: Declared) -> Series {
   }
 
   for line in block.details {
+    invariant found.name == block.name and is_aligned(found.pattern)
+
     match line.keyword {
       "from" => line.read(phrase => add_change(edit found, line.number, phrase, declared.audiences))
       "cancel" => add_exception(edit found, line, line.read(read_date), :cancel)
@@ -110,6 +117,9 @@ fn read_series(block: Block, declared: Declared) -> Series {
 }
 
 fn add_change(edit found: Series, line: Int, phrase: Str, audiences: Set<Text>) {
+  claim found.name == old found.name
+  claim if is_aligned(old found.pattern) { is_aligned(found.pattern) }
+
   (date, rest) = first_word(phrase)
   from = read_date(date)
   if from <= found.pattern.first.starts {
