@@ -3,6 +3,7 @@ import time { Date }
 import ./clock_table { ClockTable }
 import ./dates { Span }
 import ./english
+import ./identity { is_aligned }
 import ./occurrence { About, Occurrence, hours_of }
 import ./plan { Plan, Reader }
 import ./series { Series, meeting_date }
@@ -13,6 +14,7 @@ pub type Schedule {
   pub readonly occurrences: List<Occurrence>,
   pub readonly warnings: List<Mistake>,
 }
+  // A calendar app would silently drop one of two events with the same identifier.
   claim has_distinct_ids(@occurrences)
 
 spec fn has_distinct_ids(occurrences: [Occurrence]) -> Bool {
@@ -63,6 +65,7 @@ spec fn overruns(series: Series, clock: ClockTable, window: Span) -> Bool {
 // Lists the meetings in order of their start. The clock table has to cover the window.
 pub fn Schedule.expand(plan: Plan, clock: ClockTable, window: Span) -> Schedule {
   require clock.covers.has(window.first) and clock.covers.has(window.last)
+  proved require plan.is_well_formed()
 
   // Each is there just once, since a Schedule's identifiers are distinct.
   claim if succeeds {
@@ -82,11 +85,19 @@ pub fn Schedule.expand(plan: Plan, clock: ClockTable, window: Span) -> Schedule 
         and any done in plan.series[..at] { is_from(meeting, plan.name, done, clock) }
     }
 
-    occurrences += expand_series(plan.name, series, clock, window, edit warnings)
+    invariant has_distinct_ids(occurrences)
+
+    meetings = expand_series(plan.name, series, clock, window, edit warnings)
+    prove every done in plan.series[..at], ours in occurrences, theirs in meetings {
+      if is_from(ours, plan.name, done, clock) { ours.id != theirs.id }
+    } by {
+      series_differ(plan.name, clock, done, ours, series, theirs)
+    }
+
+    occurrences += meetings
   }
 
   occurrences.sort_by(meeting => (meeting.times.start, meeting.id[..]))
-  check_ids(occurrences)
   Schedule { window, occurrences, warnings }
 }
 
@@ -97,7 +108,11 @@ fn expand_series(
   window: Span,
   edit warnings: List<Mistake>,
 ) -> List<Occurrence> {
-  claim if succeeds { has_all(result, calendar, series, clock, window) }
+  proved require is_aligned(series.pattern) and not series.name.has('_')
+  claim if succeeds {
+    has_all(result, calendar, series, clock, window) and has_distinct_ids(result)
+  }
+
   claim if succeeds {
     every meeting in result {
       window.has(meeting.date) and is_from(meeting, calendar, series, clock)
@@ -124,6 +139,8 @@ fn expand_series(
       }
     }
 
+    invariant has_distinct_ids(meetings)
+
     hours = hours_of(series, planned)
     if date == clock.covers.last and hours.end < hours.start {
       fail blame(series, "the meeting on {date} ends after the clock table does")
@@ -135,25 +152,48 @@ fn expand_series(
       warnings.push(blame(series, "the clocks skip {skipped} on {date}, so it starts late"))
     }
 
+    prove every earlier in meetings, done: Date {
+      if done != planned and earlier.is_meeting(calendar, series, done, clock) {
+        earlier.id != meeting.id
+      }
+    } by {
+      occurrence.identifiers_differ(calendar, series, done, series, planned)
+    }
+
     meetings.push(meeting)
   }
 
   meetings
 }
 
-fn blame(series: Series, message: Str) -> Mistake {
-  Mistake { line: series.line, message: "{series.name}: {message}" }
+proof fn series_differ(
+  calendar: Str,
+  clock: ClockTable,
+  ours: Series,
+  our_meeting: Occurrence,
+  theirs: Series,
+  their_meeting: Occurrence,
+) {
+  require ours.name != theirs.name,
+    not ours.name.has('_'),
+    not theirs.name.has('_'),
+    is_aligned(ours.pattern)
+  require is_from(our_meeting, calendar, ours, clock),
+    is_from(their_meeting, calendar, theirs, clock)
+  claim our_meeting.id != their_meeting.id
+
+  prove every a: Date, b: Date {
+    if our_meeting.is_meeting(calendar, ours, a, clock)
+        and their_meeting.is_meeting(calendar, theirs, b, clock) {
+      our_meeting.id != their_meeting.id
+    }
+  } by {
+    occurrence.identifiers_differ(calendar, ours, a, theirs, b)
+  }
 }
 
-// A calendar app would silently drop one of two events with the same identifier.
-fn check_ids(occurrences: [Occurrence]) {
-  claim has_distinct_ids(occurrences)
-
-  var seen = Set<Text>()
-  for meeting in occurrences {
-    if seen.has(meeting.id) { panic("no two meetings have the same identity") }
-    seen.add(meeting.id)
-  }
+fn blame(series: Series, message: Str) -> Mistake {
+  Mistake { line: series.line, message: "{series.name}: {message}" }
 }
 
 pub fn Schedule.for_reader(self, reader: Reader) -> List<Occurrence> {
