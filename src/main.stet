@@ -50,18 +50,37 @@ fn print_sentences(plan: Plan) {
 }
 
 fn report(file: cli.File, mistakes: [Mistake]) {
+  claim every mistake in mistakes {
+    any io.print_error(text) returned _ { text == at_line(file, mistake) }
+  }
+
   for mistake in mistakes.sorted_by(each => each.line) { io.print_error(at_line(file, mistake)) }
 }
 
+// Whether each unmatched exception in the plan that was read has been reported, and if anything
+// has, `exit_code` says so.
+spec fn has_reported(exit_code: u8) -> Bool {
+  any read_input<Plan>(_, _) returned plan {
+    any report(_, mistakes) returned _ {
+      (every series in plan.series { warnings.tells_of_unmatched(mistakes, series) })
+        and (mistakes.is_empty() or exit_code == 1)
+    }
+  }
+}
+
 fn check_plan(file: cli.File) -> u8 {
+  claim if succeeds { has_reported(result) }
+
   plan = read_input(file, plan_file.read)
   print_sentences(plan)
-  mistakes = plan.series.flat_map(warnings.of_series)
+  mistakes = warnings.of_plan(plan)
   report(file, mistakes)
   if mistakes.is_empty() { 0 } else { 1 }
 }
 
 fn build_feeds(file: cli.File, options: Build) -> u8 {
+  claim if succeeds { has_reported(result) }
+
   plan = read_input(file, plan_file.read)
   clock = read_input(options.clock, ClockTable.read)
   if not (clock.covers.has(options.from) and clock.covers.has(options.to)) {
@@ -76,7 +95,8 @@ fn build_feeds(file: cli.File, options: Build) -> u8 {
     fail Failure.bad_input(at_line(file, mistake))
   }
 
-  mistakes = plan.series.flat_map(warnings.of_series) + schedule.warnings
+  mistakes = warnings.of_plan(plan) + schedule.warnings
+  prove every series in plan.series { warnings.tells_of_unmatched(mistakes, series) }
   report(file, mistakes)
 
   leftovers = {

@@ -98,6 +98,30 @@ test "build reports an unmatched exception outside its dates, and still writes" 
   })
 }
 
+test "build reports every series' mistakes and skipped starts, in the order of the lines"
+    with scenarios {
+  with_tool(() => {
+    write_file("plan", choir_with("""
+        move 2027-03-25 to 2027-03-28 at 01:30 to 03:00
+        cancel 2027-01-08
+      series band: Band
+        for singers
+        meets every Sunday
+        at 01:30 to 03:00
+        starts 2027-01-01
+        cancel 2027-03-28
+        move 2027-01-04 to 2027-01-05
+      """))
+    stderr = """
+      plan:3: choir: the clocks skip 01:30 on 2027-03-28, so it starts late
+      plan:9: choir has no meeting to cancel on 2027-01-08: the pattern doesn't give that date
+      plan:16: band has no meeting to move on 2027-01-04: the pattern doesn't give that date
+
+      """
+    expect build("plan") == CommandResult { exit_code: 1, stderr }
+  })
+}
+
 test "bad input writes nothing" with scenarios {
   with_tool(() => {
     expect build("school", to: "2028-01-01") == CommandResult {

@@ -62,6 +62,10 @@ spec fn overruns(series: Series, clock: ClockTable, window: Span) -> Bool {
   }
 }
 
+spec fn starts_late(meeting: Occurrence) -> Bool {
+  meeting.times.is_delayed and meeting.status is not :cancelled
+}
+
 // Lists the meetings in order of their start. The clock table has to cover the window.
 pub fn Schedule.expand(plan: Plan, clock: ClockTable, window: Span) -> Schedule {
   require clock.covers.has(window.first) and clock.covers.has(window.last)
@@ -70,6 +74,10 @@ pub fn Schedule.expand(plan: Plan, clock: ClockTable, window: Span) -> Schedule 
   // Each is there just once, since a Schedule's identifiers are distinct.
   claim if succeeds {
     result.window == window and are_meetings_of(result.occurrences, plan, clock, window)
+  }
+
+  claim if succeeds {
+    result.warnings.size == result.occurrences.count(meeting => starts_late(meeting))
   }
 
   claim fails == any series in plan.series { overruns(series, clock, window) }
@@ -117,6 +125,10 @@ fn expand_series(
     every meeting in result {
       window.has(meeting.date) and is_from(meeting, calendar, series, clock)
     }
+  }
+
+  claim if succeeds {
+    warnings.size == old warnings.size + result.count(meeting => starts_late(meeting))
   }
 
   claim fails == overruns(series, clock, window)

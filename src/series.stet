@@ -140,10 +140,25 @@ pub fn Series.listings(self, window: Span) -> Map<Date, Date> {
 
 // The first date in `span` on which a meeting is planned and there's no break.
 pub fn Series.first_meeting(self, span: Span) -> Date? {
+  claim if result is some(first) {
+    span.has(first) and is_due(self, first) and not is_during(@breaks, first)
+  }
+
+  claim every other: Date {
+    if span.has(other) and is_due(self, other) and not is_during(@breaks, other) {
+      result is some(first) and first <= other
+    }
+  }
+
   last_term_day = @terms.map(term => term.span.last).max() else span.last
   last = min(min(span.last, last_term_day), @ends else span.last)
   var date = span.first
   while date <= last {
+    invariant span.first <= date
+    invariant every other: Date {
+      if span.first <= other < date { not is_due(self, other) or is_during(@breaks, other) }
+    }
+
     if @is_planned(date) and @break_on(date) is none { return date }
     date = try date.plus_days(1)
   }

@@ -1,12 +1,44 @@
 // Finds the lines of a plan that match no meeting, and so don't do what their author meant.
 import time { Date }
 import ./dates { Span }
-import ./series { Exception, Series }
+import ./plan { Plan }
+import ./series { Exception, Series, meeting_date }
 import ./source { Mistake }
 import ./timeline { Timeline }
 
+// Whether `mistakes` blames each line that cancels or moves a meeting which doesn't exist.
+pub spec fn tells_of_unmatched(mistakes: [Mistake], series: Series) -> Bool {
+  every planned, exception in series.exceptions {
+    if meeting_date(series, planned) is none {
+      any mistake in mistakes { mistake.line == exception.line }
+    }
+  }
+}
+
+// Whether any meeting has its planned date in the span.
+spec fn meets_in(series: Series, first: Date, last: Date) -> Bool {
+  any planned: Date {
+    first <= planned <= last and meeting_date(series, planned) is not none
+  }
+}
+
+pub fn of_plan(plan: Plan) -> List<Mistake> {
+  claim every series in plan.series { tells_of_unmatched(result, series) }
+
+  var found = List<Mistake>()
+  for at, series in plan.series {
+    invariant every done in plan.series[..at] { tells_of_unmatched(found, done) }
+
+    found += of_series(series)
+  }
+
+  found
+}
+
 // This looks at the series' whole life, and not only at the dates that are being published.
 pub fn of_series(series: Series) -> List<Mistake> {
+  claim tells_of_unmatched(result, series)
+
   var found = unmatched_exceptions(series)
   found += idle_changes(series, series.pattern)
   found += idle_changes(series, series.hours)
@@ -75,6 +107,8 @@ fn idle_changes<T>(series: Series, timeline: Timeline<T>) -> List<Mistake> {
 
 // A meeting that was moved out of a break counts too.
 fn has_meeting(series: Series, span: Span) -> Bool {
+  claim result == meets_in(series, span.first, span.last)
+
   series.first_meeting(span) is not none or series.exceptions.any((planned, _) => {
     span.has(planned) and series.listed_date(planned) is not none
   })
