@@ -8,7 +8,7 @@ import ./english
 import ./plan { Plan }
 import ./plan_file
 import ./publish
-import ./schedule { Schedule }
+import ./schedule { Schedule, are_meetings_of }
 import ./source { Mistake }
 import ./warnings
 
@@ -34,6 +34,9 @@ Build is cli.Cli {
 
 // The ways that a run can fail. Each holds the message for the user.
 type Failure = bad_input(Text) | write_failed(Text)
+
+// Nothing is ever deleted, and a file is only ever replaced whole.
+claim never uses files except [files.read, io.make_folders, io.save]
 
 fn at_line(file: cli.File, mistake: Mistake) -> Text {
   "{file.text()}:{mistake.line}: {mistake.message}"
@@ -79,7 +82,19 @@ fn check_plan(file: cli.File) -> u8 {
 }
 
 fn build_feeds(file: cli.File, options: Build) -> u8 {
-  claim if succeeds { has_reported(result) }
+  claim if succeeds { has_reported(result) and publish.write_files returned _ }
+
+  // What's published is every meeting of the plan that was read from --from to --to, and no other.
+  claim before publish.write_files(_, plan, schedule, _) {
+    (last read_input<Plan>(_, _) returned given and identical(given, plan))
+      and last read_input<ClockTable>(_, _) returned clock
+      and are_meetings_of(schedule.occurrences, plan, clock, Span {
+        first: options.from,
+        last: options.to,
+      })
+  }
+
+  claim if fails :bad_input(_) { publish.write_files never called }
 
   plan = read_input(file, plan_file.read)
   clock = read_input(options.clock, ClockTable.read)

@@ -132,6 +132,13 @@ test "bad input writes nothing" with scenarios {
     expect build("school", "2026-12-31").exit_code == 2
     expect build("school", "2027-02-01", "2027-01-01").stderr.contains("--to is before --from")
     expect build("london").exit_code == 2
+
+    write_file("plan", school + "  move 2027-01-08 to 2027-12-31 at 23:00 to 01:00")
+    expect build("plan") == CommandResult {
+      exit_code: 2,
+      stderr: "plan:38: briefing: the meeting on 2027-12-31 ends after the clock table does\n",
+    }
+
     expect read_file("site/audiences/staff.ics") is none
   })
 }
@@ -164,5 +171,25 @@ test "each reader gets a grid of their own meetings" with scenarios {
     expect written("audiences/staff.html").count("08:15–08:30 Staff briefing") == 7
     expect not written("audiences/parents.html").contains("briefing")
     expect written("people/ann.html").count("19:00–20:30 School council") == 1
+  })
+}
+
+test "when the disk fails, each file is whole, and exit code 0 means that all are new"
+    with scenarios {
+  with_tool(() => {
+    names = ["audiences/singers.ics", "audiences/singers.html"]
+    write_file("plan", choir_with(""))
+    expect build("plan", to: "2027-01-14") == CommandResult {}
+    new_files = names.map(feed_lines)
+    expect build("plan", to: "2027-01-07") == CommandResult {}
+    old_files = names.map(feed_lines)
+
+    simulate(() => {
+      exit_code = build("plan", to: "2027-01-14").exit_code
+      for at, name in names {
+        lines = feed_lines(name)
+        expect lines == new_files[at] or (exit_code != 0 and lines == old_files[at])
+      }
+    })
   })
 }
