@@ -31,6 +31,18 @@ test "a moved meeting is only on its new day, and a cancelled one is struck out"
   expect text.count("<li><b>Choir:</b> Meets every Thursday") == 1
 }
 
+test "a day has all of its meetings in order of their start, and each series has its sentence" {
+  text = choir_page("""
+    series juniors: Choir
+      for singers
+      meets first Thursday monthly
+      at 18:00 to 21:00
+      starts 2027-01-01
+    """)
+  expect text.contains("<td><b>4</b><p>18:00–21:00 Choir</p><p>19:00–20:00 Choir</p></td>")
+  expect text.count("<li><b>Choir:</b> Meets {each("every", "on the first")} Thursday") == 1
+}
+
 test "days that aren't published are shaded" {
   expect choir_page("", "2027-03-05").contains("<td class='outside'>4</td><td><b>5</b></td>")
 }

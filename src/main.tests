@@ -1,4 +1,5 @@
 // These tests run the real main on a simulated machine.
+import zone
 import server/scenarios { CommandResult, read_file, run_command, write_file }
 import ./helpers { choir_with, london, school }
 
@@ -162,6 +163,50 @@ test "the feed of someone who has left the plan is reported, and not removed" wi
     }
 
     expect written("people/bo.ics").contains("Bo")
+  })
+}
+
+test "a leftover is a feed or a grid that's for nobody of its folder's kind" with scenarios {
+  with_tool(() => {
+    write_file("plan", choir_with(""))
+    expect build("plan") == CommandResult {}
+    for name in ["singers.ics", "notes.txt", "README"] { write_file("site/people/{name}", "") }
+    expect build("plan") == CommandResult {
+      exit_code: 1,
+      stderr: "calfeeds: site/people/singers.ics is for nobody in the plan\n",
+    }
+  })
+}
+
+test "a skipped start is enough to exit with 1" with scenarios {
+  with_tool(() => {
+    write_file("plan", choir_with(" move 2027-03-25 to 2027-03-28 at 01:30 to 03:00"))
+    expect build("plan").exit_code == 1
+  })
+}
+
+test "a feed is stamped with the time of the run" with scenarios {
+  with_tool(() => {
+    minute = zone.format("%Y%m%dT%H%M", Clock.now())
+    expect build("school", "2027-05-27", "2027-05-27") == CommandResult {}
+    expect written("people/ann.ics").count("\r\nDTSTAMP:{minute}") == 1
+  })
+}
+
+test "a feed escapes each text from the plan, and gives a place only if there is one"
+    with scenarios {
+  with_tool(() => {
+    write_file("plan", choir_with("""
+        from 2027-01-10 title Tea, cake
+        from 2027-01-10 place Hall; yard
+      person bo: Lee, Bo
+        in singers
+      """))
+    expect build("plan", to: "2027-01-14") == CommandResult {}
+
+    lines = feed_lines("people/bo.ics")
+    expect lines.has(`X-WR-CALNAME:Test: Lee\, Bo`) and lines.has(`SUMMARY:Tea\, cake`)
+    expect lines.filter(line => line.starts_with("LOCATION")) == [`LOCATION:Hall\; yard`]
   })
 }
 

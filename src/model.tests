@@ -1,7 +1,9 @@
-// Compares the feeds of generated plans with a slow model, which shares no code with the program.
+// Compares the feeds and grids of generated plans with a slow model, which shares no code with the
+// program.
 import time { Date }
 import ./clock_table { ClockTable }
 import ./dates { Span }
+import ./grid
 import ./helpers { day, london }
 import ./ics
 import ./plan_file
@@ -29,7 +31,7 @@ type Edit =
   | give(Day, Audiences)
 
 data World { rule: Rule, new_rule: (Day, Rule)?, term: (Day, Day)?, edits: List<Edit> }
-data Event { start: Text, id: Text, is_cancelled: Bool }
+data Event { start: Text, end: Text, id: Text, is_cancelled: Bool }
 
 const weekdays = ["Monday", "Tuesday", "Wednesday", "Thursday", "Friday", "Saturday", "Sunday"]
 const ordinals = ["first", "second", "third", "fourth", "fifth"]
@@ -92,6 +94,15 @@ fn World.subject(self, change: Edit) -> Text {
   }
 }
 
+fn World.without_clashes(self) -> World {
+  var world = World { ..self, edits: [] }
+  for change in @edits.first_items(12) {
+    if not world.edits.any(kept => @subject(kept) == @subject(change)) { world.edits.push(change) }
+  }
+
+  world
+}
+
 fn between(a: Int, b: Int) -> Text { "{date(min(a, b))} to {date(max(a, b))}" }
 fn is_between(n: Int, a: Int, b: Int) -> Bool { a <= n <= b or b <= n <= a }
 fn hours(hour: Int) -> Text { "{hour.zero_pad(2)}:00 to {hour.zero_pad(2)}:45" }
@@ -152,7 +163,7 @@ fn World.meeting(self, planned: Int) -> Meeting? {
 fn Meeting.event(self, id: Str) -> Event {
   utc_hour = if @day >= 27 { @hour - 1 } else { @hour }
   start = "{date(@day)}T{utc_hour.zero_pad(2)}0000Z".replace("-", "")
-  Event { start, id, is_cancelled: @is_cancelled }
+  Event { start, end: start.replace("0000Z", "4500Z"), id, is_cancelled: @is_cancelled }
 }
 
 // Runs the real code, and reads the events back out of the feeds of red, blue and pat.
@@ -164,6 +175,7 @@ fn real_feeds(text: Str, first: Int, last: Int) -> List<List<Event>> {
     feed = ics.feed("", schedule.for_reader(reader), Moment.epoch())
     feed.split_text("BEGIN:VEVENT").list()[1..].map(event => Event {
       start: property(event, "DTSTART:"),
+      end: property(event, "DTEND:"),
       id: property(event, "UID:"),
       is_cancelled: property(event, "STATUS:") == "CANCELLED",
     })
@@ -178,12 +190,7 @@ test "feeds and reports match the model, and no edit changes an identifier" (
   drawn: World,
   window: (Day, Day)?,
 ) {
-  var world = World { ..drawn, edits: [] }
-  for change in drawn.edits.first_items(12) {
-    if not world.edits.any(kept => drawn.subject(kept) == drawn.subject(change)) {
-      world.edits.push(change)
-    }
-  }
+  world = drawn.without_clashes()
 
   // Each meeting has to have the identifier that it had before there were any edits.
   unedited = real_feeds(World { ..world, term: none, edits: [] }.text(), 0, 91)[0]
@@ -211,5 +218,29 @@ test "feeds and reports match the model, and no edit changes an identifier" (
       is_reported = reports.any(report => report.message.contains(" on {date(planned)}:"))
       expect is_reported == (not due.has(planned) or world.meeting(planned) is none)
     }
+  }
+}
+
+test "each day of the grid has the model's meetings, and no others" (drawn: World) {
+  world = drawn.without_clashes()
+  window = Span { first: date(0), last: date(69) }
+  schedule = Schedule.expand(plan_file.read(world.text()), ClockTable.read(london), window)
+  page = grid.page("", schedule.occurrences, window).into_text()
+  cells = page.split_text("<td><b>").list()[1..].map(rest => rest.cut_text("</td>").0)
+  expect cells.size == 70
+
+  meetings = world.due_days().filter_map(planned => world.meeting(planned))
+  for number, cell in cells {
+    shown = cell.split_text("<p>").list()[1..].map(entry => {
+      (
+        entry.trim_prefix("<s>").first_bytes(2).to_int()
+          else panic("an entry begins with its hour"),
+        entry.contains("(cancelled)"),
+      )
+    })
+
+    expected =
+      meetings.filter(each => each.day == number).map(each => (each.hour, each.is_cancelled))
+    expect shown.sorted() == expected.sorted()
   }
 }
