@@ -33,6 +33,6 @@ test "a broken outline is refused" {
 }
 
 test "a name can't reach another folder, or differ from another only by case" {
-  name = each("../up", "a/b", "..", "Ann", "two words", "")
+  name = each("../up", "a/b", "..", "Ann", "two words", "", "a_b")
   expect refusal("person {name}: Ann").starts_with("1: a name has a-z")
 }

@@ -11,6 +11,7 @@ test "each kind of pattern" {
     ("Monday every 3 weeks", "on Monday every 3rd week"),
     ("last and second Sunday monthly", "on the second and last Sunday of every month"),
     ("day 22 every 12 months", "on the 22nd of every 12th month"),
+    ("day 4 every 20 months", "on the 4th of every 20th month"),
     ("day 31 monthly", "on the 31st of every month that has one"),
     ("last day every other month", "on the last day of every other month"),
   )

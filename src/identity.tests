@@ -37,6 +37,25 @@ test "a fortnightly meeting is still itself in the other week" {
   expect origin(timeline, "2027-01-15") == "2027-01-19"
 }
 
+test "meetings pair up within a round of the slower pattern" {
+  (earlier, from, later, planned, expected) = each(
+    ("every other Friday", "2027-01-12", "every Monday", "2027-01-18", "2027-01-15"),
+    ("every Friday", "2027-03-01", "last Monday monthly", "2027-03-29", "2027-03-05"),
+    ("last Thursday monthly", "2027-03-01", "every other Monday", "2027-03-01", "2027-03-25"),
+    ("last Thursday monthly", "2027-03-01", "every other Monday", "2027-03-15", "2027-03-15"),
+  )
+  expect origin(patterns([("2027-01-01", earlier), (from, later)]), planned) == expected
+}
+
+test "several meetings that change their days pair up in order" {
+  timeline = patterns([
+    ("2027-01-01", "every Monday and Thursday"),
+    ("2027-03-01", "every Tuesday, Friday and Sunday"),
+  ])
+  expect ["2027-03-02", "2027-03-05", "2027-03-07"].map(planned => origin(timeline, planned))
+    == ["2027-03-01", "2027-03-04", "2027-03-07"]
+}
+
 test "an added day doesn't take the identity of one that stays" {
   timeline = patterns([("2027-01-01", "every Friday"), ("2027-03-01", "every Monday and Friday")])
   expect origin(timeline, "2027-03-01") == "2027-03-01"

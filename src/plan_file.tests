@@ -30,11 +30,37 @@ test "a break can spare a series, and a place can have 'at' and 'in' in it" {
     == Move { to: day("2027-01-08"), place: "The Inn at Eyam in town" }
 }
 
+test "each series gets just the breaks and the terms that are meant for it" {
+  var text = choir_with("""
+    term spring: spring
+      dates 2027-03-01
+    term summer: summer
+      dates 2027-06-01
+    term autumn: autumn
+      dates 2027-09-01
+    break trip: trip
+      dates 2027-01-14
+      only choir and band
+    break exams: exams
+      dates 2027-01-21
+      except band, chess
+    """)
+  for (name, terms) in [("band", "summer"), ("chess", "autumn, spring"), ("drama", "term")] {
+    text += "\nseries {name}: S\n for singers\n meets every Monday\n at 10:00 to 11:00"
+    text += "\n starts 2027-01-01\n during {terms}"
+  }
+
+  periods =
+    read(text).series.map(each => (each.terms + each.breaks).map(period => period.title).join(" "))
+  expect periods == ["trip exams", "summer trip", "spring autumn", "spring summer autumn exams"]
+}
+
 test "a mistake is refused, with its line" {
   (more, expected) = each(
     ("calendar b: B", "8: a plan has one calendar"),
     ("series b: B", "8: series b has no 'starts' line"),
     ("person ann: Ann\n in signers", "9: there's no audience called 'signers'"),
+    ("person ann: Ann\n in ,", "9: expected a name"),
     ("term term: T", "8: 'term' stands for all of the terms"),
     ("term t: T\n dates 2027-02-01 to 2027-01-01", "9: this ends before it starts"),
     ("break b: B\n only choir\n except choir", "8: a break can have 'only' or 'except'"),

@@ -41,4 +41,10 @@ test "a change that reaches no meeting is reported" {
     == ["8: this change from 2027-01-08 applies to no meeting of choir"]
 }
 
+test "of several changes, the report names the line of the idle one" {
+  more = " from 2027-03-01 place Gym\n from 2027-02-01 place Hall\n ends 2027-02-28"
+  expect warnings_for(choir_with(more))
+    == ["8: this change from 2027-03-01 applies to no meeting of choir"]
+}
+
 expect warnings_for(choir_with(" ends 2027-01-02")) == ["3: choir never meets"]
