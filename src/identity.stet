@@ -35,6 +35,7 @@ pub proof fn is_never_shared(timeline: Timeline<Pattern>, a: Date, b: Date) {
   require is_aligned(timeline), plans(timeline, a), plans(timeline, b), a != b
   claim identity_of(timeline, a) != identity_of(timeline, b)
 
+  // Each date belongs to the pattern that's in force on it.
   in_force(timeline, a)
   in_force(timeline, b)
   differ(patterns_of(timeline), spell_of(timeline, a), a, spell_of(timeline, b), b)
@@ -104,8 +105,6 @@ pub proof fn ignores_a_start_in_step(
   claim identity_of(after, date) == identity_of(before, date)
 
   counts_a_prefix(before, before.changes.size, date)
-  counts_a_prefix(after, after.changes.size, date)
-  prove spell_of(after, date) == spell_of(before, date)
   same_identity(patterns_of(before), patterns_of(after), spell_of(before, date), date)
 }
 

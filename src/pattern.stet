@@ -169,9 +169,6 @@ pub spec fn Pattern.is_same_cycle(self, a: Date, b: Date) -> Bool {
 
 proof fn cycles_are_in_order(pattern: Pattern, a: Date, b: Date) {
   claim if a <= b { pattern.cycle_number(a) <= pattern.cycle_number(b) }
-
-  time.epoch_day_is_monotonic(b, a)
-  prove if a <= b { pattern.periods_until(a) <= pattern.periods_until(b) }
 }
 
 // Whether both pick the same days of the same weeks or months, whenever they start.

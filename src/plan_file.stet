@@ -100,8 +100,6 @@ fn read_series(block: Block, declared: Declared) -> Series {
   }
 
   for line in block.details {
-    invariant found.name == block.name and is_aligned(found.pattern)
-
     match line.keyword {
       "from" => line.read(phrase => add_change(edit found, line.number, phrase, declared.audiences))
       "cancel" => add_exception(edit found, line, line.read(read_date), :cancel)

@@ -93,8 +93,6 @@ pub fn Schedule.expand(plan: Plan, clock: ClockTable, window: Span) -> Schedule 
         and any done in plan.series[..at] { is_from(meeting, plan.name, done, clock) }
     }
 
-    invariant has_distinct_ids(occurrences)
-
     meetings = expand_series(plan.name, series, clock, window, edit warnings)
     prove every done in plan.series[..at], ours in occurrences, theirs in meetings {
       if is_from(ours, plan.name, done, clock) { ours.id != theirs.id }

@@ -154,7 +154,6 @@ pub fn Series.first_meeting(self, span: Span) -> Date? {
   last = min(min(span.last, last_term_day), @ends else span.last)
   var date = span.first
   while date <= last {
-    invariant span.first <= date
     invariant every other: Date {
       if span.first <= other < date { not is_due(self, other) or is_during(@breaks, other) }
     }

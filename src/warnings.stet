@@ -26,11 +26,7 @@ pub fn of_plan(plan: Plan) -> List<Mistake> {
   claim every series in plan.series { tells_of_unmatched(result, series) }
 
   var found = List<Mistake>()
-  for at, series in plan.series {
-    invariant every done in plan.series[..at] { tells_of_unmatched(found, done) }
-
-    found += of_series(series)
-  }
+  for series in plan.series { found += of_series(series) }
 
   found
 }

@@ -27,6 +27,7 @@ pub proof fn keeps_order(
   claim start < end
 
   if clock.skips(closes) {
+    // The jump over `closes` shows a later time than `opens`, so it comes after the start.
     prove every jump in clock.changes {
       if jump.jumps_over(closes) { start < jump.instant() }
     } by {

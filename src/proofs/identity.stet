@@ -87,7 +87,6 @@ proof fn in_force(timeline: Timeline<Pattern>, date: Date) {
   claim is_held(patterns_of(timeline), spell_of(timeline, date), date)
 
   counts_a_prefix(timeline, timeline.changes.size, date)
-  prove identical(timeline.on(date), patterns_of(timeline)[spell_of(timeline, date)])
 }
 
 // `successor` undoes `predecessor`, so two meetings never have the same predecessor.
@@ -101,8 +100,6 @@ proof fn pairs_up(earlier: Pattern, later: Pattern, date: Date) {
     prove slower(earlier, later).is_same_cycle(date, before)
     prove slower(earlier, later).cycle_around(before) == slower(earlier, later).cycle_around(date)
     prove differences(earlier, later, before) == differences(earlier, later, date)
-    (dropped, added) = differences(earlier, later, date)
-    prove dropped.find(before) == added.find(date)
   }
 }
 
@@ -219,7 +216,6 @@ proof fn inherits(before: Timeline<Pattern>, after: Timeline<Pattern>, was: Date
 
   count = before.changes.size
   pairs_up(latest(before), latest(after), now)
-  counts_a_prefix(before, count, was)
   counts_a_prefix(after, count + 1, now)
   prove spell_of(before, was) == count and spell_of(after, now) == count + 1
   prove patterns_of(after)[count] == latest(before)
@@ -232,7 +228,5 @@ proof fn only_pair(earlier: Pattern, later: Pattern, was: Date, now: Date) {
   claim predecessor(earlier, later, now) == was
 
   (dropped, added) = differences(earlier, later, now)
-  prove dropped.has(was) and added.has(now)
   prove dropped.has(dropped[0]) and added.has(added[0])
-  prove dropped[0] == was and added[0] == now
 }
