@@ -95,6 +95,7 @@ fn build_feeds(file: cli.File, options: Build) -> u8 {
   }
 
   claim if fails :bad_input(_) { publish.write_files never called }
+  claim never uses files except [files.read, publish.write_files]
 
   plan = read_input(file, plan_file.read)
   clock = read_input(options.clock, ClockTable.read)
@@ -136,6 +137,9 @@ fn run(command: Command) -> u8 {
 }
 
 fn main() -> u8 {
+  claim every check_plan(_) returned code { result == code }
+  claim every build_feeds(_, _) returned code { result == code }
+
   options = cli.read<Options>("calfeeds") catch e { return cli.report(e) }
   run(options.command) catch failure {
     (code, message) = match failure {

@@ -15,6 +15,23 @@ pub spec fn tells_of_unmatched(mistakes: [Mistake], series: Series) -> Bool {
   }
 }
 
+// A report may blame a heading or a change, but an exception only if it matches no meeting.
+spec fn may_blame(series: Series, line: Int) -> Bool {
+  line == series.line
+    or changes_on(series.pattern, line)
+    or changes_on(series.hours, line)
+    or changes_on(series.title, line)
+    or changes_on(series.place, line)
+    or changes_on(series.audiences, line)
+    or any planned, exception in series.exceptions {
+      exception.line == line and meeting_date(series, planned) is none
+    }
+}
+
+spec fn changes_on<T>(timeline: Timeline<T>, line: Int) -> Bool {
+  any change in timeline.changes { change.line == line }
+}
+
 // Whether any meeting has its planned date in the span.
 spec fn meets_in(series: Series, first: Date, last: Date) -> Bool {
   any planned: Date {
@@ -24,6 +41,9 @@ spec fn meets_in(series: Series, first: Date, last: Date) -> Bool {
 
 pub fn of_plan(plan: Plan) -> List<Mistake> {
   claim every series in plan.series { tells_of_unmatched(result, series) }
+  claim every mistake in result {
+    any series in plan.series { may_blame(series, mistake.line) }
+  }
 
   var found = List<Mistake>()
   for series in plan.series { found += of_series(series) }
@@ -34,6 +54,7 @@ pub fn of_plan(plan: Plan) -> List<Mistake> {
 // This looks at the series' whole life, and not only at the dates that are being published.
 pub fn of_series(series: Series) -> List<Mistake> {
   claim tells_of_unmatched(result, series)
+  claim every mistake in result { may_blame(series, mistake.line) }
 
   var found = unmatched_exceptions(series)
   found += idle_changes(series, series.pattern)
@@ -90,6 +111,8 @@ fn why_none(series: Series, date: Date) -> Text {
 }
 
 fn idle_changes<T>(series: Series, timeline: Timeline<T>) -> List<Mistake> {
+  claim every mistake in result { changes_on(timeline, mistake.line) }
+
   var idle = List<Mistake>()
   for at, spell in dates.spans_from(timeline.changes.map(change => change.from)) {
     if not has_meeting(series, spell) {
