@@ -97,22 +97,37 @@ under `starts 2027-01-12`. So move `starts` by whole fortnights or other rounds 
 drop the first meetings with a break.
 
 ## What's proved and what's tested
+The proofs begin once the plan and the clock table have been read, and end at the list of meetings
+that's handed to the code that writes a feed or a grid. They cover the runs that finish.
+
 Proved, for every input:
-- When a series is expanded, a moved meeting is listed under its new date alone. No other meeting is
-  lost unless it's in a break, and none is listed in a break, out of term or after the end unless it
-  was moved there. That a series plans every date that its pattern, terms and end allow, and which
-  dates a pattern gives, are only tested.
-- An identifier is worked out from just the two names, the series' patterns and the date that they
-  gave the meeting. That it follows a meeting through a change of pattern is only tested.
-- A local start time becomes the first instant at which the clock shows it, if the clock ever does.
-  Looking up the offset for an instant, end times and skipped times are only tested.
-- A cancellation or a move is picked out for a report if, and only if, the expansion has no meeting
-  for it. Printing the report is only tested.
-- A reader's share of the meetings has all of their audiences' and no others, and no identifier twice.
-- The place, hours or other detail for a date are those of the latest change on or before that date.
+- **Dates.** A pattern gives just the days that a wall calendar says it should, counting its weeks
+  or months from the first date that fits. Which pattern a phrase stands for is only tested.
+- **Meetings.** `build` publishes each of the plan's meetings from `--from` to `--to` once, and no
+  other. A moved meeting is on its new date alone. None is in a break, out of term or after the end
+  unless it was moved there.
+- **Details.** A meeting has the hours and the place that its move names. Otherwise its hours, place,
+  title and audiences are those of the latest change on or before its original date. It's marked as
+  moved or cancelled if, and only if, it is.
+- **Times.** A meeting starts when the local clock first shows its start, and ends when it first
+  shows its end, by the table's offsets. A time that the clock skips is late by the size of the jump,
+  and a meeting that starts late keeps its length. Every meeting ends after it starts.
+- **Distinct identifiers.** No two meetings of a plan share one, whatever dates are published.
+- **Steady identifiers.** One is worked out from just the two names, the series' patterns and the
+  date that they gave the meeting. These edits leave it alone:
+  - any edit to the `from DATE meets …` lines whose dates are, and stay, after the meeting's;
+  - adding such a line after the others, if the meeting's date stays, or if it's traded for one other
+    date and nothing else differs in that round of the patterns. Whether a round is a week, a
+    fortnight or a month, and how several changed dates pair up, are only tested;
+  - an edit to `starts` that keeps the first pattern on the same weeks or months.
+- **Readers.** Each reader's feed and grid are made from all of their audiences' meetings and no
+  others, with no identifier twice. That each is saved under that reader's name is only tested.
+- **Reports.** Unless it exits with 2 or 3, each command prints a report with the line of every
+  cancellation or move that matches no meeting, and then exits with 1. One that matches isn't picked
+  out. The wording and the other reports are only tested.
+- **Files.** `build` writes nothing if it refuses an input. The program's only ways to change the
+  disk are to make a folder and to replace a file whole.
 
-Checked on every run: no two meetings have the same identifier. The proof about a reader's share
-rests on that check.
-
-Only tested: reading the two files, the sentences, the other reports, and the text of the feeds and
-the grids. Generated plans are compared with a slow model from the plan's text to the feed's.
+Only tested: that the two files are read as they're written, the sentences, and the text of the
+feeds and the grids, including their order. Generated plans are compared with a slow model, from the
+plan's text to the feed's and the grid's, and `build` is run on a simulated disk that fails.
