@@ -31,7 +31,6 @@ pub proof fn keeps_order(
     prove every jump in clock.changes {
       if jump.jumps_over(closes) { start < jump.instant() }
     } by {
-      prove clock.shows(jump.instant()) == jump.new_reading()
       shows_nothing_later_first(clock, opens, start, jump.instant())
     }
   } else {

@@ -99,6 +99,8 @@ proof fn pairs_up(earlier: Pattern, later: Pattern, date: Date) {
   if not earlier.gives(date) and predecessor(earlier, later, date) is some(before) {
     prove slower(earlier, later).is_same_cycle(date, before)
     prove slower(earlier, later).cycle_around(before) == slower(earlier, later).cycle_around(date)
+
+    // Both dates are in one cycle, so they are paired from the same two lists.
     prove differences(earlier, later, before) == differences(earlier, later, date)
   }
 }
