@@ -83,3 +83,7 @@ test "every day of the week or month is read as itself, at any interval" {
     expect pattern.days == days and pattern.interval == interval
   }
 }
+
+test "the second last Friday isn't read as the second and the last" {
+  expect Pattern.read("second last Friday monthly", day("2027-01-01")) fails source.BadPhrase { .. }
+}
