@@ -87,3 +87,29 @@ test "every day of the week or month is read as itself, at any interval" {
 test "the second last Friday isn't read as the second and the last" {
   expect Pattern.read("second last Friday monthly", day("2027-01-01")) fails source.BadPhrase { .. }
 }
+
+table Joint   | text: Str    | makes_a_list: Bool {
+  space       | " "          | false
+  the         | " the "      | false
+  comma       | ","          | true
+  comma_space | ", "         | true
+  word        | " and "      | true
+  both        | ", AND the " | true
+}
+
+type MoreOrdinals = List<(Joint, Ordinal)> where it.size <= 3
+
+test "several weeks of a month are read only from a list of them" (
+  first: Ordinal,
+  more: MoreOrdinals,
+) {
+  listed = more.map(((joint, ordinal)) => "{joint.text}{ordinal.name}").join("")
+  phrase = "{first.name}{listed} Friday monthly"
+  if more.all(((joint, _)) => joint.makes_a_list) {
+    named =
+      Set.of([first] + more.map(((_, ordinal)) => ordinal)).keys().sorted_by(each => Int(each))
+    expect Pattern.read(phrase, day("2027-01-01")).days == :weekdays_of_month(named, :friday)
+  } else {
+    expect Pattern.read(phrase, day("2027-01-01")) fails source.BadPhrase { .. }
+  }
+}
