@@ -37,6 +37,8 @@ SPEC.md is a brief. These are the choices that its owner is likeliest to want ch
 - Weeks begin on Monday. "Every other" and "every N" count from the first date that fits, on or
   after `starts` or `from`, even if that's in a break or out of term. N is at most 99.
 - A month that has no 31st or no fifth Friday has no meeting.
+- Weeks of the month need a comma or "and" between them. "Second last Friday" is refused, since no
+  pattern counts back past the last.
 - A meeting can be moved out of a break or into one. Cancelling one in a break is reported, since
   there's nothing to cancel, and so is moving one from a date that's out of term.
 - A meeting is always named by the date that the pattern now gives it, even once it's moved. Two

@@ -214,6 +214,13 @@ pub fn Pattern.read(phrase: Str, starts: Date) -> Pattern {
     }
   }
 
+  if runs_ordinals_together(phrase) {
+    fail bad_phrase(
+      "'{phrase}' isn't a pattern: only 'last' counts from the end of a month, and two meetings "
+        + "in a month are written as in 'first and third'"
+    )
+  }
+
   words = source.list_words(phrase.lower_ascii()).filter(word => word != "the")
   (days, interval) = read_words(words.map(word => word[..])) else fail bad_phrase(
     "'{phrase}' isn't a pattern such as 'every other Tuesday' or 'last Thursday monthly'"
@@ -225,6 +232,14 @@ pub fn Pattern.read(phrase: Str, starts: Date) -> Pattern {
   }
 
   Pattern { days, interval, starts, anchor }
+}
+
+// In English, "second last" is one week and "second and last" is two, so here the "and" matters.
+fn runs_ordinals_together(phrase: Str) -> Bool {
+  spaced = phrase.lower_ascii().replace(",", " and ")
+  words = spaced.words().filter(word => word != "the")
+  are_ordinals = words.map(word => Ordinal.from_name(word) is not none)
+  any at in 1..are_ordinals.size { are_ordinals[at - 1] and are_ordinals[at] }
 }
 
 fn read_words(words: [Str]) -> (Days, Interval)? {
