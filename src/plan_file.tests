@@ -30,6 +30,11 @@ test "a break can spare a series, and a place can have 'at' and 'in' in it" {
     == Move { to: day("2027-01-08"), place: "The Inn at Eyam in town" }
 }
 
+test "hours that come after a move's place aren't taken for part of it" {
+  more = " move 2027-01-07 to 2027-01-08 in Main hall at 10:00 to 11:00"
+  expect refusal(choir_with(more)).starts_with("8: hours can't follow a place")
+}
+
 test "each series gets just the breaks and the terms that are meant for it" {
   var text = choir_with("""
     term spring: spring
