@@ -1,4 +1,5 @@
 import ./helpers { choir_with, day, school }
+import ./occurrence
 
 fn refusal(text: Str) -> Text {
   _ = read(text) catch mistake { return "{mistake.line}: {mistake.message}" }
@@ -33,6 +34,42 @@ test "a break can spare a series, and a place can have 'at' and 'in' in it" {
 test "hours that come after a move's place aren't taken for part of it" {
   more = " move 2027-01-07 to 2027-01-08 in Main hall at 10:00 to 11:00"
   expect refusal(choir_with(more)).starts_with("8: hours can't follow a place")
+}
+
+table Place | text: Str {
+  plain     | "Hall"
+  with_at   | "The Inn at Eyam in town"
+  address   | "Flat 2 at 10 High Street"
+  numbered  | "Room 2:15"
+}
+
+type Layout = move_hours_first | move_place_first | change_place_first | changes_apart
+
+test "hours that are written beside a place reach the meeting, or else the line is refused" (
+  layout: Layout,
+  place: Place,
+  start: dates.Minute,
+  has_end: Bool,
+  has_two_digits: Bool,
+) {
+  hours = Hours { start, end: (start + 45) % dates.minutes_per_day }
+  first = dates.minute_text(start)
+  written = (if has_two_digits { first } else { "{first.trim_prefix("0")}" })
+    + if has_end { " to {dates.minute_text(hours.end)}" } else { "" }
+  text = choir_with(match layout {
+    :move_hours_first => " move 2027-01-07 to 2027-01-08 at {written} in {place.text}"
+    :move_place_first => " move 2027-01-07 to 2027-01-08 in {place.text} at {written}"
+    :change_place_first => " from 2027-01-07 place {place.text} at {written}"
+    :changes_apart => " from 2027-01-07 at {written}\n from 2027-01-07 place {place.text}"
+  })
+
+  if layout is :move_hours_first | :changes_apart and has_end and written.starts_with(first) {
+    (choir, date) = (read(text).series[0], day("2027-01-07"))
+    expect occurrence.hours_of(choir, date) == hours
+    expect (choir.move_of(date)?.place else choir.place.on(date)) == place.text
+  } else {
+    expect read(text) fails Mistake { line: 8, .. }
+  }
 }
 
 test "each series gets just the breaks and the terms that are meant for it" {
