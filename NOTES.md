@@ -43,6 +43,8 @@ SPEC.md is a brief. These are the choices that its owner is likeliest to want ch
   there's nothing to cancel, and so is moving one from a date that's out of term.
 - A meeting is always named by the date that the pattern now gives it, even once it's moved. Two
   exceptions for one meeting are refused, as are two changes to one detail from the same date.
+- A place or a title is the rest of its line. But a place with "at" and a time in it is refused in
+  a `from` line, or in a move that gives no hours before it, since those were likely meant as hours.
 - Exceptions and changes are matched against the series' whole life, whatever dates are published.
   A series that never meets is reported too. A break that hits no meeting isn't.
 - A meeting belongs to the local date on which it starts, for breaks, terms and the published dates.

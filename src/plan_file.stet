@@ -133,7 +133,7 @@ fn add_change(edit found: Series, line: Int, phrase: Str, audiences: Set<Text>) 
     "meets" => found.pattern.add(Change { line, from, value: Pattern.read(text, from) })
     "at" => found.hours.add(Change { line, from, value: read_hours(text) })
     "title" => found.title.add(Change { line, from, value: "{text}" })
-    "place" => found.place.add(Change { line, from, value: "{text}" })
+    "place" => found.place.add(Change { line, from, value: read_new_place(text) })
     "for" =>
       found.audiences.add(Change { line, from, value: read_names(text, :audience, audiences) })
     else => fail bad_phrase("'{detail}' isn't one of: meets, at, title, place, for")
@@ -162,10 +162,27 @@ fn read_move(phrase: Str) -> (Date, Move) {
   move = Move {
     to: read_date(to),
     hours: hours.map(read_hours),
-    place: place.map(text => "{text}"),
+    place: place.map(text => if hours is none { read_new_place(text) } else { "{text}" }),
   }
 
   (read_date(planned), move)
+}
+
+// A place runs to the end of its line, so hours that came after it would be lost in its name.
+fn read_new_place(phrase: Str) -> Text {
+  words = phrase.words().list()
+  if any at in 1..words.size { words[at - 1] == "at" and looks_like_time(words[at]) } {
+    fail bad_phrase(
+      "hours can't follow a place: put them before 'in', or on a 'from' line of their own"
+    )
+  }
+
+  "{phrase}"
+}
+
+fn looks_like_time(word: Str) -> Bool {
+  (hour, rest) = word.cut(':')
+  rest is not none and hour.parse_digits(10) is not none
 }
 
 fn read_hours(phrase: Str) -> Hours {

@@ -36,6 +36,15 @@ test "hours that come after a move's place aren't taken for part of it" {
   expect refusal(choir_with(more)).starts_with("8: hours can't follow a place")
 }
 
+test "a place can name a time where the hours have already been given" {
+  choir = read(choir_with("""
+      place Gate at 18:45
+      move 2027-01-07 to 2027-01-08 at 10:00 to 11:00 in Gate at 09:45
+    """)).series[0]
+  expect choir.place.first == "Gate at 18:45"
+  expect choir.move_of(day("2027-01-07"))?.place == "Gate at 09:45"
+}
+
 table Place | text: Str {
   plain     | "Hall"
   with_at   | "The Inn at Eyam in town"
