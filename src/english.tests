@@ -40,4 +40,9 @@ test "only the breaks and exceptions that affect the series are mentioned" {
       + "snow, with 2 meetings cancelled."
 }
 
+test "the sentence doesn't start on a date from which the meeting was moved" {
+  expect choir_sentence(" move 2027-01-07 to 2027-01-20")
+    == "Meets every Thursday from 19:00 to 20:00 starting 14 January 2027, with 1 meeting moved."
+}
+
 expect choir_sentence(" ends 2027-01-02") == "Has no regular meetings."
