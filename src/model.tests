@@ -3,6 +3,7 @@
 import time { Date }
 import ./clock_table { ClockTable }
 import ./dates { Span }
+import ./english
 import ./grid
 import ./helpers { day, london }
 import ./ics
@@ -243,4 +244,27 @@ test "each day of the grid has the model's meetings, and no others" (drawn: Worl
       meetings.filter(each => each.day == number).map(each => (each.hour, each.is_cancelled))
     expect shown.sorted() == expected.sorted()
   }
+}
+
+test "a sentence starts at the first meeting that keeps its time, and names no time without one" (
+  drawn: World,
+) {
+  world = drawn.without_clashes()
+  unmoved = World { ..world, edits: world.edits.filter(change => change is not :move(_, _, _)) }
+  regular = world.due_days().filter_map(planned => {
+    (usual, actual) = (try unmoved.meeting(planned), try world.meeting(planned))
+    if (actual.day, actual.hour) == (usual.day, usual.hour) { (planned, usual.hour) } else { none }
+  })
+
+  sentence = english.sentence(plan_file.read(world.text()).series[0]).replace("between", "starting")
+  var named = List<(Int, Int)>()
+  for number in 0..92 {
+    start = " starting {date(number).day} {time.month_names[date(number).month - 1]} 2027"
+    (before, some(_)) = sentence.cut_text(start) else continue
+    hour = before.last_bytes(5).first_bytes(2).to_int() else panic("its hours come just before")
+    named.push((number, hour))
+  }
+
+  expect named.first() == regular.first()
+  for start in named { expect regular.has(start) }
 }
