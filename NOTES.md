@@ -54,7 +54,8 @@ SPEC.md is a brief. These are the choices that its owner is likeliest to want ch
 - A meeting whose hours, as written, end on the day after the clock table does is refused. The
   table's years are from 0001 to 9998.
 - A series' sentence is in each of its events, and below each month in which it's listed. It counts
-  cancellations and moves without giving their dates.
+  cancellations and moves without giving their dates. It starts from the first meeting that hasn't
+  been moved to another time, even if that one is cancelled. Its end dates are only limits.
 - Feeds are for subscribing to. Their times are in UTC, DTSTAMP is the time of the run, and there's
   no SEQUENCE.
 - Nothing is ever deleted from the output folder. A feed or a grid for someone who is no longer in

@@ -1,6 +1,7 @@
 // Describes in plain English when a series meets.
 import time { Date }
-import ./dates { minute_text }
+import ./dates { Span, minute_text }
+import ./occurrence { hours_of }
 import ./pattern { Pattern }
 import ./series { Hours, Series }
 
@@ -28,7 +29,7 @@ fn routines(series: Series) -> List<Text> {
   starts.dedup()
 
   dates.spans_from(starts).filter_map(spell => {
-    first = try series.first_meeting(spell)
+    first = try first_regular_meeting(series, spell)
     days = pattern_text(series.pattern.on(first))
     last = min(spell.last, series.ends else spell.last)
     range = if last == dates.last_date {
@@ -39,6 +40,21 @@ fn routines(series: Series) -> List<Text> {
 
     "{days} {hours_text(series.hours.on(first))} {range}"
   })
+}
+
+// Passes over moved meetings, so that the sentence doesn't send anyone to an old time.
+fn first_regular_meeting(series: Series, span: Span) -> Date? {
+  var date = try series.first_meeting(span)
+  while not keeps_its_time(series, date) {
+    date = try series.first_meeting(Span { first: try date.plus_days(1), last: span.last })
+  }
+
+  date
+}
+
+// A move may change just the place.
+fn keeps_its_time(series: Series, planned: Date) -> Bool {
+  series.listed_date(planned) == planned and hours_of(series, planned) == series.hours.on(planned)
 }
 
 fn limits(series: Series) -> List<Text> {

@@ -45,4 +45,9 @@ test "the sentence doesn't start on a date from which the meeting was moved" {
     == "Meets every Thursday from 19:00 to 20:00 starting 14 January 2027, with 1 meeting moved."
 }
 
+test "a first meeting that's only moved to another room is still the start" {
+  expect choir_sentence(" move 2027-01-07 to 2027-01-07 in Hall")
+    == "Meets every Thursday from 19:00 to 20:00 starting 7 January 2027, with 1 meeting moved."
+}
+
 expect choir_sentence(" ends 2027-01-02") == "Has no regular meetings."
