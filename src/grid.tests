@@ -3,9 +3,14 @@ import ./helpers { choir_with, day, london }
 import ./plan_file
 import ./schedule { Schedule }
 
-fn choir_page(more: Str, first: Str = "2027-03-01", last: Str = "2027-03-31") -> Text {
+fn choir_page(
+  more: Str,
+  first: Str = "2027-03-01",
+  last: Str = "2027-03-31",
+  clock: Str = london,
+) -> Text {
   window = Span { first: day(first), last: day(last) }
-  schedule = Schedule.expand(plan_file.read(choir_with(more)), ClockTable.read(london), window)
+  schedule = Schedule.expand(plan_file.read(choir_with(more)), ClockTable.read(clock), window)
   page("Singers", schedule.occurrences, window).into_text()
 }
 
@@ -49,6 +54,12 @@ test "days that aren't published are shaded" {
 
 test "a start that the clocks skip is shown as it is in the feed" {
   expect choir_page(" move 2027-03-04 to 2027-03-28 at 01:30 to 02:00").contains("02:30–03:00")
+}
+
+test "a start that the clocks push past midnight says which day it's on" {
+  nuuk = "starts 2027-01-01 at -02:00\nchange 2027-03-27 23:00 to -01:00\nends 2027-09-30"
+  expect choir_page(" move 2027-03-04 to 2027-03-27 at 23:30 to 01:00", clock: nuuk)
+    .contains("<td><b>27</b><p>Sunday 00:30–02:00 Choir")
 }
 
 expect choir_page(" place <Hall> & yard").contains("<small>&lt;Hall&gt; &amp; yard</small>")
