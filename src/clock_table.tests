@@ -1,5 +1,5 @@
 import zone
-import ./helpers { day, london }
+import ./helpers { day, london, offset_text }
 
 fn in_utc(text: Str, date: Str, minute: Str) -> Text {
   instant = ClockTable.read(text).instant_of(reading(day(date), source.read_minute(minute)))
@@ -52,10 +52,6 @@ expect ClockTable.read("") fails Mistake { line: 1, .. }
 
 type Quarters = Int where -48 <= it <= 56
 type Changes = List<(Minute, Quarters)> where it.size <= 4
-
-fn offset_text(minutes: Int) -> Text {
-  "{if minutes < 0 { "-" } else { "+" }}{dates.minute_text(minutes.abs())}"
-}
 
 test "any table agrees with the zone library" (first: Quarters, changes: Changes) {
   var text = "starts 2027-01-01 at {offset_text(first * 15)}\n", before = Int(first) * 15

@@ -1,5 +1,6 @@
+import zone
 import ./clock_table { ClockTable }
-import ./helpers { choir_with, day, london }
+import ./helpers { choir_with, day, london, offset_text }
 import ./plan_file
 import ./schedule { Schedule }
 
@@ -60,6 +61,33 @@ test "a start that the clocks push past midnight says which day it's on" {
   nuuk = "starts 2027-01-01 at -02:00\nchange 2027-03-27 23:00 to -01:00\nends 2027-09-30"
   expect choir_page(" move 2027-03-04 to 2027-03-27 at 23:30 to 01:00", clock: nuuk)
     .contains("<td><b>27</b><p>Sunday 00:30–02:00 Choir")
+}
+
+// Samoa once skipped a whole day, and a table may skip up to two.
+type HalfHours = Int where -47 <= it <= 47
+type HalfHour = Int where 0 <= it <= 47
+
+test "whatever the clocks do, the grid gives the local day and time of the feed's start" (
+  before: HalfHours,
+  after: HalfHours,
+  changes_at: HalfHour,
+  starts_at: HalfHour,
+) {
+  clock = """
+    starts 2027-01-01 at {offset_text(before * 30)}
+    change 2027-03-31 {minute_text(changes_at * 30)} to {offset_text(after * 30)}
+    ends 2027-12-31
+    """
+  hours = "{minute_text(starts_at * 30)} to {minute_text(starts_at * 30 + 15)}"
+  plan = plan_file.read(choir_with(" move 2027-03-04 to 2027-03-31 at {hours}"))
+  window = Span { first: day("2027-03-31"), last: day("2027-03-31") }
+  occurrences = Schedule.expand(plan, ClockTable.read(clock), window).occurrences
+
+  start = Moment.from_seconds(occurrences[0].times.start * 60)
+  change = window.first.start_of_day() + 30m * (changes_at - before)
+  local = start + 30m * if start < change { before } else { after }
+  expected = zone.format("%A %H:%M", local).trim_prefix("Wednesday ")
+  expect page("", occurrences, window).into_text().contains("<td><b>31</b><p>{expected}–")
 }
 
 expect choir_page(" place <Hall> & yard").contains("<small>&lt;Hall&gt; &amp; yard</small>")

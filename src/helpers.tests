@@ -1,6 +1,11 @@
 import time { Date }
+import ./dates
 
 pub fn day(text: Str) -> Date { Date.parse(text) else panic("a test's dates are valid") }
+
+pub fn offset_text(minutes: Int) -> Text {
+  "{if minutes < 0 { "-" } else { "+" }}{dates.minute_text(minutes.abs())}"
+}
 
 pub const london = """
   starts 2027-01-01 at +00:00
