@@ -49,8 +49,9 @@ SPEC.md is a brief. These are the choices that its owner is likeliest to want ch
   A series that never meets is reported too. A break that hits no meeting isn't.
 - A meeting belongs to the local date on which it starts, for breaks, terms and the published dates.
 - A time that the clock shows twice means the first. A start that the clock skips is late by the
-  size of the jump, keeps its length, and is reported by `build`. It keeps its date too, even if the
-  jump takes it past midnight. An end that the clock skips is late in the same way, and isn't reported.
+  size of the jump, keeps its length, and is reported by `build`. If the jump takes it past midnight,
+  it's still listed under its date, and the grid puts the real weekday before its hours. An end that
+  the clock skips is late in the same way, and isn't reported.
 - A meeting whose hours, as written, end on the day after the clock table does is refused. The
   table's years are from 0001 to 9998.
 - A series' sentence is in each of its events, and below each month in which it's listed. It counts

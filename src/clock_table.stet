@@ -86,6 +86,12 @@ pub fn ClockTable.offset_at(self, instant: Instant) -> Int {
   @changes.last_where(change => change.instant() <= instant)?.after else @first_offset
 }
 
+pub fn ClockTable.date_at(self, instant: Instant) -> Date {
+  claim time.epoch_day(result) == @shows(instant).floor_div(1440)
+
+  Date.from_day_number(time.DayNumber((instant + @offset_at(instant)).floor_div(minutes_per_day)))
+}
+
 pub fn ClockTable.minute_at(self, instant: Instant) -> Minute {
   claim result == @shows(instant).floor_mod(1440)
 

@@ -63,7 +63,9 @@ fn heading(weekday: Weekday) -> Html { "<th>{weekday.title}</th>" }
 fn week(cells: [Html]) -> Html { "<tr>{cells.list()}</tr>\n" }
 
 fn entry(meeting: Occurrence) -> Html {
-  hours = "{minute_text(meeting.local_start)}–{minute_text(meeting.local_end)}"
+  weekday = Weekday.all[meeting.local_date.weekday() - 1]
+  day = if meeting.local_date == meeting.date { "" } else { "{weekday.title} " }
+  hours = "{day}{minute_text(meeting.local_start)}–{minute_text(meeting.local_end)}"
   place: Html = if meeting.place.is_empty() { "" } else { "<small>{meeting.place}</small>" }
   match meeting.status {
     :as_planned => "<p>{hours} {meeting.title}{place}</p>"

@@ -16,6 +16,7 @@ pub data Occurrence {
   status: Status,
   date: Date,
   times: Times,
+  local_date: Date,  // This is `date`, unless a clock change delays the start past midnight.
   local_start: Minute,
   local_end: Minute,
   title: Text,
@@ -48,7 +49,7 @@ pub spec fn Occurrence.is_meeting(
     and @about.name == series.name
     and @status == status
     and @times.fit(@date, hours, clock)
-    and @local_start == clock.shows(@times.start).floor_mod(1440)
+    and time.epoch_day(@local_date) * 1440 + @local_start == clock.shows(@times.start)
     and @local_end == clock.shows(@times.end).floor_mod(1440)
     and @title == series.title.on(planned)
     and @place == place
@@ -132,6 +133,7 @@ pub fn Occurrence.new(
     },
     date,
     times,
+    local_date: clock.date_at(times.start),
     local_start: clock.minute_at(times.start),
     local_end: clock.minute_at(times.end),
     title: series.title.on(planned),
