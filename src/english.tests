@@ -51,3 +51,23 @@ test "a first meeting that's only moved to another room is still the start" {
 }
 
 expect choir_sentence(" ends 2027-01-02") == "Has no regular meetings."
+
+// Walking through these a day at a time would take the test far past its limit.
+test "breaks, terms and gaps of thousands of years are passed over at once" {
+  (breaks, terms, ends, expected) = each(
+    ("2027-06-01 to 9999-12-31", "", "", "starting 7 January 2027, except during B"),
+    ("2027-01-01 to 9000-01-01", "", "", "starting 2 January 9000, except during B"),
+    ("0001-01-01 to 2027-01-31", "", "", "starting 4 February 2027, except during B"),
+    ("0001-01-01 to 2026-12-31", "", "", "starting 7 January 2027"),
+    ("2028-01-01 to 9999-12-31", "", "2027-06-30", "between 7 January 2027 and 30 June 2027"),
+    ("2028-01-01 to 9999-12-31", "2027-01-07", "", "starting 7 January 2027, only during T"),
+    ("2027-01-07", "9000-01-01 to 9999-12-31", "", "starting 2 January 9000, only during T"),
+  )
+
+  var more = if ends == "" { "" } else { " ends {ends}\n" }
+  if terms != "" { more += " during t\nterm t: T\n dates {terms}\n" }
+  choir = plan_file.read(choir_with("{more}break b: B\n dates {breaks}")).series[0]
+  for _ in 0..5000 {
+    expect sentence(choir) == "Meets every Thursday from 19:00 to 20:00 {expected}."
+  }
+}
