@@ -63,12 +63,17 @@ fn limits(series: Series) -> List<Text> {
     parts.push("only during {list_text(series.terms.map(term => term.title))}")
   }
 
-  breaks = series.breaks.filter(period => period.span.dates().any(date => series.is_planned(date)))
+  breaks = series.breaks.filter(period => interrupts(period.span, series))
   if not breaks.is_empty() {
     parts.push("except during {list_text(breaks.map(period => period.title))}")
   }
 
   parts
+}
+
+fn interrupts(span: Span, series: Series) -> Bool {
+  first = max(span.first, series.pattern.first.starts)
+  series.first_planned(Span { first, last: span.last }) is not none
 }
 
 // This only counts them, so that a moved meeting's old date isn't shown.

@@ -150,17 +150,48 @@ pub fn Series.first_meeting(self, span: Span) -> Date? {
     }
   }
 
-  last_term_day = @terms.map(term => term.span.last).max() else span.last
-  last = min(min(span.last, last_term_day), @ends else span.last)
-  var date = span.first
-  while date <= last {
+  var from = span.first
+  loop {
+    invariant span.first <= from
     invariant every other: Date {
-      if span.first <= other < date { not is_due(self, other) or is_during(@breaks, other) }
+      if span.first <= other < from { not is_due(self, other) or is_during(@breaks, other) }
     }
 
-    if @is_planned(date) and @break_on(date) is none { return date }
-    date = try date.plus_days(1)
+    date = try @first_planned(Span { first: from, last: span.last })
+    period = @break_on(date) else return date
+
+    // A break may last until further notice, so this steps over it whole.
+    from = try period.span.last.plus_days(1)
+  }
+}
+
+// The first date in `span` on which a meeting is planned, whether or not it's in a break.
+pub fn Series.first_planned(self, span: Span) -> Date? {
+  claim if result is some(first) { span.has(first) and is_due(self, first) }
+  claim every other: Date {
+    if span.has(other) and is_due(self, other) { result is some(first) and first <= other }
+  }
+
+  last = min(span.last, @ends else span.last)
+  var date = span.first
+  while date <= last {
+    invariant span.first <= date
+    invariant every other: Date {
+      if span.first <= other < date { not is_due(self, other) }
+    }
+
+    if @is_planned(date) { return date }
+    date = try if @is_in_term(date) { date.plus_days(1) } else { @next_term_start(date) }
   }
 
   none
+}
+
+fn Series.next_term_start(self, date: Date) -> Date? {
+  claim if result is some(next) { date < next }
+  claim every term in @terms {
+    if date < term.span.first { result is some(next) and next <= term.span.first }
+  }
+
+  @terms.map(term => term.span.first).filter(first => date < first).min()
 }
