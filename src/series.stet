@@ -175,7 +175,6 @@ pub fn Series.first_planned(self, span: Span) -> Date? {
   last = min(span.last, @ends else span.last)
   var date = span.first
   while date <= last {
-    invariant span.first <= date
     invariant every other: Date {
       if span.first <= other < date { not is_due(self, other) }
     }

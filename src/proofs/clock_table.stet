@@ -31,6 +31,7 @@ pub proof fn keeps_order(
     prove every jump in clock.changes {
       if jump.jumps_over(closes) { start < jump.instant() }
     } by {
+      // Until the start, the clock shows nothing later than `opens`.
       shows_nothing_later_first(clock, opens, start, jump.instant())
     }
   } else {
