@@ -6,7 +6,9 @@ SPEC.md is a brief. These are the choices that its owner is likeliest to want ch
 - **Should identifiers survive rewriting a pattern in place?** Nothing is saved between runs, so
   they can't always. They survive a `from DATE meets …` line that's added after the others. If a
   `meets` line is rewritten or removed, or one is put before another, a meeting from there on may
-  get another identifier. Covering that too would take a saved record of earlier runs.
+  get another identifier. For example, a weekly series changes day in September. If it's then made
+  fortnightly for the summer, half of its meetings from September on get new identifiers. Covering
+  that too would take a saved record of earlier runs.
 - **Should identifiers survive any edit to `starts`?** They don't. Shifting an "every other" or
   "every N" pattern to other weeks or months is in effect rewriting it, so a meeting after a
   `from DATE meets …` line can get another identifier though its date stays (README.md has an
@@ -22,6 +24,17 @@ SPEC.md is a brief. These are the choices that its owner is likeliest to want ch
   learn that it's off. A meeting that falls in a break is left out.
 - **Which details does a meeting have if it's moved across the date of a change?** Those of its
   original date. A move changes only what it names.
+- **Should a cancellation or a move follow its meeting to a new pattern?** It doesn't. If Thursday's
+  meeting is cancelled and a `from` line then makes it Wednesday's, it's published as on again, and
+  the `cancel` line is reported. The alternative is to match such a line by the meeting's identifier.
+- **Should a break stop a meeting that was moved to a date in it?** It doesn't, and nothing is
+  reported, even if the move changed only the room and the break was added later. The alternative is
+  to report it, or to let the break win when the date didn't change.
+- **Should an end that the clock skips be reported?** It isn't. 00:30 to 01:30 on the night that
+  London's clocks go forward is published as 00:30 to 02:30, which is still an hour. A report would
+  make `build` exit with 1 until that meeting was moved.
+- **Should a sentence start on a cancelled meeting?** It can, since that meeting is still listed
+  there. The alternative is to pass over it, as it does a moved one.
 
 ## Rules that must always hold
 1. A meeting keeps its identifier when it's moved, cancelled or changed, or when others are, and no
@@ -56,7 +69,7 @@ SPEC.md is a brief. These are the choices that its owner is likeliest to want ch
   table's years are from 0001 to 9998.
 - A series' sentence is in each of its events, and below each month in which it's listed. It counts
   cancellations and moves without giving their dates. It starts from the first meeting that hasn't
-  been moved to another time, even if that one is cancelled. Its end dates are only limits.
+  been moved to another time. Its end dates are only limits.
 - Feeds are for subscribing to. Their times are in UTC, DTSTAMP is the time of the run, and there's
   no SEQUENCE.
 - Nothing is ever deleted from the output folder. A feed or a grid for someone who is no longer in

@@ -84,10 +84,11 @@ and the last date that it's good for. It has to cover the dates that you publish
 ## Identifiers
 An identifier looks like `choir_2027-02-02@riverside.example`, and nothing is saved between runs.
 Moves, cancellations, breaks, terms, titles, times, places, audiences and the dates that you publish
-don't affect it. With `from DATE meets …`, a meeting whose date stays keeps its identifier, and the
-others pass theirs on within each week, fortnight or month. So **to change a series' day, add a
-`from` line**, and leave the earlier `meets` lines as they are. Renaming a series or the calendar
-gives its meetings new identifiers, but you can always change a title.
+don't affect it. **To change a series' day, add a `from DATE meets …` line that's dated after any
+others**, and leave the earlier `meets` lines as they are. Then a meeting whose date stays keeps its
+identifier, and the others pass theirs on within each week, fortnight or month. A line that's dated
+before another can change the identifiers from its date on, even of meetings that stay. Renaming a
+series or the calendar gives its meetings new identifiers, but you can always change a title.
 
 **Editing `starts` can change identifiers too.** That happens only if the series has a
 `from DATE meets …` line, and the edit shifts an "every other" or "every N" first pattern to other
@@ -115,19 +116,22 @@ Proved, for every input:
 - **Distinct identifiers.** No two meetings of a plan share one, whatever dates are published.
 - **Steady identifiers.** One is worked out from just the two names, the series' patterns and the
   date that they gave the meeting. These edits leave it alone:
-  - any edit to the `from DATE meets …` lines whose dates are, and stay, after the meeting's;
+  - any edit to the `from DATE meets …` lines whose dates are, and stay, after the meeting's
+    original date;
   - adding such a line after the others, if the meeting's date stays, or if it's traded for one other
     date and nothing else differs in that round of the patterns. Whether a round is a week, a
     fortnight or a month, and how several changed dates pair up, are only tested;
   - an edit to `starts` that keeps the first pattern on the same weeks or months.
 - **Readers.** Each reader's feed and grid are made from all of their audiences' meetings and no
   others, with no identifier twice. That each is saved under that reader's name is only tested.
-- **Reports.** Unless it exits with 2 or 3, each command prints a report with the line of every
-  cancellation or move that matches no meeting, and then exits with 1. One that matches isn't picked
-  out. The wording and the other reports are only tested.
+- **Reports.** Unless it exits with 2 or 3, each command prints a report for every cancellation or
+  move that matches no meeting, and then exits with 1. One that matches isn't picked out. What a
+  report says, including its line number, is only tested. So are the other reports, and that a run
+  with nothing to report exits with 0.
 - **Files.** `build` writes nothing if it refuses an input. The program's only ways to change the
   disk are to make a folder and to replace a file whole.
 
 Only tested: that the two files are read as they're written, the sentences, and the text of the
 feeds and the grids, including their order. Generated plans are compared with a slow model, from the
-plan's text to the feed's and the grid's, and `build` is run on a simulated disk that fails.
+plan's text to the feed's, the grid's and the dates on which a sentence starts. `build` is also run
+on a simulated disk that fails.

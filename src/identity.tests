@@ -106,6 +106,15 @@ test "a start in the other week changes the identities after a change of pattern
   expect origin(timeline, "2027-02-03") == expected
 }
 
+// The meeting on the 15th stays, but no longer has a Thursday to come from. See NOTES.md.
+test "a change of pattern that's dated before another can change the identities after both" {
+  first = ("2027-01-01", "every Thursday")
+  last = ("2027-09-06", "every Wednesday")
+  expect origin(patterns([first, last]), "2027-09-15") == "2027-09-16"
+  expect origin(patterns([first, ("2027-07-01", "every other Thursday"), last]), "2027-09-15")
+    == "2027-09-15"
+}
+
 table Phrase    | text: Str {
   wednesday     | "every Wednesday"
   thursday      | "every Thursday"
