@@ -238,3 +238,68 @@ test "when the disk fails, each file is whole, and exit code 0 means that all ar
     })
   })
 }
+
+// A plan whose club meets on the four Thursdays from 7 January 2027. `more` begins on line 10.
+fn club_with(more: Str) -> Text {
+  """
+    calendar riverside.example: Riverside School
+    audience all: Everyone
+    series club: Club
+      for all
+      meets every Thursday
+      at 19:00 to 20:00
+      place Library
+      starts 2027-01-07
+      ends 2027-01-31
+    {more}
+    """
+}
+
+const club_meets = "Club: Meets every Thursday from 19:00 to 20:00"
+const closure = "break snow: the closure\n dates 2027-01-11 to 2027-01-15"
+
+test "a break stops a meeting whose room or hours were changed, and that's reported"
+    with scenarios {
+  change = each("in Main hall", "at 18:00 to 19:00", "at 19:00 to 20:00 in Library")
+  with_tool(() => {
+    write_file("plan", club_with(" move 2027-01-14 to 2027-01-14 {change}\n{closure}"))
+    stdout = "{club_meets} between 7 January 2027 and 31 January 2027, except during the closure.\n"
+    stderr = "plan:10: club has no meeting to move on 2027-01-14: that's during the closure\n"
+    expect run_command("check plan") == CommandResult { exit_code: 1, stdout, stderr }
+    expect build("plan", "2027-01-10", "2027-02-10") == CommandResult { exit_code: 1, stderr }
+    expect feed_lines("audiences/all.ics").filter(line => line.starts_with("UID:"))
+      == ["UID:club_2027-01-21@riverside.example", "UID:club_2027-01-28@riverside.example"]
+    expect written("audiences/all.html").contains("<td><b>14</b></td>")
+  })
+}
+
+test "a change of room stands if the break is taken away, or doesn't apply" with scenarios {
+  more = each("", "{closure}\n except club")
+  with_tool(() => {
+    write_file("plan", club_with(" move 2027-01-14 to 2027-01-14 in Main hall\n{more}"))
+    stdout = "{club_meets} between 7 January 2027 and 31 January 2027, with 1 meeting moved.\n"
+    expect run_command("check plan") == CommandResult { stdout }
+    expect build("plan", "2027-01-14", "2027-01-14") == CommandResult {}
+
+    lines = feed_lines("audiences/all.ics")
+    expect lines.has("UID:club_2027-01-14@riverside.example") and lines.has("LOCATION:Main hall")
+  })
+}
+
+test "a move to another date outranks a break, and so does one that names nothing new"
+    with scenarios {
+  with_tool(() => {
+    write_file("plan", club_with("""
+        move 2027-01-14 to 2027-01-13 in Main hall
+        move 2027-01-21 to 2027-01-21
+      break snow: the closure
+        dates 2027-01-11 to 2027-01-22
+      """))
+    stdout = "{club_meets} between 7 January 2027 and 31 January 2027, except during the closure, "
+      + "with 2 meetings moved.\n"
+    expect run_command("check plan") == CommandResult { stdout }
+    expect build("plan", "2027-01-11", "2027-01-22") == CommandResult {}
+    expect feed_lines("audiences/all.ics").filter(line => line.starts_with("DTSTART:"))
+      == ["DTSTART:20270113T190000Z", "DTSTART:20270121T190000Z"]
+  })
+}

@@ -33,6 +33,12 @@ test "a move has to match too, but can come from a break" {
   expect warnings_for(choir_with(" move 2027-01-14 to 2027-01-15{snow}")).is_empty()
 }
 
+test "a move that a break stops names the break, even if another meeting was moved to that date" {
+  more = " move 2027-01-14 to 2027-01-14 in Hall\n move 2027-01-07 to 2027-01-14{snow}"
+  expect warnings_for(choir_with(more))
+    == ["8: choir has no meeting to move on 2027-01-14: that's during the snow"]
+}
+
 test "a change that reaches no meeting is reported" {
   detail =
     each("place Hall", "title Band", "for singers", "at 10:00 to 11:00", "meets every Monday")
