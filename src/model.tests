@@ -24,15 +24,18 @@ type Audiences = red | blue | both
 // An exception names a day outright, or picks one of the days that the patterns give.
 type Pick = exactly(Day) | due(Day)
 
+type Room = hall | yard
+
+// A move with no day keeps its own.
 type Edit =
   | cancel(Pick)
-  | move(Pick, Day, Hour?)
+  | move(Pick, Day?, Hour?, Room?)
   | rest(Day, Day)
   | at(Day, Hour)
   | give(Day, Audiences)
 
 data World { rule: Rule, new_rule: (Day, Rule)?, term: (Day, Day)?, edits: List<Edit> }
-data Event { start: Text, end: Text, id: Text, is_cancelled: Bool }
+data Event { start: Text, end: Text, id: Text, place: Text, is_cancelled: Bool }
 
 const weekdays = ["Monday", "Tuesday", "Wednesday", "Thursday", "Friday", "Saturday", "Sunday"]
 const ordinals = ["first", "second", "third", "fourth", "fifth"]
@@ -88,7 +91,7 @@ fn World.picked(self, pick: Pick) -> Int {
 // Two edits with the same subject would be refused, so only the first of them is kept.
 fn World.subject(self, change: Edit) -> Text {
   match change {
-    :cancel(pick) | :move(pick, _, _) => "meeting {@picked(pick)}"
+    :cancel(pick) | :move(pick, _, _, _) => "meeting {@picked(pick)}"
     :rest(a, b) => "rest {a} {b}"
     :at(from, _) => "at {from}"
     :give(from, _) => "give {from}"
@@ -121,9 +124,11 @@ fn World.text(self) -> Text {
   for change in @edits {
     match change {
       :cancel(pick) => series += " cancel {date(@picked(pick))}\n"
-      :move(pick, to, hour) => {
-        series += " move {date(@picked(pick))} to {date(to)}"
-        series += if hour is some(given) { " at {hours(given)}\n" } else { "\n" }
+      :move(pick, to, hour, room) => {
+        series += " move {date(@picked(pick))} to {date(to else @picked(pick))}"
+        if hour is some(given) { series += " at {hours(given)}" }
+        if room is some(given) { series += " in {given.name}" }
+        series += "\n"
       }
       :rest(a, b) => top += "break b{a}-{b}: B\n dates {between(a, b)}\n"
       :at(from, hour) => series += " from {date(from + 1)} at {hours(hour)}\n"
@@ -137,7 +142,14 @@ fn World.text(self) -> Text {
 }
 
 // `hour` is local, and `audiences` are those whose feeds it's in.
-data Meeting { planned: Int, day: Int, hour: Int, audiences: Audiences, is_cancelled: Bool }
+data Meeting {
+  planned: Int,
+  day: Int,
+  hour: Int,
+  room: Room? = none,
+  audiences: Audiences,
+  is_cancelled: Bool,
+}
 
 fn World.meeting(self, planned: Int) -> Meeting? {
   if @term is some((a, b)) and not is_between(planned, a, b) { return none }
@@ -152,8 +164,10 @@ fn World.meeting(self, planned: Int) -> Meeting? {
 
   for change in @edits {
     if change is :cancel(pick) and @picked(pick) == planned { meeting.is_cancelled = true }
-    if change is :move(pick, to, hour) and @picked(pick) == planned {
-      return Meeting { ..meeting, day: to, hour: hour else meeting.hour }
+    if change is :move(pick, to, hour, room) and @picked(pick) == planned {
+      meeting = Meeting { ..meeting, day: to else planned, hour: hour else meeting.hour, room }
+      gives_way = meeting.day == planned and (hour is not none or room is not none)
+      if not gives_way { return meeting }
     }
   }
 
@@ -164,7 +178,8 @@ fn World.meeting(self, planned: Int) -> Meeting? {
 fn Meeting.event(self, id: Str) -> Event {
   utc_hour = if @day >= 27 { @hour - 1 } else { @hour }
   start = "{date(@day)}T{utc_hour.zero_pad(2)}0000Z".replace("-", "")
-  Event { start, end: start.replace("0000Z", "4500Z"), id, is_cancelled: @is_cancelled }
+  place = if @room is some(room) { "{room.name}" } else { "" }
+  Event { start, end: start.replace("0000Z", "4500Z"), id, place, is_cancelled: @is_cancelled }
 }
 
 // Runs the real code, and reads the events back out of the feeds of red, blue and pat.
@@ -178,6 +193,7 @@ fn real_feeds(text: Str, first: Int, last: Int) -> List<List<Event>> {
       start: property(event, "DTSTART:"),
       end: property(event, "DTEND:"),
       id: property(event, "UID:"),
+      place: property(event, "LOCATION:"),
       is_cancelled: property(event, "STATUS:") == "CANCELLED",
     })
   })
@@ -214,7 +230,7 @@ test "feeds and reports match the model, and no edit changes an identifier" (
 
   reports = plan_file.read(world.text()).series.flat_map(warnings.of_series)
   for change in world.edits {
-    if change is :cancel(pick) | :move(pick, _, _) {
+    if change is :cancel(pick) | :move(pick, _, _, _) {
       planned = world.picked(pick)
       is_reported = reports.any(report => report.message.contains(" on {date(planned)}:"))
       expect is_reported == (not due.has(planned) or world.meeting(planned) is none)
@@ -250,7 +266,7 @@ test "a sentence starts at the first meeting that keeps its time, and names no t
   drawn: World,
 ) {
   world = drawn.without_clashes()
-  unmoved = World { ..world, edits: world.edits.filter(change => change is not :move(_, _, _)) }
+  unmoved = World { ..world, edits: world.edits.filter(change => change is not :move(_, _, _, _)) }
   regular = world.due_days().filter_map(planned => {
     (usual, actual) = (try unmoved.meeting(planned), try world.meeting(planned))
     if (actual.day, actual.hour) == (usual.day, usual.hour) { (planned, usual.hour) } else { none }

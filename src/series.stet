@@ -47,7 +47,10 @@ pub spec fn meeting_date(series: Series, planned: Date) -> Date? {
   opaque
 
   if not is_due(series, planned) { return none }
-  if series.exceptions.get(planned)?.action is some(:move(move)) { return move.to }
+  if series.exceptions.get(planned)?.action is some(:move(move)) {
+    if move.to != planned or (move.hours is none and move.place is none) { return move.to }
+  }
+
   if is_during(series.breaks, planned) { none } else { planned }
 }
 
@@ -96,10 +99,15 @@ pub fn Series.listings(self, window: Span) -> Map<Date, Date> {
     }
   }
 
-  // A moved meeting is listed at its new date alone, however far it came.
+  // A moved meeting is listed at its new date alone, however far it came. Only a break can stop it,
+  // and only if the move keeps its date and names hours or a place.
   claim every planned: Date {
     if @is_planned(planned) and @exceptions.get(planned)?.action is some(:move(move)) {
-      result.get(planned) == if window.has(move.to) { some(move.to) } else { none }
+      is_stopped = move.to == planned
+        and (move.hours is not none or move.place is not none)
+        and is_during(@breaks, planned)
+      result.get(planned)
+        == if window.has(move.to) and not is_stopped { some(move.to) } else { none }
     }
   }
 
@@ -120,6 +128,14 @@ pub fn Series.listings(self, window: Span) -> Map<Date, Date> {
           and (@terms.is_empty()
             or any term in @terms { term.span.first <= date <= term.span.last })
           and (if @ends is some(last) { date <= last }))
+  }
+
+  // Nobody comes to a locked building: a meeting in a break was moved there from another date, or
+  // has a move that can only mean "hold it anyway".
+  claim every planned, date in result {
+    if is_during(@breaks, date) {
+      date != planned or @exceptions.get(planned)?.action == some(:move(Move { to: planned }))
+    }
   }
 
   var found = Map<Date, Date>()
