@@ -27,9 +27,6 @@ SPEC.md is a brief. These are the choices that its owner is likeliest to want ch
 - **Should a cancellation or a move follow its meeting to a new pattern?** It doesn't. If Thursday's
   meeting is cancelled and a `from` line then makes it Wednesday's, it's published as on again, and
   the `cancel` line is reported. The alternative is to match such a line by the meeting's identifier.
-- **Should a break stop a meeting that was moved to a date in it?** It doesn't, and nothing is
-  reported, even if the move changed only the room and the break was added later. The alternative is
-  to report it, or to let the break win when the date didn't change.
 - **Should an end that the clock skips be reported?** It isn't. 00:30 to 01:30 on the night that
   London's clocks go forward is published as 00:30 to 02:30, which is still an hour. A report would
   make `build` exit with 1 until that meeting was moved.
@@ -39,11 +36,14 @@ SPEC.md is a brief. These are the choices that its owner is likeliest to want ch
 ## Rules that must always hold
 1. A meeting keeps its identifier when it's moved, cancelled or changed, or when others are, and no
    two meetings share one.
-2. A moved meeting appears once, at its new time, and never at its old one.
+2. A moved meeting appears once, at its new time, unless a break stops it (rule 6). It never appears
+   at its old one.
 3. A meeting at 19:00 is at 19:00 on the local clock, on both sides of a clock change.
 4. If I cancel or move a meeting that doesn't exist, I'm told.
 5. My feed has every meeting of my audiences, once each, and nobody else's.
-6. Nothing meets in a break or out of term, unless I moved it there.
+6. Nothing meets out of term unless I moved it there. Nothing meets in a break unless I moved it
+   there from another date, or said to hold it anyway. If a break stops a meeting that I'd changed,
+   I'm told.
 7. A change from a given date leaves the meetings before that date alone.
 
 ## Other rules that a user would notice
@@ -52,8 +52,10 @@ SPEC.md is a brief. These are the choices that its owner is likeliest to want ch
 - A month that has no 31st or no fifth Friday has no meeting.
 - Weeks of the month need a comma or "and" between them. "Second last Friday" is refused, since no
   pattern counts back past the last.
-- A meeting can be moved out of a break or into one. Cancelling one in a break is reported, since
-  there's nothing to cancel, and so is moving one from a date that's out of term.
+- Cancelling a meeting in a break is reported, since there's nothing to cancel, and so is moving one
+  from a date that's out of term.
+- A move that keeps its date gives way to a break even if the hours or the place that it names are
+  the usual ones. The sentence doesn't count it as moved. One that's held anyway counts as moved.
 - A meeting is always named by the date that the pattern now gives it, even once it's moved. Two
   exceptions for one meeting are refused, as are two changes to one detail from the same date.
 - A place or a title is the rest of its line. But a place with "at" and a time in it is refused in

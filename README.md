@@ -63,6 +63,16 @@ it has `only SERIES, …` or `except SERIES, …`. A series needs `for`, `meets`
 | `move DATE to DATE` | Moves it. Add `at TIME to TIME` or `in PLACE`, or both in that order. |
 | `from DATE DETAIL` | Changes `meets`, `at`, `place`, `for` or `title` from that date onward. |
 
+A move that keeps its date, and names hours or a place, gives way to a break that applies to the
+series. The meeting is left out and the move's line is reported. If you take the break away, the
+meeting is back as the move has it. Any other move outranks a break:
+
+| With a break from 11 to 15 January | The meeting |
+|-|-|
+| `move 2027-01-14 to 2027-01-14 in Main hall`, or with `at` | Is left out, and reported. |
+| `move 2027-01-14 to 2027-01-14` | Is held anyway, at its usual hours and place. |
+| A move to another date, whether out of the break, into it or within it | Is held on that date. |
+
 Patterns look like these:
 
 | Weekly | Monthly |
@@ -105,8 +115,9 @@ Proved, for every input:
 - **Dates.** A pattern gives just the days that a wall calendar says it should, counting its weeks
   or months from the first date that fits. Which pattern a phrase stands for is only tested.
 - **Meetings.** `build` publishes each of the plan's meetings from `--from` to `--to` once, and no
-  other. A moved meeting is on its new date alone. None is in a break, out of term or after the end
-  unless it was moved there.
+  other. A moved meeting is on its new date alone. None is out of term or after the end unless it
+  was moved there. None is in a break unless it was moved there from another date, or has a move to
+  its own date that names neither hours nor a place.
 - **Details.** A meeting has the hours and the place that its move names. Otherwise its hours, place,
   title and audiences are those of the latest change on or before its original date. It's marked as
   moved or cancelled if, and only if, it is.
@@ -125,9 +136,9 @@ Proved, for every input:
 - **Readers.** Each reader's feed and grid are made from all of their audiences' meetings and no
   others, with no identifier twice. That each is saved under that reader's name is only tested.
 - **Reports.** Unless it exits with 2 or 3, each command prints a report for every cancellation or
-  move that matches no meeting, and then exits with 1. One that matches isn't picked out. What a
-  report says, including its line number, is only tested. So are the other reports, and that a run
-  with nothing to report exits with 0.
+  move that matches no meeting, including a move that a break stops, and then exits with 1. One that
+  matches isn't picked out. What a report says, including its line number, is only tested. So are
+  the other reports, and that a run with nothing to report exits with 0.
 - **Files.** `build` writes nothing if it refuses an input. The program's only ways to change the
   disk are to make a folder and to replace a file whole.
 

@@ -79,13 +79,18 @@ pub fn Series.is_cancelled(self, planned: Date) -> Bool {
 }
 
 // The date under which the meeting that's planned for `planned` is listed, if it's listed at all.
-// A move outranks a break, at either end.
 pub fn Series.listed_date(self, planned: Date) -> Date? {
   claim result == meeting_date(self, planned)
 
   if not @is_planned(planned) { return none }
-  if @move_of(planned) is some(move) { return move.to }
+  if @move_of(planned) is some(move) and move.outranks_breaks(planned) { return move.to }
   if @break_on(planned) is none { planned } else { none }
+}
+
+// New hours or a new room say nothing about a break, which may have been added later. But a move to
+// the same date that names neither can only mean "hold it anyway".
+fn Move.outranks_breaks(self, planned: Date) -> Bool {
+  @to != planned or (@hours is none and @place is none)
 }
 
 // Maps the planned date of each meeting that's listed in the window to the date it's listed under.

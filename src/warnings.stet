@@ -99,8 +99,13 @@ fn explain(series: Series, date: Date, exception: Exception) -> Text {
 }
 
 fn why_none(series: Series, date: Date) -> Text {
+  // If a break has stopped a changed meeting, say so, whatever else was moved to its date.
+  is_stopped = series.is_planned(date) and series.move_of(date) is not none
   moved_here = series.exceptions.keys().first_where(planned => series.listed_date(planned) == date)
-  if moved_here is some(planned) { return "the one that was moved there is known as {planned}" }
+  if moved_here is some(planned) and not is_stopped {
+    return "the one that was moved there is known as {planned}"
+  }
+
   if date < series.pattern.first.starts { return "that's before the series starts" }
   if date > (series.ends else date) { return "that's after the series ends" }
   if not series.pattern.on(date).gives(date) { return "the pattern doesn't give that date" }
