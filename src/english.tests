@@ -50,6 +50,36 @@ test "a first meeting that's only moved to another room is still the start" {
     == "Meets every Thursday from 19:00 to 20:00 starting 7 January 2027, with 1 meeting moved."
 }
 
+test "the sentence doesn't start on a cancelled meeting" {
+  expect choir_sentence(" ends 2027-01-31\n cancel 2027-01-07")
+    == "Meets every Thursday from 19:00 to 20:00 between 14 January 2027 and 31 January 2027, with "
+      + "1 meeting cancelled."
+}
+
+test "a later spell passes over its cancelled and moved meetings too" {
+  more = """
+      from 2027-02-01 meets every other Wednesday
+      cancel 2027-02-03
+      move 2027-02-17 to 2027-02-18
+    """
+  expect choir_sentence(more)
+    == "Meets every Thursday from 19:00 to 20:00 between 7 January 2027 and 31 January 2027, then "
+      + "every other Wednesday from 19:00 to 20:00 starting 3 March 2027, with 1 meeting moved and "
+      + "1 meeting cancelled."
+}
+
+test "a spell whose meetings are all cancelled is left out, and they're still counted" {
+  (more, expected) = each(
+    ("ends 2027-01-14", "Has no regular meetings"),
+    (
+      "from 2027-01-15 at 18:00 to 19:00",
+      "Meets every Thursday from 18:00 to 19:00 starting 21 January 2027",
+    ),
+  )
+  expect choir_sentence(" cancel 2027-01-07\n cancel 2027-01-14\n {more}")
+    == "{expected}, with 2 meetings cancelled."
+}
+
 expect choir_sentence(" ends 2027-01-02") == "Has no regular meetings."
 
 // Walking through these a day at a time would take the test far past its limit.
