@@ -3,7 +3,7 @@ import time { Date }
 import ./dates { Span, minute_text }
 import ./occurrence { hours_of }
 import ./pattern { Pattern }
-import ./series { Hours, Series }
+import ./series { Hours, Series, is_during, meeting_date }
 
 pub fn sentence(series: Series) -> Text {
   routines = routines(series)
@@ -42,8 +42,26 @@ fn routines(series: Series) -> List<Text> {
   })
 }
 
+// Whether someone who turns up on this date, at the series' usual hours, finds its meeting on.
+spec fn takes_place(series: Series, date: Date) -> Bool {
+  meeting_date(series, date) == date and match series.exceptions.get(date)?.action {
+    none => true
+    some(:cancel) => false
+    some(:move(move)) => if move.hours is some(hours) { hours == series.hours.on(date) }
+  }
+}
+
 // Passes over moved meetings, so that the sentence doesn't send anyone to an old time.
 fn first_regular_meeting(series: Series, span: Span) -> Date? {
+  claim if result is some(first) { span.has(first) and takes_place(series, first) }
+
+  // It's the earliest, apart from any that's held in a break.
+  claim every other: Date {
+    if span.has(other) and takes_place(series, other) and not is_during(series.breaks, other) {
+      result is some(first) and first <= other
+    }
+  }
+
   var date = try series.first_meeting(span)
   while not keeps_its_time(series, date) {
     date = try series.first_meeting(Span { first: try date.plus_days(1), last: span.last })

@@ -262,15 +262,24 @@ test "each day of the grid has the model's meetings, and no others" (drawn: Worl
   }
 }
 
-test "a sentence starts at the first meeting that keeps its time, and names no time without one" (
+// Each change of the pattern or the hours begins a new spell.
+fn World.spell_of(self, number: Int) -> Int {
+  changes = @edits.count(change => change is :at(from, _) and from < number)
+  if @new_rule is some((from, _)) and from < number { changes + 1 } else { changes }
+}
+
+test "a sentence starts each spell at its first meeting that takes place at its usual time" (
   drawn: World,
 ) {
   world = drawn.without_clashes()
   unmoved = World { ..world, edits: world.edits.filter(change => change is not :move(_, _, _, _)) }
-  regular = world.due_days().filter_map(planned => {
+  var expected = world.due_days().filter_map(planned => {
     (usual, actual) = (try unmoved.meeting(planned), try world.meeting(planned))
-    if (actual.day, actual.hour) == (usual.day, usual.hour) { (planned, usual.hour) } else { none }
+    is_on = (actual.day, actual.hour) == (usual.day, usual.hour) and not actual.is_cancelled
+    if is_on { (planned, usual.hour) } else { none }
   })
+
+  expected.dedup_by(((planned, _)) => world.spell_of(planned))
 
   sentence = english.sentence(plan_file.read(world.text()).series[0]).replace("between", "starting")
   var named = List<(Int, Int)>()
@@ -281,6 +290,5 @@ test "a sentence starts at the first meeting that keeps its time, and names no t
     named.push((number, hour))
   }
 
-  expect named.first() == regular.first()
-  for start in named { expect regular.has(start) }
+  expect named == expected
 }
