@@ -30,8 +30,6 @@ SPEC.md is a brief. These are the choices that its owner is likeliest to want ch
 - **Should an end that the clock skips be reported?** It isn't. 00:30 to 01:30 on the night that
   London's clocks go forward is published as 00:30 to 02:30, which is still an hour. A report would
   make `build` exit with 1 until that meeting was moved.
-- **Should a sentence start on a cancelled meeting?** It can, since that meeting is still listed
-  there. The alternative is to pass over it, as it does a moved one.
 
 ## Rules that must always hold
 1. A meeting keeps its identifier when it's moved, cancelled or changed, or when others are, and no
@@ -45,6 +43,8 @@ SPEC.md is a brief. These are the choices that its owner is likeliest to want ch
    there from another date, or said to hold it anyway. If a break stops a meeting that I'd changed,
    I'm told.
 7. A change from a given date leaves the meetings before that date alone.
+8. A date on which a sentence says that meetings start is one on which a meeting really takes place,
+   at those hours.
 
 ## Other rules that a user would notice
 - Weeks begin on Monday. "Every other" and "every N" count from the first date that fits, on or
@@ -70,8 +70,10 @@ SPEC.md is a brief. These are the choices that its owner is likeliest to want ch
 - A meeting whose hours, as written, end on the day after the clock table does is refused. The
   table's years are from 0001 to 9998.
 - A series' sentence is in each of its events, and below each month in which it's listed. It counts
-  cancellations and moves without giving their dates. It starts from the first meeting that hasn't
-  been moved to another time. Its end dates are only limits.
+  cancellations and moves without giving their dates. Its end dates are only limits.
+- A sentence has a spell for each pattern and its hours. A spell starts at its first meeting that
+  isn't cancelled, moved to another time or in a break, and is left out if it has none. If no spell
+  is left, the sentence begins "Has no regular meetings", and still has its counts.
 - Feeds are for subscribing to. Their times are in UTC, DTSTAMP is the time of the run, and there's
   no SEQUENCE.
 - Nothing is ever deleted from the output folder. A feed or a grid for someone who is no longer in

@@ -133,6 +133,10 @@ Proved, for every input:
     date and nothing else differs in that round of the patterns. Whether a round is a week, a
     fortnight or a month, and how several changed dates pair up, are only tested;
   - an edit to `starts` that keeps the first pattern on the same weeks or months.
+- **Sentences' starts.** The date that's found for the start of a spell, in which the pattern and the
+  hours stay the same, has a meeting that isn't cancelled and keeps its date and its written hours.
+  No earlier one in the spell is passed over, unless it's in a break. Dividing a series into spells,
+  and putting them into words, are only tested.
 - **Readers.** Each reader's feed and grid are made from all of their audiences' meetings and no
   others, with no identifier twice. That each is saved under that reader's name is only tested.
 - **Reports.** Unless it exits with 2 or 3, each command prints a report for every cancellation or
@@ -142,7 +146,7 @@ Proved, for every input:
 - **Files.** `build` writes nothing if it refuses an input. The program's only ways to change the
   disk are to make a folder and to replace a file whole.
 
-Only tested: that the two files are read as they're written, the sentences, and the text of the
+Only tested: that the two files are read as they're written, and the text of the sentences, the
 feeds and the grids, including their order. Generated plans are compared with a slow model, from the
 plan's text to the feed's, the grid's and the dates on which a sentence starts. `build` is also run
 on a simulated disk that fails.

@@ -51,7 +51,7 @@ spec fn takes_place(series: Series, date: Date) -> Bool {
   }
 }
 
-// Passes over moved meetings, so that the sentence doesn't send anyone to an old time.
+// Passes over moved and cancelled meetings, so that the sentence sends nobody to an empty room.
 fn first_regular_meeting(series: Series, span: Span) -> Date? {
   claim if result is some(first) { span.has(first) and takes_place(series, first) }
 
@@ -63,7 +63,14 @@ fn first_regular_meeting(series: Series, span: Span) -> Date? {
   }
 
   var date = try series.first_meeting(span)
-  while not keeps_its_time(series, date) {
+  while series.is_cancelled(date) or not keeps_its_time(series, date) {
+    invariant span.has(date)
+    invariant every other: Date {
+      if span.first <= other < date and takes_place(series, other) {
+        is_during(series.breaks, other)
+      }
+    }
+
     date = try series.first_meeting(Span { first: try date.plus_days(1), last: span.last })
   }
 

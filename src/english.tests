@@ -36,7 +36,7 @@ test "only the breaks and exceptions that affect the series are mentioned" {
       dates 2027-01-09
     """
   expect choir_sentence(more)
-    == "Meets every Thursday from 19:00 to 20:00 starting 14 January 2027, except during the "
+    == "Meets every Thursday from 19:00 to 20:00 starting 28 January 2027, except during the "
       + "snow, with 2 meetings cancelled."
 }
 
