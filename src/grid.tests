@@ -53,6 +53,28 @@ test "days that aren't published are shaded" {
   expect choir_page("", "2027-03-05").contains("<td class='outside'>4</td><td><b>5</b></td>")
 }
 
+// The text of each sheet's header, a line at a time.
+fn headers(page: Str) -> List<List<Text>> {
+  page.split_text("<header>").list()[1..].map(rest => {
+    tags = rest.cut_text("</header>").0.split('<')
+    tags.map(tag => "{tag.cut('>').1 else ""}").filter(text => not text.is_empty())
+  })
+}
+
+test "a sheet that's only partly published says so by its heading" {
+  expect headers(choir_page("", "2027-01-15", "2027-02-10")) == [
+    ["January 2027", "Shows 15 to 31 January only.", "Singers"],
+    ["February 2027", "Shows 1 to 10 February only.", "Singers"],
+  ]
+}
+
+test "a sheet names a single day, though it has no meetings" {
+  expect headers(choir_page("", "2027-01-15", "2027-01-15"))
+    == [["January 2027", "Shows 15 January only.", "Singers"]]
+}
+
+expect headers(choir_page("")) == [["March 2027", "Singers"]]
+
 test "a start that the clocks skip is shown as it is in the feed" {
   expect choir_page(" move 2027-03-04 to 2027-03-28 at 01:30 to 02:00").contains("02:30–03:00")
 }
