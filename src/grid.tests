@@ -1,3 +1,4 @@
+import time
 import zone
 import ./clock_table { ClockTable }
 import ./helpers { choir_with, day, london, offset_text }
@@ -74,6 +75,27 @@ test "a sheet names a single day, though it has no meetings" {
 }
 
 expect headers(choir_page("")) == [["March 2027", "Singers"]]
+
+// A day counted from 1 December 2027, so that the dates cross a new year and a leap day.
+type Day = Int where 0 <= it <= 121
+
+test "a sheet names the days that it covers if, and only if, it has others" (a: Day, b: Day) {
+  published = day("2027-12-01").through(day("2028-03-31"))[min(a, b)..max(a, b) + 1].list()
+  window = Span { first: published[0], last: published[published.size - 1] }
+  expected = published.group_by(date => date.year_month()).map((month, dates) => {
+    name = time.month_names[month.month - 1]
+    (first, last) = (dates[0].day, dates[dates.size - 1].day)
+    notice: List<Text> = match dates.size {
+      1 => ["Shows {first} {name} only."]
+      size if size < month.last_day().day => ["Shows {first} to {last} {name} only."]
+      else => []
+    }
+
+    ["{name} {month.year}"] + notice + ["Singers"]
+  })
+
+  expect headers(page("Singers", [], window).into_text()) == expected
+}
 
 test "a start that the clocks skip is shown as it is in the feed" {
   expect choir_page(" move 2027-03-04 to 2027-03-28 at 01:30 to 02:00").contains("02:30–03:00")
