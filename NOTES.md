@@ -45,6 +45,7 @@ SPEC.md is a brief. These are the choices that its owner is likeliest to want ch
 7. A change from a given date leaves the meetings before that date alone.
 8. A date on which a sentence says that meetings start is one on which a meeting really takes place,
    at those hours.
+9. A sheet never shows an unpublished day without saying which days it covers.
 
 ## Other rules that a user would notice
 - Weeks begin on Monday. "Every other" and "every N" count from the first date that fits, on or
@@ -74,6 +75,8 @@ SPEC.md is a brief. These are the choices that its owner is likeliest to want ch
 - A sentence has a spell for each pattern and its hours. A spell starts at its first meeting that
   isn't cancelled, moved to another time or in a break, and is left out if it has none. If no spell
   is left, the sentence begins "Has no regular meetings", and still has its counts.
+- A partly published sheet says which days it shows even if it has no meetings. For a single day
+  that's "Shows 15 January only." A month that's wholly published has no such line.
 - Feeds are for subscribing to. Their times are in UTC, DTSTAMP is the time of the run, and there's
   no SEQUENCE.
 - Nothing is ever deleted from the output folder. A feed or a grid for someone who is no longer in

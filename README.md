@@ -10,8 +10,10 @@ identifier through edits, so subscribers see it change and not turn up twice.
       --from 2027-01-01 --to 2027-07-31 --out tmp/site
 
 `check` prints a sentence that says when each series meets. `build` writes NAME.ics and NAME.html
-in the folders audiences/ and people/. A browser prints the page one month to a sheet. Both commands
-report each cancellation, move or change that matches no meeting, with its line.
+in the folders audiences/ and people/. A browser prints the page one month to a sheet. If a month is
+only partly published, its other days are grey, and a line by its heading says so, as in "Shows 15
+to 31 January only." Both commands report each cancellation, move or change that matches no meeting,
+with its line.
 
 | Exit code | Meaning |
 |-|-|
@@ -148,5 +150,5 @@ Proved, for every input:
 
 Only tested: that the two files are read as they're written, and the text of the sentences, the
 feeds and the grids, including their order. Generated plans are compared with a slow model, from the
-plan's text to the feed's, the grid's and the dates on which a sentence starts. `build` is also run
-on a simulated disk that fails.
+plan's text to the feed's, the grid's and the dates on which a sentence starts. The days that a sheet
+says it shows are checked on generated dates. `build` is also run on a simulated disk that fails.

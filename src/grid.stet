@@ -46,9 +46,10 @@ fn sheet(title: Str, month: YearMonth, by_date: Map<Date, List<Occurrence>>, win
   cells.grow_to(cells.size.round_up(7), blank)
   headings = Weekday.all.map(heading)
   weeks = cells.chunks(7).map(week)
+  name = time.month_names[month.month - 1]
   """
     <section>
-    <header><h1>{time.month_names[month.month - 1]} {month.year}</h1><p>{title}</p></header>
+    <header><h1>{name} {month.year}</h1>{coverage(month, window)}<p>{title}</p></header>
     <table>
     <thead><tr>{headings}</tr></thead>
     {weeks}</table>
@@ -56,6 +57,15 @@ fn sheet(title: Str, month: YearMonth, by_date: Map<Date, List<Occurrence>>, win
     </section>
 
     """
+}
+
+// Printing tends to drop the shading, so a month that's only partly published says so in words.
+fn coverage(month: YearMonth, window: Span) -> Html {
+  (first, last) = (max(window.first, month.first_day()), min(window.last, month.last_day()))
+  if first == month.first_day() and last == month.last_day() { return "" }
+
+  days = if first == last { "{first.day}" } else { "{first.day} to {last.day}" }
+  "<p>Shows {days} {time.month_names[month.month - 1]} only.</p>"
 }
 
 fn heading(weekday: Weekday) -> Html { "<th>{weekday.title}</th>" }

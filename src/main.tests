@@ -303,3 +303,12 @@ test "a move to another date outranks a break, and so does one that names nothin
       == ["DTSTART:20270113T190000Z", "DTSTART:20270121T190000Z"]
   })
 }
+
+test "build's grid says which days of a month it shows" with scenarios {
+  with_tool(() => {
+    write_file("plan", club_with(""))
+    expect build("plan", "2027-01-15", "2027-02-10") == CommandResult {}
+    expect written("audiences/all.html").count("Shows 15 to 31 January only.") == 1
+    expect written("audiences/all.html").count("Shows 1 to 10 February only.") == 1
+  })
+}
