@@ -1,35 +1,11 @@
 # Notes
 
 ## Open questions
-SPEC.md is a brief. These are the choices that its owner is likeliest to want changed.
-
-- **Should identifiers survive rewriting a pattern in place?** Nothing is saved between runs, so
-  they can't always. They survive a `from DATE meets …` line that's added after the others. If a
-  `meets` line is rewritten or removed, or one is put before another, a meeting from there on may
-  get another identifier. For example, a weekly series changes day in September. If it's then made
-  fortnightly for the summer, half of its meetings from September on get new identifiers. Covering
-  that too would take a saved record of earlier runs.
-- **Should identifiers survive any edit to `starts`?** They don't. Shifting an "every other" or
-  "every N" pattern to other weeks or months is in effect rewriting it, so a meeting after a
-  `from DATE meets …` line can get another identifier though its date stays (README.md has an
-  example). Such a meeting inherits the identifier that it had before that line was added, and that
-  depends on the weeks. Mending this would take a saved record too, or else a new scheme that changes
-  identifiers which subscribers already have.
-- **Does "every other week" start again each term?** It doesn't. It counts calendar weeks, through
-  breaks and holidays, so that editing a term or a break never shifts other meetings. To start it
-  again, write `from DATE meets …`.
-- **Does an exception that matches nothing stop the feeds from being written?** It doesn't. It's
-  reported, the feeds are written, and the exit code is 1.
-- **Is a cancelled meeting left out?** It stays, marked as cancelled, so that people who saw it
-  learn that it's off. A meeting that falls in a break is left out.
-- **Which details does a meeting have if it's moved across the date of a change?** Those of its
-  original date. A move changes only what it names.
-- **Should a cancellation or a move follow its meeting to a new pattern?** It doesn't. If Thursday's
-  meeting is cancelled and a `from` line then makes it Wednesday's, it's published as on again, and
-  the `cancel` line is reported. The alternative is to match such a line by the meeting's identifier.
-- **Should an end that the clock skips be reported?** It isn't. 00:30 to 01:30 on the night that
-  London's clocks go forward is published as 00:30 to 02:30, which is still an hour. A report would
-  make `build` exit with 1 until that meeting was moved.
+- **Should a sentence pass over a first meeting whose hours the clocks skip?** It doesn't, so rule 8
+  holds of the hours as they're written. A series at 01:30 that begins on the night that London's
+  clocks go forward says "from 01:30 … starting 28 March 2027", though that meeting is at 02:30.
+  `build` reports the late start when it publishes that date. `check` has no clock table, so passing
+  over it would give the two commands different sentences.
 
 ## Rules that must always hold
 1. A meeting keeps its identifier when it's moved, cancelled or changed, or when others are, and no
@@ -48,11 +24,28 @@ SPEC.md is a brief. These are the choices that its owner is likeliest to want ch
 9. A sheet never shows an unpublished day without saying which days it covers.
 
 ## Other rules that a user would notice
+- Nothing is saved between runs, so identifiers don't survive every rewriting of a pattern. They
+  survive a `from DATE meets …` line that's added after the others. If a `meets` line is rewritten
+  or removed, or one is put before another, a meeting from there on may get another identifier.
+- An edit to `starts` that shifts an "every other" or "every N" pattern to other weeks or months is
+  such a rewriting. A meeting after a `from DATE meets …` line can then get another identifier,
+  though its date stays.
 - Weeks begin on Monday. "Every other" and "every N" count from the first date that fits, on or
   after `starts` or `from`, even if that's in a break or out of term. N is at most 99.
+- "Every other week" doesn't start again each term. It counts calendar weeks, through breaks and
+  holidays, so editing a term or a break never shifts other meetings. To start it again, write
+  `from DATE meets …`.
 - A month that has no 31st or no fifth Friday has no meeting.
 - Weeks of the month need a comma or "and" between them. "Second last Friday" is refused, since no
   pattern counts back past the last.
+- A cancelled meeting stays in the feeds and the grids, marked as cancelled, so that people who saw
+  it learn that it's off. A meeting that falls in a break is left out.
+- A move changes only what it names. A meeting that's moved across the date of a change has the
+  details of its original date.
+- A `cancel` or `move` line doesn't follow its meeting to a new pattern. If Thursday's meeting is
+  cancelled and a `from` line then makes it Wednesday's, it's published as on. The line is reported,
+  and I decide.
+- An exception that matches nothing is reported, the feeds are still written, and the exit code is 1.
 - Cancelling a meeting in a break is reported, since there's nothing to cancel, and so is moving one
   from a date that's out of term.
 - A move that keeps its date gives way to a break even if the hours or the place that it names are
@@ -67,7 +60,8 @@ SPEC.md is a brief. These are the choices that its owner is likeliest to want ch
 - A time that the clock shows twice means the first. A start that the clock skips is late by the
   size of the jump, keeps its length, and is reported by `build`. If the jump takes it past midnight,
   it's still listed under its date, and the grid puts the real weekday before its hours. An end that
-  the clock skips is late in the same way, and isn't reported.
+  the clock skips is late in the same way, and isn't reported: 00:30 to 01:30 on the night that
+  London's clocks go forward is published as 00:30 to 02:30, which is still an hour.
 - A meeting whose hours, as written, end on the day after the clock table does is refused. The
   table's years are from 0001 to 9998.
 - A series' sentence is in each of its events, and below each month in which it's listed. It counts
