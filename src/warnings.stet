@@ -101,9 +101,9 @@ fn explain(series: Series, date: Date, exception: Exception) -> Text {
 fn why_none(series: Series, date: Date) -> Text {
   // If a break has stopped a changed meeting, say so, whatever else was moved to its date.
   is_stopped = series.is_planned(date) and series.move_of(date) is not none
-  moved_here = series.exceptions.keys().first_where(planned => series.listed_date(planned) == date)
-  if moved_here is some(planned) and not is_stopped {
-    return "the one that was moved there is known as {planned}"
+  if not is_stopped {
+    moved = series.exceptions.keys().first_where(planned => series.listed_date(planned) == date)
+    if moved is some(planned) { return "the one that was moved there is known as {planned}" }
   }
 
   if date < series.pattern.first.starts { return "that's before the series starts" }
