@@ -1,11 +1,9 @@
 # Notes
 
 ## Open questions
-- **Should a sentence pass over a first meeting whose hours the clocks skip?** It doesn't, so rule 8
-  holds of the hours as they're written. A series at 01:30 that begins on the night that London's
-  clocks go forward says "from 01:30 … starting 28 March 2027", though that meeting is at 02:30.
-  `build` reports the late start when it publishes that date. `check` has no clock table, so passing
-  over it would give the two commands different sentences.
+- **Should `place Main hall at 19:00 to 21:00` be refused in an event that has no `at` line?** It
+  isn't. The place is the rest of its line, as in a series, so the event lasts all day, and `check`
+  says so. A move or a `from` line with such a place is refused, since it was likely meant as hours.
 
 ## Rules that must always hold
 1. A meeting keeps its identifier when it's moved, cancelled or changed, or when others are, and no
@@ -15,13 +13,20 @@
 3. A meeting at 19:00 is at 19:00 on the local clock, on both sides of a clock change.
 4. If I cancel or move a meeting that doesn't exist, I'm told.
 5. My feed has every meeting of my audiences, once each, and nobody else's.
-6. Nothing meets out of term unless I moved it there. Nothing meets in a break unless I moved it
+6. No series meets out of term unless I moved it there. None meets in a break unless I moved it
    there from another date, or said to hold it anyway. If a break stops a meeting that I'd changed,
-   I'm told.
+   I'm told. An event stays on its dates. If it's in a break that applies to it, and isn't
+   cancelled, I'm told.
 7. A change from a given date leaves the meetings before that date alone.
 8. A date on which a sentence says that meetings start is one on which a meeting really takes place,
-   at those hours.
+   at those hours. A sentence gives hours as they're written, even if the clocks skip them.
 9. A sheet never shows an unpublished day without saying which days it covers.
+10. An all-day entry is on exactly its own dates, whatever the clocks do and whichever dates I
+    publish.
+11. An event, break or term keeps its identifiers unless I rename it or the calendar, and shares them
+    with nothing else.
+12. My feed has each event, break and term entry that's for my audiences once, and nobody else's. My
+    grid agrees with it.
 
 ## Other rules that a user would notice
 - Nothing is saved between runs, so identifiers don't survive every rewriting of a pattern. They
@@ -64,13 +69,24 @@
   London's clocks go forward is published as 00:30 to 02:30, which is still an hour.
 - A meeting whose hours, as written, end on the day after the clock table does is refused. The
   table's years are from 0001 to 9998.
-- A series' sentence is in each of its events, and below each month in which it's listed. It counts
-  cancellations and moves without giving their dates. Its end dates are only limits.
+- A series' sentence describes each of its meetings in a feed, and is below each month in which it's
+  listed. It counts cancellations and moves without giving their dates. Its end dates are only limits.
 - A sentence has a spell for each pattern and its hours. A spell starts at its first meeting that
   isn't cancelled, moved to another time or in a break, and is left out if it has none. If no spell
   is left, the sentence begins "Has no regular meetings", and still has its counts.
 - A partly published sheet says which days it shows even if it has no meetings. For a single day
   that's "Shows 15 January only." A month that's wholly published has no such line.
+- An event with hours belongs to the date on which it starts, so one that runs past midnight into a
+  break isn't reported. A skipped start, or an end after the clock table's, is blamed on its heading.
+- An event may have the name of a break or a term. If it has a series' name, the event's heading is
+  refused, whichever comes first. Nothing may follow `cancelled` on its line.
+- A break whose `only` names just events stops no meeting. Who a break is shown to has no bearing on
+  which series and events it applies to.
+- An all-day entry that reaches 9999-12-31 is refused at its `dates` line, even if it's cancelled or
+  isn't published. A break or a term that isn't shown may reach that date.
+- The plan's order is that of the headings, whatever their kinds. A feed has all of its all-day
+  entries first, in that order, and then the rest by their start, and by identifier if that's a tie.
+- A grid gives no place for a cancelled meeting or event, even one that lasts all day.
 - Feeds are for subscribing to. Their times are in UTC, DTSTAMP is the time of the run, and there's
   no SEQUENCE.
 - Nothing is ever deleted from the output folder. A feed or a grid for someone who is no longer in
