@@ -8,6 +8,7 @@ pub table Kind | details: Str {
   term         | "dates"
   holiday      | "dates only except"
   series       | "for meets at starts ends during place from cancel move"
+  event        | "for dates at place cancelled"
 }
 
 pub data Block { kind: Kind, heading: Line, name: Text, title: Text, details: List<Line> = [] }
@@ -87,7 +88,9 @@ fn Block.add_detail(edit self, line: Line) {
     fail line.mistake("'{line.keyword}' can't go under '{@kind.keyword()}', which takes: {allowed}")
   }
 
-  if line.rest.is_empty() {
+  if line.keyword == "cancelled" {
+    if not line.rest.is_empty() { fail line.mistake("nothing can follow 'cancelled'") }
+  } else if line.rest.is_empty() {
     fail line.mistake("something has to follow '{line.keyword}'")
   }
 

@@ -1,8 +1,9 @@
-// Describes in plain English when a series meets.
+// Describes in plain English when a series meets, or when an event is.
 import time { Date }
 import ./dates { Span, minute_text }
+import ./entry { Entry }
 import ./occurrence { hours_of }
-import ./pattern { Pattern }
+import ./pattern { Pattern, Weekday }
 import ./series { Hours, Series, is_during, meeting_date }
 
 pub fn sentence(series: Series) -> Text {
@@ -17,6 +18,17 @@ pub fn sentence(series: Series) -> Text {
 
   if exceptions(series) is some(text) { parts.push(text) }
   "{parts.join(", ")}."
+}
+
+pub fn event_sentence(event: Entry) -> Text {
+  first = day_text(event.span.first)
+  timing = match event.hours {
+    some(hours) => "On {first} {hours_text(hours)}"
+    none if event.span.first == event.span.last => "On {first}, all day"
+    none => "From {first} to {day_text(event.span.last)}"
+  }
+
+  "{timing}{if event.is_cancelled { " (cancelled)" } else { "" }}."
 }
 
 // Describes each spell in which the pattern and the hours stay the same. It gives the spell's first
@@ -156,6 +168,8 @@ fn hours_text(hours: Hours) -> Text {
 }
 
 fn date_text(date: Date) -> Text { "{date.day} {time.month_names[date.month - 1]} {date.year}" }
+
+fn day_text(date: Date) -> Text { "{Weekday.all[date.weekday() - 1].title} {date_text(date)}" }
 
 fn list_text(items: [Text]) -> Text {
   if items.size <= 2 { return items.join(" and ") }

@@ -1,4 +1,4 @@
-import ./helpers { choir_with, day }
+import ./helpers { choir_with, day, gala }
 import ./plan_file
 
 fn choir_sentence(more: Str) -> Text { sentence(plan_file.read(choir_with(more)).series[0]) }
@@ -100,4 +100,22 @@ test "breaks, terms and gaps of thousands of years are passed over at once" {
   for _ in 0..5000 {
     expect sentence(choir) == "Meets every Thursday from 19:00 to 20:00 {expected}."
   }
+}
+
+test "an event's sentence gives its days, its hours and whether it's off" {
+  (days, more, expected) = each(
+    (
+      "2027-12-31",
+      " at 22:00 to 01:00",
+      "On Friday 31 December 2027 from 22:00 to 01:00 the next day.",
+    ),
+    ("2027-03-28", " at 01:30 to 02:30", "On Sunday 28 March 2027 from 01:30 to 02:30."),
+    ("2027-03-01 to 2027-03-01", " place Hall", "On Monday 1 March 2027, all day."),
+    (
+      "2027-12-31 to 2028-01-01",
+      " cancelled",
+      "From Friday 31 December 2027 to Saturday 1 January 2028 (cancelled).",
+    ),
+  )
+  expect event_sentence(plan_file.read(choir_with(gala(days, more))).entries[0]) == expected
 }

@@ -29,3 +29,8 @@ pub fn choir_with(more: Str) -> Text {
     {more}
     """
 }
+
+// An event called gala, for the singers in `choir_with`. Its dates are on its third line.
+pub fn gala(days: Str, more: Str = "") -> Text {
+  "event gala: Gala\n for singers\n dates {days}\n{more}"
+}

@@ -16,7 +16,7 @@ import ./warnings
 data Options { command: Command }
 
 type Command =
-  | check(plan: cli.File)  // say when each series meets, and report lines that match no meeting
+  | check(plan: cli.File)  // say when each series and event is, and report lines that look wrong
   | build(plan: cli.File, Build)  // write the feeds and the grids
 
 data Build {
@@ -49,6 +49,7 @@ fn read_input<T: Owned>(file: cli.File, reader: fn(Str) -> T fails Mistake) -> T
 
 fn print_sentences(plan: Plan) {
   lines = plan.series.map(series => "{series.title.first}: {english.sentence(series)}\n")
+    + plan.entries.map(event => "{event.title}: {english.event_sentence(event)}\n")
   io.write_stdout(lines.join("")) catch e { fail Failure.write_failed("calfeeds: {e.unquoted()}") }
 }
 

@@ -312,3 +312,79 @@ test "build's grid says which days of a month it shows" with scenarios {
     expect written("audiences/all.html").count("Shows 1 to 10 February only.") == 1
   })
 }
+
+// A plan with two audiences. `more` begins on line 4.
+fn riverside_with(more: Str) -> Text {
+  """
+    calendar riverside.example: Riverside School
+    audience staff: Staff
+    audience parents: Parents
+    {more}
+    """
+}
+
+const spring_club = """
+  series club: Club
+    for parents
+    meets every Thursday
+    at 19:00 to 20:00
+    starts 2027-01-07
+    ends 2027-03-31
+  """
+
+test "check gives the events after the series, in the plan's order" with scenarios {
+  with_tool(() => {
+    write_file("plan", riverside_with("""
+      event sports: Sports day
+        for staff, parents
+        dates 2027-07-02
+      {spring_club}
+      event concert: Spring concert
+        for staff, parents
+        dates 2027-03-18
+        at 19:00 to 21:00
+        place Main hall
+      event trip: Year 6 trip
+        for staff, parents
+        dates 2027-06-07 to 2027-06-09
+      event fair: Book fair
+        for staff, parents
+        dates 2027-05-04 to 2027-05-04
+        at 15:00 to 16:30
+        cancelled
+      """))
+    stdout = """
+      {club_meets} between 7 January 2027 and 31 March 2027.
+      Sports day: On Friday 2 July 2027, all day.
+      Spring concert: On Thursday 18 March 2027 from 19:00 to 21:00.
+      Year 6 trip: From Monday 7 June 2027 to Wednesday 9 June 2027.
+      Book fair: On Tuesday 4 May 2027 from 15:00 to 16:30 (cancelled).
+
+      """
+    expect run_command("check plan") == CommandResult { stdout }
+  })
+}
+
+test "both commands refuse a wrong entry, and write nothing" with scenarios {
+  (more, message) = each(
+    (
+      "event trip: Year 6 trip\n for staff, parents\n dates 2027-06-07 to 2027-06-09\n at 08:00 to 16:00",
+      "7: an event of several days can't have 'at'",
+    ),
+    (
+      "{spring_club}\nevent club: Club party\n for staff, parents\n dates 2027-03-19",
+      "10: there's a series called 'club', so an event can't be",
+    ),
+    (
+      "event end: The end\n for staff\n dates 9999-12-31",
+      "6: an all-day entry has to end before 9999-12-31",
+    ),
+  )
+  with_tool(() => {
+    write_file("plan", riverside_with(more))
+    refused = CommandResult { exit_code: 2, stderr: "plan:{message}\n" }
+    expect run_command("check plan") == refused
+    expect build("plan") == refused
+    expect read_file("site/audiences/staff.ics") is none
+  })
+}

@@ -1,4 +1,5 @@
-// An organization's plan: its audiences, its people and its series of meetings.
+// An organization's plan: its audiences, its people, its series of meetings and its events.
+import ./entry { Entry }
 import ./identity { is_aligned }
 import ./series { Series }
 
@@ -15,6 +16,7 @@ pub data Plan {
   title: Text,
   readers: List<Reader>,
   series: List<Series>,
+  entries: List<Entry>,  // In the order of their headings.
 }
 
 // What it takes for identifiers to be distinct. In one of those, a '_' ends the series' name.

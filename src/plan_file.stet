@@ -2,6 +2,7 @@
 import time { Date }
 import ./blocks { Block, Kind, read_names }
 import ./dates { Span }
+import ./entry { Entry }
 import ./identity { is_aligned }
 import ./pattern { Pattern }
 import ./plan { Plan, Reader }
@@ -12,8 +13,13 @@ import ./timeline { Change, Timeline }
 // `only` and `except` are names of series.
 data Break { period: Period, only: List<Text>?, except: List<Text> }
 
-// What a series can refer to. It may be declared anywhere in the file.
-data Declared { audiences: Set<Text>, terms: Map<Text, Period>, breaks: List<Break> }
+// What a series or an event can refer to. It may be declared anywhere in the file.
+data Declared {
+  audiences: Set<Text>,
+  series: Set<Text>,
+  terms: Map<Text, Period>,
+  breaks: List<Break>,
+}
 
 pub fn read(text: Str) -> Plan {
   claim if succeeds { result.is_well_formed() }
@@ -27,6 +33,7 @@ pub fn read(text: Str) -> Plan {
   series_names = names_of(all, :series)
   declared = Declared {
     audiences: names_of(all, :audience),
+    series: series_names,
     terms: Map.of_pairs(of_kind(all, :term).map(block => (block.name, read_term(block)))),
     breaks: of_kind(all, :holiday).map(block => read_break(block, series_names)),
   }
@@ -37,6 +44,7 @@ pub fn read(text: Str) -> Plan {
     readers: of_kind(all, :audience).map(read_audience)
       + of_kind(all, :person).map(block => read_person(block, declared.audiences)),
     series: of_kind(all, :series).map(block => read_series(block, declared)),
+    entries: of_kind(all, :event).map(block => read_event(block, declared)),
   }
 }
 
@@ -79,6 +87,38 @@ fn read_break(block: Block, series_names: Set<Text>) -> Break {
 
 fn Break.applies_to(self, name: Text) -> Bool {
   if @only is some(names) { names.has(name) } else { not @except.has(name) }
+}
+
+fn read_event(block: Block, declared: Declared) -> Entry {
+  if declared.series.has(block.name) {
+    fail block.heading.mistake("there's a series called '{block.name}', so an event can't be")
+  }
+
+  audiences = block.required("for", phrase => read_names(phrase, :audience, declared.audiences))
+  span = block.required("dates", read_span)
+  hours = block.optional("at", phrase => {
+    if span.first != span.last { fail bad_phrase("an event of several days can't have 'at'") }
+    read_hours(phrase)
+  })
+
+  if hours is none { check_all_day(block, span) }
+  Entry {
+    name: block.name,
+    line: block.heading.number,
+    title: block.title,
+    span,
+    hours,
+    place: block.optional("place", phrase => "{phrase}") else "",
+    audiences,
+    is_cancelled: block.optional("cancelled", _ => true) else false,
+  }
+}
+
+// A feed gives the day after an all-day entry's last, so there has to be one.
+fn check_all_day(block: Block, span: Span) {
+  if span.last == dates.last_date {
+    fail block.all("dates")[0].mistake("an all-day entry has to end before {dates.last_date}")
+  }
 }
 
 fn read_series(block: Block, declared: Declared) -> Series {

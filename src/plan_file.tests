@@ -1,4 +1,4 @@
-import ./helpers { choir_with, day, school }
+import ./helpers { choir_with, day, gala, school }
 import ./occurrence
 
 fn refusal(text: Str) -> Text {
@@ -132,3 +132,32 @@ test "a mistake is refused, with its line" {
 }
 
 expect refusal("") == "1: a plan needs a line 'calendar NAME: Title'"
+
+test "a mistake in an event is refused, with its line" {
+  too_late = "10: an all-day entry has to end before 9999-12-31"
+  (more, expected) = each(
+    ("event gala: Gala\n dates 2027-03-01", "8: event gala has no 'for' line"),
+    ("event gala: Gala\n for singers", "8: event gala has no 'dates' line"),
+    ("event gala: Gala\n for signers", "9: there's no audience called 'signers'"),
+    ("event choir: Gala", "8: there's a series called 'choir', so an event can't be"),
+    (gala("2027-03-01", "event gala: Again"), "11: there's another event called 'gala'"),
+    (gala("2027-03-02 to 2027-03-01"), "10: this ends before it starts"),
+    (
+      gala("2027-03-01 to 2027-03-02", " at 19:00 to 01:00"),
+      "11: an event of several days can't have 'at'",
+    ),
+    (
+      gala("2027-03-01", " at 19:00 to 19:00"),
+      "11: a meeting can't start and end at the same time",
+    ),
+    (gala("2027-03-01", " cancelled no"), "11: nothing can follow 'cancelled'"),
+    (gala("2027-03-01", " cancelled\n cancelled"), "12: 'cancelled' is given twice"),
+    (gala("9999-12-31"), too_late),
+    (gala("2027-03-01 to 9999-12-31", " cancelled"), too_late),
+  )
+  expect refusal(choir_with(more)) == expected
+}
+
+expect refusal("event choir: Gala\n" + choir_with("")).starts_with("1: there's a series called")
+expect refusal(choir_with(gala("2027-03-01 to 9999-12-30"))) == "accepted"
+expect refusal(choir_with(gala("9999-12-31", " at 19:00 to 20:00"))) == "accepted"
