@@ -114,13 +114,11 @@ pub fn Block.required<T: Owned>(self, keyword: Str, reader: fn(Str) -> T fails B
 }
 
 // Reads a list of names, each of which has to be one of `known`.
-pub fn read_names(phrase: Str, kind: Kind, known: Set<Text>) -> List<Text> {
+pub fn read_names(phrase: Str, noun: Str, known: Set<Text>) -> List<Text> {
   names = source.list_words(phrase)
   if names.is_empty() { fail bad_phrase("expected a name") }
   for name in names {
-    if not known.has(name) {
-      fail bad_phrase("there's no {kind.keyword()} called '{name}'")
-    }
+    if not known.has(name) { fail bad_phrase("there's no {noun} called '{name}'") }
   }
 
   Set.of(names).keys()

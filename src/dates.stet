@@ -9,6 +9,17 @@ pub data Span { first: Date, last: Date }
 
 pub fn Span.has(self, date: Date) -> Bool { @first <= date <= @last }
 
+// The dates that are in both, if there are any.
+pub fn Span.overlap(self, other: Span) -> Span? {
+  claim if result is some(both) { @has(both.first) and other.has(both.first) }
+  claim every date: Date {
+    (@has(date) and other.has(date)) == (result is some(both) and both.has(date))
+  }
+
+  (first, last) = (max(@first, other.first), min(@last, other.last))
+  if first <= last { Span { first, last } } else { none }
+}
+
 pub fn Span.dates(self) -> List<Date> {
   claim every date: Date { result.has(date) == (@first <= date <= @last) }
   claim are_distinct(result)

@@ -4,7 +4,8 @@ import ./series { Hours }
 
 pub data Entry {
   name: Text,
-  line: Int,
+  line: Int,  // The line of its heading.
+  dates_line: Int,
   title: Text,
   span: Span,
   hours: Hours? = none,  // Without these it lasts all day.

@@ -388,3 +388,19 @@ test "both commands refuse a wrong entry, and write nothing" with scenarios {
     expect read_file("site/audiences/staff.ics") is none
   })
 }
+
+test "both commands report an event in a break, whatever dates are published" with scenarios {
+  with_tool(() => {
+    write_file("plan", riverside_with("""
+      break february: February half term
+        dates 2027-02-15 to 2027-02-19
+      event trip: Ski trip
+        for staff, parents
+        dates 2027-02-12 to 2027-02-15
+      """))
+    stdout = "Ski trip: From Friday 12 February 2027 to Monday 15 February 2027.\n"
+    stderr = "plan:8: trip falls in February half term\n"
+    expect run_command("check plan") == CommandResult { exit_code: 1, stdout, stderr }
+    expect build("plan", "2027-06-01") == CommandResult { exit_code: 1, stderr }
+  })
+}

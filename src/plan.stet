@@ -1,7 +1,7 @@
 // An organization's plan: its audiences, its people, its series of meetings and its events.
 import ./entry { Entry }
 import ./identity { is_aligned }
-import ./series { Series }
+import ./series { Period, Series }
 
 pub table ReaderKind | folder: Str {
   audience           | "audiences"
@@ -11,12 +11,20 @@ pub table ReaderKind | folder: Str {
 // Whoever a feed is for. An audience is a reader whose only audience is itself.
 pub data Reader { kind: ReaderKind, name: Text, title: Text, audiences: List<Text> }
 
+// `only` and `except` are names of series and events.
+pub data Break { period: Period, only: Set<Text>?, except: Set<Text> }
+
+pub fn Break.applies_to(self, name: Text) -> Bool {
+  if @only is some(names) { names.has(name) } else { not @except.has(name) }
+}
+
 pub data Plan {
   name: Text,  // Part of every identifier, so that no other organization's can be the same.
   title: Text,
   readers: List<Reader>,
   series: List<Series>,
   entries: List<Entry>,  // In the order of their headings.
+  breaks: List<Break>,
 }
 
 // What it takes for identifiers to be distinct. In one of those, a '_' ends the series' name.

@@ -5,13 +5,10 @@ import ./dates { Span }
 import ./entry { Entry }
 import ./identity { is_aligned }
 import ./pattern { Pattern }
-import ./plan { Plan, Reader }
+import ./plan { Break, Plan, Reader }
 import ./series { Action, Exception, Hours, Move, Period, Series }
 import ./source { Line, Mistake, bad_phrase, first_word, read_date }
 import ./timeline { Change, Timeline }
-
-// `only` and `except` are names of series.
-data Break { period: Period, only: List<Text>?, except: List<Text> }
 
 // What a series or an event can refer to. It may be declared anywhere in the file.
 data Declared {
@@ -30,12 +27,14 @@ pub fn read(text: Str) -> Plan {
     else fail Mistake { line: 1, message: "a plan needs a line 'calendar NAME: Title'" }
   if calendars.get(1) is some(second) { fail second.heading.mistake("a plan has one calendar") }
 
-  series_names = names_of(all, :series)
+  (series_names, event_names) = (names_of(all, :series), names_of(all, :event))
+  subjects = series_names.union(event_names)
+  noun = if event_names.is_empty() { "series" } else { "series or event" }
   declared = Declared {
     audiences: names_of(all, :audience),
     series: series_names,
     terms: Map.of_pairs(of_kind(all, :term).map(block => (block.name, read_term(block)))),
-    breaks: of_kind(all, :holiday).map(block => read_break(block, series_names)),
+    breaks: of_kind(all, :holiday).map(block => read_break(block, noun, subjects)),
   }
 
   Plan {
@@ -45,6 +44,7 @@ pub fn read(text: Str) -> Plan {
       + of_kind(all, :person).map(block => read_person(block, declared.audiences)),
     series: of_kind(all, :series).map(block => read_series(block, declared)),
     entries: of_kind(all, :event).map(block => read_event(block, declared)),
+    breaks: declared.breaks,
   }
 }
 
@@ -59,7 +59,7 @@ fn read_audience(block: Block) -> Reader {
 }
 
 fn read_person(block: Block, known: Set<Text>) -> Reader {
-  audiences = block.required("in", phrase => read_names(phrase, :audience, known))
+  audiences = block.required("in", phrase => read_names(phrase, "audience", known))
   Reader { kind: :person, name: block.name, title: block.title, audiences }
 }
 
@@ -75,18 +75,15 @@ fn read_term(block: Block) -> Period {
   read_period(block)
 }
 
-fn read_break(block: Block, series_names: Set<Text>) -> Break {
-  only = block.optional("only", phrase => read_names(phrase, :series, series_names))
-  except = block.optional("except", phrase => read_names(phrase, :series, series_names))
+// `subjects` are the names that a break can apply to, and `noun` is what they're called.
+fn read_break(block: Block, noun: Str, subjects: Set<Text>) -> Break {
+  only = block.optional("only", phrase => Set.of(read_names(phrase, noun, subjects)))
+  except = block.optional("except", phrase => Set.of(read_names(phrase, noun, subjects)))
   if only is not none and except is not none {
     fail block.heading.mistake("a break can have 'only' or 'except', but not both")
   }
 
-  Break { period: read_period(block), only, except: except else [] }
-}
-
-fn Break.applies_to(self, name: Text) -> Bool {
-  if @only is some(names) { names.has(name) } else { not @except.has(name) }
+  Break { period: read_period(block), only, except: except else Set() }
 }
 
 fn read_event(block: Block, declared: Declared) -> Entry {
@@ -94,7 +91,7 @@ fn read_event(block: Block, declared: Declared) -> Entry {
     fail block.heading.mistake("there's a series called '{block.name}', so an event can't be")
   }
 
-  audiences = block.required("for", phrase => read_names(phrase, :audience, declared.audiences))
+  audiences = block.required("for", phrase => read_names(phrase, "audience", declared.audiences))
   span = block.required("dates", read_span)
   hours = block.optional("at", phrase => {
     if span.first != span.last { fail bad_phrase("an event of several days can't have 'at'") }
@@ -105,6 +102,7 @@ fn read_event(block: Block, declared: Declared) -> Entry {
   Entry {
     name: block.name,
     line: block.heading.number,
+    dates_line: dates_line(block).number,
     title: block.title,
     span,
     hours,
@@ -114,10 +112,13 @@ fn read_event(block: Block, declared: Declared) -> Entry {
   }
 }
 
+// The block's dates have to have been read.
+fn dates_line(block: Block) -> Line { block.all("dates")[0] }
+
 // A feed gives the day after an all-day entry's last, so there has to be one.
 fn check_all_day(block: Block, span: Span) {
   if span.last == dates.last_date {
-    fail block.all("dates")[0].mistake("an all-day entry has to end before {dates.last_date}")
+    fail dates_line(block).mistake("an all-day entry has to end before {dates.last_date}")
   }
 }
 
@@ -125,7 +126,7 @@ fn read_series(block: Block, declared: Declared) -> Series {
   claim if succeeds { result.name == block.name and is_aligned(result.pattern) }
 
   starts = block.required("starts", read_date)
-  audiences = block.required("for", phrase => read_names(phrase, :audience, declared.audiences))
+  audiences = block.required("for", phrase => read_names(phrase, "audience", declared.audiences))
   var found = Series {
     name: block.name,
     line: block.heading.number,
@@ -175,7 +176,7 @@ fn add_change(edit found: Series, line: Int, phrase: Str, audiences: Set<Text>) 
     "title" => found.title.add(Change { line, from, value: "{text}" })
     "place" => found.place.add(Change { line, from, value: read_new_place(text) })
     "for" =>
-      found.audiences.add(Change { line, from, value: read_names(text, :audience, audiences) })
+      found.audiences.add(Change { line, from, value: read_names(text, "audience", audiences) })
     else => fail bad_phrase("'{detail}' isn't one of: meets, at, title, place, for")
   }
 
@@ -251,6 +252,6 @@ fn read_end(word: Str, start: Date) -> Date {
 
 fn read_during(phrase: Str, terms: Map<Text, Period>) -> List<Period> {
   if phrase == "term" and not terms.is_empty() { return terms.values() }
-  names = read_names(phrase, :term, Set.of(terms.keys()))
+  names = read_names(phrase, "term", Set.of(terms.keys()))
   terms.filter((name, _) => names.has(name)).values()
 }

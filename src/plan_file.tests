@@ -152,6 +152,7 @@ test "a mistake in an event is refused, with its line" {
     ),
     (gala("2027-03-01", " cancelled no"), "11: nothing can follow 'cancelled'"),
     (gala("2027-03-01", " cancelled\n cancelled"), "12: 'cancelled' is given twice"),
+    (gala("2027-03-01", "break b: B\n only band"), "12: there's no series or event called 'band'"),
     (gala("9999-12-31"), too_late),
     (gala("2027-03-01 to 9999-12-31", " cancelled"), too_late),
   )
@@ -161,3 +162,8 @@ test "a mistake in an event is refused, with its line" {
 expect refusal("event choir: Gala\n" + choir_with("")).starts_with("1: there's a series called")
 expect refusal(choir_with(gala("2027-03-01 to 9999-12-30"))) == "accepted"
 expect refusal(choir_with(gala("9999-12-31", " at 19:00 to 20:00"))) == "accepted"
+
+test "a break that's only for an event stops no series" {
+  text = choir_with(gala("2027-03-01", "break b: B\n dates 2027-01-14\n only gala"))
+  expect read(text).series[0].breaks.is_empty()
+}

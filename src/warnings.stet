@@ -1,7 +1,9 @@
-// Finds the lines of a plan that match no meeting, and so don't do what their author meant.
+// Finds the lines of a plan that may not do what their author meant: those that match no meeting,
+// and those that put an event in a break.
 import time { Date }
 import ./dates { Span }
-import ./plan { Plan }
+import ./entry { Entry }
+import ./plan { Break, Plan }
 import ./series { Exception, Series, meeting_date }
 import ./source { Mistake }
 import ./timeline { Timeline }
@@ -39,16 +41,64 @@ spec fn meets_in(series: Series, first: Date, last: Date) -> Bool {
   }
 }
 
+// Whether the event is going ahead on a day of a break that applies to it.
+spec fn falls_in(event: Entry, holiday: Break) -> Bool {
+  not event.is_cancelled
+    and (if holiday.only is some(names) {
+      names.has(event.name)
+    } else {
+      not holiday.except.has(event.name)
+    })
+    and any date: Date { event.span.has(date) and holiday.period.span.has(date) }
+}
+
+// Whether `mistakes` blames the dates of each event that falls in a break.
+pub spec fn tells_of_clashes(mistakes: [Mistake], plan: Plan) -> Bool {
+  every event in plan.entries, holiday in plan.breaks {
+    if falls_in(event, holiday) {
+      any mistake in mistakes { mistake.line == event.dates_line }
+    }
+  }
+}
+
 pub fn of_plan(plan: Plan) -> List<Mistake> {
   claim every series in plan.series { tells_of_unmatched(result, series) }
+  claim tells_of_clashes(result, plan)
   claim every mistake in result {
-    any series in plan.series { may_blame(series, mistake.line) }
+    (any series in plan.series { may_blame(series, mistake.line) })
+      or any event in plan.entries, holiday in plan.breaks {
+        falls_in(event, holiday) and mistake.line == event.dates_line
+      }
   }
 
   var found = List<Mistake>()
   for series in plan.series { found += of_series(series) }
+  for event in plan.entries { found += of_event(event, plan.breaks) }
 
   found
+}
+
+fn of_event(event: Entry, breaks: [Break]) -> List<Mistake> {
+  claim result.size == breaks.count(holiday => falls_in(event, holiday))
+  claim every mistake in result { mistake.line == event.dates_line }
+
+  var found = List<Mistake>()
+  for holiday in breaks {
+    if clashes(event, holiday) {
+      message = "{event.name} falls in {holiday.period.title}"
+      found.push(Mistake { line: event.dates_line, message })
+    }
+  }
+
+  found
+}
+
+fn clashes(event: Entry, holiday: Break) -> Bool {
+  claim result == falls_in(event, holiday)
+
+  not event.is_cancelled
+    and event.span.overlap(holiday.period.span) is not none
+    and holiday.applies_to(event.name)
 }
 
 // This looks at the series' whole life, and not only at the dates that are being published.

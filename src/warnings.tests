@@ -1,8 +1,8 @@
-import ./helpers { choir_with, school }
+import ./helpers { choir_with, gala, school }
 import ./plan_file
 
 fn warnings_for(text: Str) -> List<Text> {
-  plan_file.read(text).series.flat_map(of_series).map(found => "{found.line}: {found.message}")
+  of_plan(plan_file.read(text)).map(found => "{found.line}: {found.message}")
 }
 
 const snow = "\nbreak snow: the snow\n dates 2027-01-14"
@@ -54,3 +54,33 @@ test "of several changes, the report names the line of the idle one" {
 }
 
 expect warnings_for(choir_with(" ends 2027-01-02")) == ["3: choir never meets"]
+
+const half_term = "\nbreak half: half term\n dates 2027-02-15 to 2027-02-19"
+
+test "an event is reported if any of its dates is in a break" {
+  days = each("2027-02-15", "2027-02-19", "2027-02-12 to 2027-02-15", "2027-02-01 to 2027-02-28")
+  expect warnings_for(choir_with(gala(days, half_term))) == ["10: gala falls in half term"]
+}
+
+test "an event beside a break isn't reported, even if it runs past midnight into it" {
+  event = each(gala("2027-02-14", " at 22:00 to 01:00"), gala("2027-02-20 to 2027-02-21"))
+  expect warnings_for(choir_with(event + half_term)).is_empty()
+}
+
+test "an event is reported once for each break, in the plan's order" {
+  expect warnings_for(choir_with(gala("2027-01-01 to 2027-03-01", half_term + snow)))
+    == ["10: gala falls in half term", "10: gala falls in the snow"]
+}
+
+test "a break's 'only' and 'except' pick events as they pick series" {
+  (line, count) = each(
+    ("only gala", 1),
+    ("only choir, gala", 1),
+    ("only choir", 0),
+    ("except gala", 0),
+    ("except choir", 1),
+  )
+  expect warnings_for(choir_with(gala("2027-02-15", "{half_term}\n {line}"))).size == count
+}
+
+expect warnings_for(choir_with(gala("2027-02-15", " cancelled{half_term}"))).is_empty()
