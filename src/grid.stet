@@ -1,14 +1,14 @@
-// Draws a reader's meetings as a web page that prints one month to a sheet.
+// Draws a reader's meetings and other entries as a web page that prints one month to a sheet.
 import markup
 import time { Date, YearMonth }
 import ./dates { Span, minute_text }
-import ./occurrence { Occurrence }
+import ./occurrence { Occurrence, Slot }
 import ./pattern { Weekday }
 
 const style: Html = embed "grid_style.html"
 
 pub fn page(title: Str, occurrences: [Occurrence], window: Span) -> Html {
-  by_date = occurrences.group_by(meeting => meeting.date)
+  by_date = list_by_date(occurrences, window)
   months = window.first.year_month().through(window.last.year_month())
   sheets = months.map(month => sheet(title, month, by_date, window))
   """
@@ -21,6 +21,17 @@ pub fn page(title: Str, occurrences: [Occurrence], window: Span) -> Html {
     """
 }
 
+// Puts each occurrence under each of its published days. A day keeps the order that they came in.
+fn list_by_date(occurrences: [Occurrence], window: Span) -> Map<Date, List<Occurrence>> {
+  var by_date = Map<Date, List<Occurrence>>()
+  for listed in occurrences {
+    published = listed.when.span().overlap(window) else continue
+    for date in published.dates() { by_date.get_or_insert(date, []).push(listed) }
+  }
+
+  by_date
+}
+
 fn sheet(title: Str, month: YearMonth, by_date: Map<Date, List<Occurrence>>, window: Span) -> Html {
   blank: Html = "<td class='outside'></td>"
   var cells = List.filled(month.first_day().weekday() - 1, blank), legend = Map<Text, Html>()
@@ -29,7 +40,9 @@ fn sheet(title: Str, month: YearMonth, by_date: Map<Date, List<Occurrence>>, win
     if by_date.get(date) is some(meetings) {
       for meeting in meetings {
         entries.push(entry(meeting))
-        _ = legend.get_or_insert_by(meeting.about.name, () => legend_entry(meeting))
+        if meeting.about is :series(name, sentence) {
+          _ = legend.get_or_insert_by(name, () => legend_entry(meeting.title, sentence))
+        }
       }
     }
 
@@ -73,17 +86,19 @@ fn heading(weekday: Weekday) -> Html { "<th>{weekday.title}</th>" }
 fn week(cells: [Html]) -> Html { "<tr>{cells.list()}</tr>\n" }
 
 fn entry(meeting: Occurrence) -> Html {
-  weekday = Weekday.all[meeting.local_date.weekday() - 1]
-  day = if meeting.local_date == meeting.date { "" } else { "{weekday.title} " }
-  hours = "{day}{minute_text(meeting.local_start)}–{minute_text(meeting.local_end)}"
+  hours = if meeting.when is :timed(slot) { hours_prefix(slot) } else { "" }
   place: Html = if meeting.place.is_empty() { "" } else { "<small>{meeting.place}</small>" }
   match meeting.status {
-    :as_planned => "<p>{hours} {meeting.title}{place}</p>"
-    :moved => "<p>{hours} {meeting.title} <i>(moved)</i>{place}</p>"
-    :cancelled => "<p><s>{hours} {meeting.title}</s> <i>(cancelled)</i></p>"
+    :as_planned => "<p>{hours}{meeting.title}{place}</p>"
+    :moved => "<p>{hours}{meeting.title} <i>(moved)</i>{place}</p>"
+    :cancelled => "<p><s>{hours}{meeting.title}</s> <i>(cancelled)</i></p>"
   }
 }
 
-fn legend_entry(meeting: Occurrence) -> Html {
-  "<li><b>{meeting.title}:</b> {meeting.about.sentence}</li>"
+fn hours_prefix(slot: Slot) -> Text {
+  weekday = Weekday.all[slot.local_date.weekday() - 1]
+  day = if slot.local_date == slot.date { "" } else { "{weekday.title} " }
+  "{day}{minute_text(slot.local_start)}–{minute_text(slot.local_end)} "
 }
+
+fn legend_entry(title: Str, sentence: Str) -> Html { "<li><b>{title}:</b> {sentence}</li>" }

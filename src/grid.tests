@@ -1,7 +1,7 @@
 import time
 import zone
 import ./clock_table { ClockTable }
-import ./helpers { choir_with, day, london, offset_text }
+import ./helpers { choir_with, day, gala, london, offset_text, times_of }
 import ./plan_file
 import ./schedule { Schedule }
 
@@ -127,7 +127,7 @@ test "whatever the clocks do, the grid gives the local day and time of the feed'
   window = Span { first: day("2027-03-31"), last: day("2027-03-31") }
   occurrences = Schedule.expand(plan, ClockTable.read(clock), window).occurrences
 
-  start = Moment.from_seconds(occurrences[0].times.start * 60)
+  start = Moment.from_seconds(times_of(occurrences[0]).start * 60)
   change = window.first.start_of_day() + 30m * (changes_at - before)
   local = start + 30m * if start < change { before } else { after }
   expected = zone.format("%A %H:%M", local).trim_prefix("Wednesday ")
@@ -135,3 +135,24 @@ test "whatever the clocks do, the grid gives the local day and time of the feed'
 }
 
 expect choir_page(" place <Hall> & yard").contains("<small>&lt;Hall&gt; &amp; yard</small>")
+
+test "an all-day event is on each of its published days, before the meetings" {
+  text = choir_page(gala("2027-03-02 to 2027-03-06", " place Hall"), "2027-03-03", "2027-03-05")
+  shown = "<p>Gala<small>Hall</small></p>"
+  expect text.contains(
+    "<td class='outside'>2</td><td><b>3</b>{shown}</td><td><b>4</b>{shown}<p>19:00–20:00 Choir</p></td>"
+      + "<td><b>5</b>{shown}</td><td class='outside'>6</td>"
+  )
+  expect text.count("Gala") == 3 and text.count("<li>") == 1
+}
+
+test "a day's all-day entries are in the plan's order, whenever they began" {
+  text =
+    choir_page(gala("2027-03-02", "event art: Art\n for singers\n dates 2027-03-01 to 2027-03-02"))
+  expect text.contains("<td><b>2</b><p>Gala</p><p>Art</p></td>")
+}
+
+test "a cancelled all-day event is struck out" {
+  expect choir_page(gala("2027-03-02", " place Hall\n cancelled"))
+    .contains("<td><b>2</b><p><s>Gala</s> <i>(cancelled)</i></p></td>")
+}

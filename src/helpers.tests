@@ -1,10 +1,16 @@
 import time { Date }
 import ./dates
+import ./occurrence { Occurrence, Times }
 
 pub fn day(text: Str) -> Date { Date.parse(text) else panic("a test's dates are valid") }
 
 pub fn offset_text(minutes: Int) -> Text {
   "{if minutes < 0 { "-" } else { "+" }}{dates.minute_text(minutes.abs())}"
+}
+
+pub fn times_of(meeting: Occurrence) -> Times {
+  :timed(slot) = meeting.when else panic("a meeting has hours")
+  slot.times
 }
 
 pub const london = """

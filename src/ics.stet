@@ -1,7 +1,8 @@
 // Writes a feed in the iCalendar format (RFC 5545).
 //
 // Each meeting is an event of its own, in UTC, so no calendar app has to expand a pattern or know
-// the organization's clock changes.
+// the organization's clock changes. An all-day entry is in whole dates, which no clock can shift.
+import time { Date }
 import zone
 import ./clock_table { Instant }
 import ./occurrence { Occurrence }
@@ -49,16 +50,32 @@ fn add_event(edit out: Text, meeting: Occurrence, stamp: Str) {
   add_line(edit out, "BEGIN:VEVENT")
   add_line(edit out, "UID:{meeting.id}")
   add_line(edit out, "DTSTAMP:{stamp}")
-  add_line(edit out, "DTSTART:{instant_text(meeting.times.start)}")
-  add_line(edit out, "DTEND:{instant_text(meeting.times.end)}")
+  match meeting.when {
+    :timed(slot) => {
+      add_line(edit out, "DTSTART:{instant_text(slot.times.start)}")
+      add_line(edit out, "DTEND:{instant_text(slot.times.end)}")
+    }
+    :all_day(span) => {
+      after = span.last.plus_days(1) else panic("a plan that reaches the last date is refused")
+      add_line(edit out, "DTSTART;VALUE=DATE:{date_text(span.first)}")
+      add_line(edit out, "DTEND;VALUE=DATE:{date_text(after)}")
+      add_line(edit out, "TRANSP:TRANSPARENT")  // It doesn't mark its reader as busy.
+    }
+  }
+
   add_line(edit out, "SUMMARY:{prefix}{escape(meeting.title)}")
   if not meeting.place.is_empty() { add_line(edit out, "LOCATION:{escape(meeting.place)}") }
-  add_line(edit out, "DESCRIPTION:{escape(meeting.about.sentence)}")
+  match meeting.about {
+    :series(_, sentence) | :event(sentence) => add_line(edit out, "DESCRIPTION:{escape(sentence)}")
+  }
+
   add_line(edit out, "STATUS:{status}")
   add_line(edit out, "END:VEVENT")
 }
 
 fn moment_text(moment: Moment) -> Text { zone.format("%Y%m%dT%H%M%SZ", moment) }
+
+fn date_text(date: Date) -> Text { "{date}".replace("-", "") }
 
 fn instant_text(instant: Instant) -> Text { moment_text(Moment.from_seconds(instant * 60)) }
 

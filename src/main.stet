@@ -8,7 +8,7 @@ import ./english
 import ./plan { Plan }
 import ./plan_file
 import ./publish
-import ./schedule { Schedule, are_meetings_of }
+import ./schedule { Schedule, are_occurrences_of }
 import ./source { Mistake }
 import ./warnings
 
@@ -86,11 +86,11 @@ fn check_plan(file: cli.File) -> u8 {
 fn build_feeds(file: cli.File, options: Build) -> u8 {
   claim if succeeds { has_reported(result) and publish.write_files returned _ }
 
-  // What's published is every meeting of the plan that was read from --from to --to, and no other.
+  // What's published is all that the plan that was read has from --from to --to, and nothing else.
   claim before publish.write_files(_, plan, schedule, _) {
     (last read_input<Plan>(_, _) returned given and identical(given, plan))
       and last read_input<ClockTable>(_, _) returned clock
-      and are_meetings_of(schedule.occurrences, plan, clock, Span {
+      and are_occurrences_of(schedule.occurrences, plan, clock, Span {
         first: options.from,
         last: options.to,
       })

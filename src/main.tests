@@ -1,7 +1,7 @@
 // These tests run the real main on a simulated machine.
 import zone
 import server/scenarios { CommandResult, read_file, run_command, write_file }
-import ./helpers { choir_with, london, school }
+import ./helpers { choir_with, gala, london, school }
 
 fn with_tool(scene: fn()) {
   scenarios.run(main, autostart: false, files: [("school", school), ("london", london)], scene)
@@ -402,5 +402,54 @@ test "both commands report an event in a break, whatever dates are published" wi
     stderr = "plan:8: trip falls in February half term\n"
     expect run_command("check plan") == CommandResult { exit_code: 1, stdout, stderr }
     expect build("plan", "2027-06-01") == CommandResult { exit_code: 1, stderr }
+  })
+}
+
+// The lines of a feed from its first event to its last.
+fn event_lines(name: Str) -> List<Text> {
+  lines = feed_lines(name)
+  lines[5..lines.size - 2].list()
+}
+
+test "an all-day event is one entry in whole dates, if any of its days is published"
+    with scenarios {
+  (from, to) = each(("2027-12-01", "2027-12-30"), ("2027-12-31", "2027-12-31"))
+  expected = """
+    BEGIN:VEVENT
+    UID:trip_event@riverside.example
+    DTSTART;VALUE=DATE:20271230
+    DTEND;VALUE=DATE:20280103
+    TRANSP:TRANSPARENT
+    SUMMARY:Ski trip
+    LOCATION:The Alps
+    DESCRIPTION:From Thursday 30 December 2027 to Sunday 2 January 2028.
+    STATUS:CONFIRMED
+    END:VEVENT
+    """
+  with_tool(() => {
+    write_file("plan", riverside_with("""
+      event trip: Ski trip
+        for parents
+        dates 2027-12-30 to 2028-01-02
+        place The Alps
+      """))
+    expect build("plan", from, to) == CommandResult {}
+    expect event_lines("audiences/parents.ics").join("\n") == expected
+    expect not written("audiences/staff.{each("ics", "html")}").contains("trip")
+
+    expect build("plan", to: "2027-12-29") == CommandResult {}
+    expect not written("audiences/parents.ics").contains("trip")
+  })
+}
+
+test "an all-day event may span every date but the last" with scenarios {
+  with_tool(() => {
+    write_file("plan", choir_with(gala("0000-01-01 to 9999-12-30", " cancelled")))
+    expect build("plan", "2027-03-28", "2027-03-29") == CommandResult {}
+
+    lines = feed_lines("audiences/singers.ics")
+    expect lines.has("DTSTART;VALUE=DATE:00000101") and lines.has("DTEND;VALUE=DATE:99991231")
+    expect lines.has("SUMMARY:Cancelled: Gala") and lines.has("STATUS:CANCELLED")
+    expect written("audiences/singers.html").count("Gala") == 2
   })
 }

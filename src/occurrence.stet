@@ -1,27 +1,43 @@
-// One dated meeting, with everything that a feed or a grid shows of it.
+// One dated meeting or other entry, with everything that a feed or a grid shows of it.
 import time { Date }
 import ./clock_table { ClockTable, Instant, Reading }
-import ./dates { Minute, minutes_per_day }
+import ./dates { Minute, Span, minutes_per_day }
+import ./entry { Entry }
 import ./identity { Identity, identity_of, is_aligned }
 import ./series { Hours, Series, meeting_date }
 
 pub type Status = as_planned | moved | cancelled
 
-// What's the same for every meeting of a series.
-pub data About { name: Text, sentence: Text }
+// What an occurrence comes from. It's the same for every meeting of a series.
+pub type About = series(name: Text, sentence: Text) | event(sentence: Text)
 
 pub data Occurrence {
   id: Text,
   about: Frozen<About>,
   status: Status,
+  when: When,
+  title: Text,
+  place: Text,
+  audiences: List<Text>,
+}
+
+pub type When = all_day(Span) | timed(Slot)
+
+// Some hours on the date that they're listed under.
+pub data Slot {
   date: Date,
   times: Times,
   local_date: Date,  // This is `date`, unless a clock change delays the start past midnight.
   local_start: Minute,
   local_end: Minute,
-  title: Text,
-  place: Text,
-  audiences: List<Text>,
+}
+
+// The dates that it's listed under.
+pub fn When.span(self) -> Span {
+  match self {
+    :all_day(span) => span
+    :timed(slot) => Span { first: slot.date, last: slot.date }
+  }
 }
 
 // `is_delayed` means that the clocks jump over the time at which it should have started.
@@ -44,16 +60,31 @@ pub spec fn Occurrence.is_meeting(
     some(:move(move)) => (Status.moved, move.hours else usual_hours, move.place else usual_place)
   }
 
-  meeting_date(series, planned) == @date
+  meeting_date(series, planned) is some(date)
     and @id == identifier_of(calendar, series, planned)
-    and @about.name == series.name
+    and @about.is_series(series.name)
     and @status == status
-    and @times.fit(@date, hours, clock)
-    and time.epoch_day(@local_date) * 1440 + @local_start == clock.shows(@times.start)
-    and @local_end == clock.shows(@times.end).floor_mod(1440)
+    and @when is :timed(slot)
+    and slot.fits(date, hours, clock)
     and @title == series.title.on(planned)
     and @place == place
     and @audiences == series.audiences.on(planned)
+}
+
+pub spec fn About.is_series(self, wanted: Str) -> Bool {
+  self is :series(name, _) and name == wanted
+}
+
+// Whether this is that entry, with all that the plan says of it.
+pub spec fn Occurrence.is_entry(self, calendar: Str, entry: Entry) -> Bool {
+  opaque
+
+  @id == entry.name + "_event@" + calendar
+    and @status == (if entry.is_cancelled { Status.cancelled } else { Status.as_planned })
+    and @when == :all_day(entry.span)
+    and @title == entry.title
+    and @place == entry.place
+    and @audiences == entry.audiences
 }
 
 pub spec fn identifier_of(calendar: Str, series: Series, planned: Date) -> [u8] {
@@ -114,13 +145,12 @@ pub fn Occurrence.new(
 ) -> Occurrence {
   // Nothing else goes into the identifier, so no other edit can change it.
   claim result.id == identifier(calendar, series.name, Identity.of(series.pattern, planned))
-  claim result.date == date and result.times.start < result.times.end
-  claim if meeting_date(series, planned) == date and about.name == series.name {
+  claim result.when is :timed(slot) and slot.date == date and slot.times.start < slot.times.end
+  claim if meeting_date(series, planned) == date and about.is_series(series.name) {
     result.is_meeting(calendar, series, planned, clock)
   }
 
   move = series.move_of(planned)
-  times = Times.on(date, hours_of(series, planned), clock)
   Occurrence {
     id: identifier(calendar, series.name, Identity.of(series.pattern, planned)),
     about,
@@ -131,14 +161,24 @@ pub fn Occurrence.new(
     } else {
       :as_planned
     },
-    date,
-    times,
-    local_date: clock.date_at(times.start),
-    local_start: clock.minute_at(times.start),
-    local_end: clock.minute_at(times.end),
+    when: :timed(Slot(date, hours_of(series, planned), clock)),
     title: series.title.on(planned),
     place: move?.place else series.place.on(planned),
     audiences: series.audiences.on(planned),
+  }
+}
+
+pub fn Occurrence.of_entry(calendar: Str, entry: Entry, take about: About) -> Occurrence {
+  claim result.is_entry(calendar, entry)
+
+  Occurrence {
+    id: "{entry.name}_event@{calendar}",
+    about: Frozen.of(about),
+    status: if entry.is_cancelled { :cancelled } else { :as_planned },
+    when: :all_day(entry.span),
+    title: entry.title,
+    place: entry.place,
+    audiences: entry.audiences,
   }
 }
 
@@ -152,6 +192,26 @@ fn identifier(calendar: Str, series_name: Str, identity: Identity) -> Text {
 
   change = if identity.change == 0 { "" } else { "_{identity.change}" }
   "{series_name}_{identity.date}{change}@{calendar}"
+}
+
+spec fn Slot.fits(self, date: Date, hours: Hours, clock: ClockTable) -> Bool {
+  @date == date
+    and @times.fit(date, hours, clock)
+    and time.epoch_day(@local_date) * 1440 + @local_start == clock.shows(@times.start)
+    and @local_end == clock.shows(@times.end).floor_mod(1440)
+}
+
+fn Slot.new(date: Date, hours: Hours, clock: ClockTable) -> Slot {
+  claim result.fits(date, hours, clock) and result.times.start < result.times.end
+
+  times = Times.on(date, hours, clock)
+  Slot {
+    date,
+    times,
+    local_date: clock.date_at(times.start),
+    local_start: clock.minute_at(times.start),
+    local_end: clock.minute_at(times.end),
+  }
 }
 
 // Whether these are the times of a meeting on `date` at these local hours.

@@ -1,8 +1,9 @@
-// Every meeting of a plan within a range of dates, and each reader's share of them.
+// Every meeting and other entry of a plan within a range of dates, and each reader's share of them.
 import time { Date }
-import ./clock_table { ClockTable }
+import ./clock_table { ClockTable, Instant }
 import ./dates { Span }
 import ./english
+import ./entry { Entry }
 import ./identity { is_aligned }
 import ./occurrence { About, Occurrence, hours_of }
 import ./plan { Plan, Reader }
@@ -40,17 +41,25 @@ spec fn is_from(meeting: Occurrence, calendar: Str, series: Series, clock: Clock
   any planned: Date { meeting.is_meeting(calendar, series, planned, clock) }
 }
 
-// Whether `meetings` has all of the plan's meetings in the window, and nothing else.
-pub spec fn are_meetings_of(
-  meetings: [Occurrence],
+spec fn share_a_day(a: Span, b: Span) -> Bool { max(a.first, b.first) <= min(a.last, b.last) }
+
+// Whether `listed` has all of the plan's meetings and entries in the window, and nothing else.
+pub spec fn are_occurrences_of(
+  listed: [Occurrence],
   plan: Plan,
   clock: ClockTable,
   window: Span,
 ) -> Bool {
-  (every series in plan.series { has_all(meetings, plan.name, series, clock, window) })
-    and every meeting in meetings {
-      window.first <= meeting.date <= window.last
-        and any series in plan.series { is_from(meeting, plan.name, series, clock) }
+  (every series in plan.series { has_all(listed, plan.name, series, clock, window) })
+    and (every entry in plan.entries {
+      if share_a_day(entry.span, window) and entry.hours is none {
+        any each in listed { each.is_entry(plan.name, entry) }
+      }
+    })
+    and every each in listed {
+      share_a_day(each.when.span(), window)
+        and ((any series in plan.series { is_from(each, plan.name, series, clock) })
+          or any entry in plan.entries { each.is_entry(plan.name, entry) })
     }
 }
 
@@ -63,17 +72,18 @@ spec fn overruns(series: Series, clock: ClockTable, window: Span) -> Bool {
 }
 
 spec fn starts_late(meeting: Occurrence) -> Bool {
-  meeting.times.is_delayed and meeting.status is not :cancelled
+  meeting.when is :timed(slot) and slot.times.is_delayed and meeting.status is not :cancelled
 }
 
-// Lists the meetings in order of their start. The clock table has to cover the window.
+// Lists the all-day entries in the plan's order, and then the rest in order of their start. The
+// clock table has to cover the window.
 pub fn Schedule.expand(plan: Plan, clock: ClockTable, window: Span) -> Schedule {
   require clock.covers.has(window.first) and clock.covers.has(window.last)
   proved require plan.is_well_formed()
 
   // Each is there just once, since a Schedule's identifiers are distinct.
   claim if succeeds {
-    result.window == window and are_meetings_of(result.occurrences, plan, clock, window)
+    result.window == window and are_occurrences_of(result.occurrences, plan, clock, window)
   }
 
   claim if succeeds {
@@ -89,7 +99,7 @@ pub fn Schedule.expand(plan: Plan, clock: ClockTable, window: Span) -> Schedule 
     }
 
     invariant every meeting in occurrences {
-      window.has(meeting.date)
+      share_a_day(meeting.when.span(), window)
         and any done in plan.series[..at] { is_from(meeting, plan.name, done, clock) }
     }
 
@@ -103,8 +113,28 @@ pub fn Schedule.expand(plan: Plan, clock: ClockTable, window: Span) -> Schedule 
     occurrences += meetings
   }
 
-  occurrences.sort_by(meeting => (meeting.times.start, meeting.id[..]))
+  occurrences += expand_entries(plan.name, plan.entries, window)
+  occurrences.sort_by(rank)
   Schedule { window, occurrences, warnings }
+}
+
+// All-day entries tie, so that a sort leaves them in the plan's order.
+fn rank(listed: Occurrence) -> (Bool, Instant, Str) {
+  match listed.when {
+    :all_day(_) => (false, 0, "")
+    :timed(slot) => (true, slot.times.start, listed.id[..])
+  }
+}
+
+fn expand_entries(calendar: Str, entries: [Entry], window: Span) -> List<Occurrence> {
+  var found = List<Occurrence>()
+  for entry in entries {
+    if entry.span.overlap(window) is none or entry.hours is not none { continue }
+
+    found.push(Occurrence.of_entry(calendar, entry, :event(english.event_sentence(entry))))
+  }
+
+  found
 }
 
 fn expand_series(
@@ -121,7 +151,7 @@ fn expand_series(
 
   claim if succeeds {
     every meeting in result {
-      window.has(meeting.date) and is_from(meeting, calendar, series, clock)
+      share_a_day(meeting.when.span(), window) and is_from(meeting, calendar, series, clock)
     }
   }
 
@@ -131,7 +161,7 @@ fn expand_series(
 
   claim fails == overruns(series, clock, window)
 
-  about = Frozen.of(About { name: series.name, sentence: english.sentence(series) })
+  about = Frozen.of(About.series(series.name, english.sentence(series)))
   listings = series.listings(window)
   var meetings = List<Occurrence>()
   for planned, date in listings {
@@ -144,7 +174,7 @@ fn expand_series(
     }
 
     invariant every meeting in meetings {
-      window.has(meeting.date) and any done: Date {
+      share_a_day(meeting.when.span(), window) and any done: Date {
         not _rest.has(done) and meeting.is_meeting(calendar, series, done, clock)
       }
     }
@@ -157,7 +187,7 @@ fn expand_series(
     }
 
     meeting = Occurrence(calendar, series, about, planned, date, clock)
-    if meeting.times.is_delayed and meeting.status is not :cancelled {
+    if meeting.when is :timed(slot) and slot.times.is_delayed and meeting.status is not :cancelled {
       skipped = dates.minute_text(hours.start)
       warnings.push(blame(series, "the clocks skip {skipped} on {date}, so it starts late"))
     }

@@ -1,5 +1,5 @@
 import time
-import ./helpers { choir_with, day, london, school }
+import ./helpers { choir_with, day, london, school, times_of }
 import ./plan_file
 
 fn expanded(text: Str, first: Str, last: Str) -> Schedule {
@@ -12,7 +12,7 @@ fn utc(instant: Int) -> Text { time.format(Moment.from_seconds(instant * 60))[5.
 fn summaries(occurrences: [Occurrence]) -> List<Text> {
   occurrences.map(each => {
     status = if each.status is :as_planned { "" } else { " {each.status}" }
-    "{each.id.cut('@').0} {utc(each.times.start)} {utc(each.times.end)}{status}"
+    "{each.id.cut('@').0} {utc(times_of(each).start)} {utc(times_of(each).end)}{status}"
   })
 }
 
@@ -64,7 +64,7 @@ test "a moved meeting takes the details of its planned date, apart from those th
 test "a person in two audiences gets their shared meeting once" {
   schedule = expanded(school, "2027-01-18", "2027-01-28")
   feeds = plan_file.read(school).readers.map(reader => {
-    schedule.for_reader(reader).map(each => each.about.name).join(" ")
+    schedule.for_reader(reader).map(each => each.id.cut('_').0).join(" ")
   })
 
   expect feeds == [
