@@ -453,3 +453,29 @@ test "an all-day event may span every date but the last" with scenarios {
     expect written("audiences/singers.html").count("Gala") == 2
   })
 }
+
+test "an event whose start the clocks skip is late, and is reported" with scenarios {
+  expected = """
+    BEGIN:VEVENT
+    UID:stars_event@riverside.example
+    DTSTART:20270328T013000Z
+    DTEND:20270328T023000Z
+    SUMMARY:Stargazing
+    DESCRIPTION:On Sunday 28 March 2027 from 01:30 to 02:30.
+    STATUS:CONFIRMED
+    END:VEVENT
+    """
+  with_tool(() => {
+    write_file("plan", riverside_with("""
+      event stars: Stargazing
+        for staff, parents
+        dates 2027-03-28
+        at 01:30 to 02:30
+      """))
+    stderr = "plan:4: stars: the clocks skip 01:30 on 2027-03-28, so it starts late\n"
+    expect build("plan", "2027-03-01", "2027-03-31") == CommandResult { exit_code: 1, stderr }
+    expect event_lines("audiences/staff.ics").join("\n") == expected
+    expect written("audiences/staff.html").contains("<b>28</b><p>02:30–03:30 Stargazing</p>")
+    expect written("audiences/staff.html").contains("<ul></ul>")
+  })
+}

@@ -76,12 +76,15 @@ pub spec fn About.is_series(self, wanted: Str) -> Bool {
 }
 
 // Whether this is that entry, with all that the plan says of it.
-pub spec fn Occurrence.is_entry(self, calendar: Str, entry: Entry) -> Bool {
+pub spec fn Occurrence.is_entry(self, calendar: Str, entry: Entry, clock: ClockTable) -> Bool {
   opaque
 
   @id == entry.name + "_event@" + calendar
     and @status == (if entry.is_cancelled { Status.cancelled } else { Status.as_planned })
-    and @when == :all_day(entry.span)
+    and match entry.hours {
+      none => @when == :all_day(entry.span)
+      some(hours) => @when is :timed(slot) and slot.fits(entry.span.first, hours, clock)
+    }
     and @title == entry.title
     and @place == entry.place
     and @audiences == entry.audiences
@@ -168,14 +171,22 @@ pub fn Occurrence.new(
   }
 }
 
-pub fn Occurrence.of_entry(calendar: Str, entry: Entry, take about: About) -> Occurrence {
-  claim result.is_entry(calendar, entry)
+pub fn Occurrence.of_entry(
+  calendar: Str,
+  entry: Entry,
+  take about: About,
+  clock: ClockTable,
+) -> Occurrence {
+  claim result.is_entry(calendar, entry, clock)
 
   Occurrence {
     id: "{entry.name}_event@{calendar}",
     about: Frozen.of(about),
     status: if entry.is_cancelled { :cancelled } else { :as_planned },
-    when: :all_day(entry.span),
+    when: match entry.hours {
+      none => :all_day(entry.span)
+      some(hours) => :timed(Slot(entry.span.first, hours, clock))
+    },
     title: entry.title,
     place: entry.place,
     audiences: entry.audiences,

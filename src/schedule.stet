@@ -7,7 +7,7 @@ import ./entry { Entry }
 import ./identity { is_aligned }
 import ./occurrence { About, Occurrence, hours_of }
 import ./plan { Plan, Reader }
-import ./series { Series, meeting_date }
+import ./series { Hours, Series, meeting_date }
 import ./source { Mistake }
 
 pub type Schedule {
@@ -52,14 +52,14 @@ pub spec fn are_occurrences_of(
 ) -> Bool {
   (every series in plan.series { has_all(listed, plan.name, series, clock, window) })
     and (every entry in plan.entries {
-      if share_a_day(entry.span, window) and entry.hours is none {
-        any each in listed { each.is_entry(plan.name, entry) }
+      if share_a_day(entry.span, window) {
+        any each in listed { each.is_entry(plan.name, entry, clock) }
       }
     })
     and every each in listed {
       share_a_day(each.when.span(), window)
         and ((any series in plan.series { is_from(each, plan.name, series, clock) })
-          or any entry in plan.entries { each.is_entry(plan.name, entry) })
+          or any entry in plan.entries { each.is_entry(plan.name, entry, clock) })
     }
 }
 
@@ -69,6 +69,13 @@ spec fn overruns(series: Series, clock: ClockTable, window: Span) -> Bool {
     meeting_date(series, planned) == clock.covers.last
       and hours_of(series, planned).end < hours_of(series, planned).start
   }
+}
+
+spec fn entry_overruns(entry: Entry, clock: ClockTable, window: Span) -> Bool {
+  window.has(clock.covers.last)
+    and entry.span.first == clock.covers.last
+    and entry.hours is some(hours)
+    and hours.end < hours.start
 }
 
 spec fn starts_late(meeting: Occurrence) -> Bool {
@@ -90,7 +97,9 @@ pub fn Schedule.expand(plan: Plan, clock: ClockTable, window: Span) -> Schedule 
     result.warnings.size == result.occurrences.count(meeting => starts_late(meeting))
   }
 
-  claim fails == any series in plan.series { overruns(series, clock, window) }
+  claim fails
+    == ((any series in plan.series { overruns(series, clock, window) })
+      or any entry in plan.entries { entry_overruns(entry, clock, window) })
 
   var occurrences = List<Occurrence>(), warnings = List<Mistake>()
   for at, series in plan.series {
@@ -113,7 +122,7 @@ pub fn Schedule.expand(plan: Plan, clock: ClockTable, window: Span) -> Schedule 
     occurrences += meetings
   }
 
-  occurrences += expand_entries(plan.name, plan.entries, window)
+  occurrences += expand_entries(plan.name, plan.entries, clock, window, edit warnings)
   occurrences.sort_by(rank)
   Schedule { window, occurrences, warnings }
 }
@@ -126,12 +135,23 @@ fn rank(listed: Occurrence) -> (Bool, Instant, Str) {
   }
 }
 
-fn expand_entries(calendar: Str, entries: [Entry], window: Span) -> List<Occurrence> {
+fn expand_entries(
+  calendar: Str,
+  entries: [Entry],
+  clock: ClockTable,
+  window: Span,
+  edit warnings: List<Mistake>,
+) -> List<Occurrence> {
   var found = List<Occurrence>()
   for entry in entries {
-    if entry.span.overlap(window) is none or entry.hours is not none { continue }
+    if entry.span.overlap(window) is none { continue }
 
-    found.push(Occurrence.of_entry(calendar, entry, :event(english.event_sentence(entry))))
+    listed = Occurrence.of_entry(calendar, entry, :event(english.event_sentence(entry)), clock)
+    if entry.hours is some(hours) {
+      check_hours(entry.name, entry.line, listed, hours, clock, edit warnings)
+    }
+
+    found.push(listed)
   }
 
   found
@@ -181,16 +201,8 @@ fn expand_series(
 
     invariant has_distinct_ids(meetings)
 
-    hours = hours_of(series, planned)
-    if date == clock.covers.last and hours.end < hours.start {
-      fail blame(series, "the meeting on {date} ends after the clock table does")
-    }
-
     meeting = Occurrence(calendar, series, about, planned, date, clock)
-    if meeting.when is :timed(slot) and slot.times.is_delayed and meeting.status is not :cancelled {
-      skipped = dates.minute_text(hours.start)
-      warnings.push(blame(series, "the clocks skip {skipped} on {date}, so it starts late"))
-    }
+    check_hours(series.name, series.line, meeting, hours_of(series, planned), clock, edit warnings)
 
     prove every earlier in meetings, done: Date {
       if done != planned and earlier.is_meeting(calendar, series, done, clock) {
@@ -232,8 +244,27 @@ proof fn series_differ(
   }
 }
 
-fn blame(series: Series, message: Str) -> Mistake {
-  Mistake { line: series.line, message: "{series.name}: {message}" }
+// Refuses hours that outlast the clock table, and reports a start that the clocks skip. `name` and
+// `line` are those of the heading to blame, and `hours` are as they're written.
+fn check_hours(
+  name: Str,
+  line: Int,
+  meeting: Occurrence,
+  hours: Hours,
+  clock: ClockTable,
+  edit warnings: List<Mistake>,
+) {
+  :timed(slot) = meeting.when else panic("what has hours is timed")
+  if slot.date == clock.covers.last and hours.end < hours.start {
+    message = "{name}: the meeting on {slot.date} ends after the clock table does"
+    fail Mistake { line, message }
+  }
+
+  if slot.times.is_delayed and meeting.status is not :cancelled {
+    skipped = dates.minute_text(hours.start)
+    message = "{name}: the clocks skip {skipped} on {slot.date}, so it starts late"
+    warnings.push(Mistake { line, message })
+  }
 }
 
 pub fn Schedule.for_reader(self, reader: Reader) -> List<Occurrence> {

@@ -1,5 +1,5 @@
 import time
-import ./helpers { choir_with, day, london, school, times_of }
+import ./helpers { choir_with, day, gala, london, school, times_of }
 import ./plan_file
 
 fn expanded(text: Str, first: Str, last: Str) -> Schedule {
@@ -81,4 +81,53 @@ test "a second meeting that comes from one date has the number of its change in 
     """)
   expect expanded(text, "2027-03-03", "2027-03-04").occurrences.map(each => each.id)
     == ["choir_2027-03-04@test.example", "choir_2027-03-04_2@test.example"]
+}
+
+test "an event with hours is ordered among the meetings, by its start and then its identifier" {
+  text = choir_with(
+    gala(
+      "2027-04-01",
+      """
+          at 19:00 to 21:00
+        event art: Art
+          for singers
+          dates 2027-04-01
+          at 19:00 to 22:00
+          cancelled
+        event tea: Tea
+          for singers
+          dates 2027-04-01
+          at 16:00 to 17:00
+        """,
+    )
+  )
+  expect summaries(expanded(text, "2027-04-01", "2027-04-01").occurrences) == [
+    "tea_event 04-01T15:00 04-01T16:00",
+    "art_event 04-01T18:00 04-01T21:00 cancelled",
+    "choir_2027-04-01 04-01T18:00 04-01T19:00",
+    "gala_event 04-01T18:00 04-01T20:00",
+  ]
+}
+
+test "an event that runs past midnight is published with the date on which it starts" {
+  text = choir_with(gala("2027-10-30", " at 22:00 to 06:00"))
+  expect summaries(expanded(text, "2027-10-30", "2027-10-30").occurrences)
+    == ["gala_event 10-30T21:00 10-31T06:00"]
+  expect expanded(text, "2027-10-31", "2027-10-31").occurrences.is_empty()
+}
+
+test "an event's skipped start isn't reported if it's cancelled or unpublished" {
+  (more, last) = each(("\n cancelled", "2027-03-28"), ("", "2027-03-27"))
+  text = choir_with(gala("2027-03-28", " at 01:30 to 02:30{more}"))
+  expect expanded(text, "2027-03-01", last).warnings.is_empty()
+}
+
+test "a published event can't run past the end of the clock table" {
+  text = choir_with(gala("2027-12-31", " at 22:00 to 02:00"))
+  expect expanded(text, "2027-12-31", "2027-12-31") fails Mistake {
+    line: 8,
+    message: "gala: the meeting on 2027-12-31 ends after the clock table does",
+  }
+
+  expect expanded(text, "2027-12-30", "2027-12-30").occurrences.size == 1
 }
