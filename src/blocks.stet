@@ -5,8 +5,8 @@ pub table Kind | details: Str {
   calendar     | ""
   audience     | ""
   person       | "in"
-  term         | "dates"
-  holiday      | "dates only except"
+  term         | "dates shown"
+  holiday      | "dates only except shown"
   series       | "for meets at starts ends during place from cancel move"
   event        | "for dates at place cancelled"
 }

@@ -27,7 +27,8 @@ test "a broken outline is refused" {
   expect refusal("cancel 2027-01-01").starts_with("1: a line that isn't indented has to begin")
   expect refusal(each("break easter", "break easter:")) == "1: expected 'break NAME: Title'"
   expect refusal("term a: A\nterm a: B") == "2: there's another term called 'a'"
-  expect refusal("term a: A\n  at 10:00") == "2: 'at' can't go under 'term', which takes: dates"
+  expect refusal("term a: A\n  at 10:00")
+    == "2: 'at' can't go under 'term', which takes: dates, shown"
   expect refusal("term a: A\n  dates") == "2: something has to follow 'dates'"
   expect refusal("term and: A") == "1: 'and' separates names, so it can't be one"
 }

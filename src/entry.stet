@@ -1,8 +1,18 @@
-// Something that's on the calendar once, on dates that the plan gives outright.
+// Something that's on the calendar once, on dates that the plan gives outright: an event, a shown
+// break, or the first or last day of a shown term.
 import ./dates { Span }
 import ./series { Hours }
 
+// The suffix follows the name in an identifier.
+pub table EntryKind | suffix: Str {
+  event             | "event"
+  holiday           | "break"
+  term_start        | "begins"
+  term_end          | "ends"
+}
+
 pub data Entry {
+  kind: EntryKind,
   name: Text,
   line: Int,  // The line of its heading.
   dates_line: Int,

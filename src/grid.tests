@@ -156,3 +156,19 @@ test "a cancelled all-day event is struck out" {
   expect choir_page(gala("2027-03-02", " place Hall\n cancelled"))
     .contains("<td><b>2</b><p><s>Gala</s> <i>(cancelled)</i></p></td>")
 }
+
+test "a day has its events, breaks and terms in the order of their headings" {
+  text = choir_page("""
+    break z: Inset day
+      dates 2027-03-02
+      shown to singers
+    {gala("2027-03-02")}
+    term a: Short term
+      dates 2027-03-02
+      shown to singers
+    """)
+  expect text.contains(
+    "<b>2</b><p>Inset day</p><p>Gala</p><p>Short term begins</p><p>Short term ends</p></td>"
+  )
+  expect text.count("<li>") == 1
+}

@@ -65,8 +65,8 @@ fn add_event(edit out: Text, meeting: Occurrence, stamp: Str) {
 
   add_line(edit out, "SUMMARY:{prefix}{escape(meeting.title)}")
   if not meeting.place.is_empty() { add_line(edit out, "LOCATION:{escape(meeting.place)}") }
-  match meeting.about {
-    :series(_, sentence) | :event(sentence) => add_line(edit out, "DESCRIPTION:{escape(sentence)}")
+  if meeting.about is :series(_, sentence) | :event(sentence) {
+    add_line(edit out, "DESCRIPTION:{escape(sentence)}")
   }
 
   add_line(edit out, "STATUS:{status}")

@@ -48,8 +48,9 @@ fn read_input<T: Owned>(file: cli.File, reader: fn(Str) -> T fails Mistake) -> T
 }
 
 fn print_sentences(plan: Plan) {
+  events = plan.entries.filter(entry => entry.kind is :event)
   lines = plan.series.map(series => "{series.title.first}: {english.sentence(series)}\n")
-    + plan.entries.map(event => "{event.title}: {english.event_sentence(event)}\n")
+    + events.map(event => "{event.title}: {english.event_sentence(event)}\n")
   io.write_stdout(lines.join("")) catch e { fail Failure.write_failed("calfeeds: {e.unquoted()}") }
 }
 

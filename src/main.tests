@@ -379,6 +379,10 @@ test "both commands refuse a wrong entry, and write nothing" with scenarios {
       "event end: The end\n for staff\n dates 9999-12-31",
       "6: an all-day entry has to end before 9999-12-31",
     ),
+    (
+      "break february: February half term\n dates 2027-02-15 to 2027-02-19\n shown to governors",
+      "6: there's no audience called 'governors'",
+    ),
   )
   with_tool(() => {
     write_file("plan", riverside_with(more))
@@ -477,5 +481,102 @@ test "an event whose start the clocks skip is late, and is reported" with scenar
     expect event_lines("audiences/staff.ics").join("\n") == expected
     expect written("audiences/staff.html").contains("<b>28</b><p>02:30–03:30 Stargazing</p>")
     expect written("audiences/staff.html").contains("<ul></ul>")
+  })
+}
+
+test "check says nothing of shown breaks and terms, or of events that no break is for"
+    with scenarios {
+  with_tool(() => {
+    write_file("plan", riverside_with("""
+      term spring: Spring term
+        dates 2027-01-05 to 2027-03-26
+        shown to parents
+      break february: February half term
+        dates 2027-02-15 to 2027-02-19
+        except camp
+        shown to staff, parents
+      break tour: the tour
+        dates 2027-04-05 to 2027-04-09
+        only talk
+      {spring_club}
+      event camp: Holiday camp
+        for staff, parents
+        dates 2027-02-16
+      event quiz: Quiz
+        for staff, parents
+        dates 2027-02-17
+        cancelled
+      event hunt: Egg hunt
+        for staff, parents
+        dates 2027-04-06
+      event talk: Talk
+        for staff, parents
+        dates 2027-04-12
+        at 18:00 to 19:00
+      """))
+    stdout = """
+      {club_meets} between 7 January 2027 and 31 March 2027, except during February half term.
+      Holiday camp: On Tuesday 16 February 2027, all day.
+      Quiz: On Wednesday 17 February 2027, all day (cancelled).
+      Egg hunt: On Tuesday 6 April 2027, all day.
+      Talk: On Monday 12 April 2027 from 18:00 to 19:00.
+
+      """
+    expect run_command("check plan") == CommandResult { stdout }
+  })
+}
+
+test "a person gets each shown break and term date once, with no description" with scenarios {
+  expected = """
+    BEGIN:VEVENT
+    UID:spring_ends@riverside.example
+    DTSTART;VALUE=DATE:20270326
+    DTEND;VALUE=DATE:20270327
+    TRANSP:TRANSPARENT
+    SUMMARY:Spring term ends
+    STATUS:CONFIRMED
+    END:VEVENT
+    BEGIN:VEVENT
+    UID:easter_break@riverside.example
+    DTSTART;VALUE=DATE:20270327
+    DTEND;VALUE=DATE:20270412
+    TRANSP:TRANSPARENT
+    SUMMARY:Easter holidays
+    STATUS:CONFIRMED
+    END:VEVENT
+    BEGIN:VEVENT
+    UID:tour_event@riverside.example
+    DTSTART;VALUE=DATE:20270327
+    DTEND;VALUE=DATE:20270403
+    TRANSP:TRANSPARENT
+    SUMMARY:Choir tour
+    DESCRIPTION:From Saturday 27 March 2027 to Friday 2 April 2027.
+    STATUS:CONFIRMED
+    END:VEVENT
+    """
+  with_tool(() => {
+    write_file(
+      "london",
+      "starts 2027-01-01 at +00:00\nchange 2027-03-28 01:00 to +01:00\nends 2027-03-31",
+    )
+    write_file("plan", riverside_with("""
+      person ann: Ann Lee
+        in staff, parents
+      term spring: Spring term
+        dates 2027-01-05 to 2027-03-26
+        shown to staff, parents
+      break easter: Easter holidays
+        dates 2027-03-27 to 2027-04-11
+        except tour
+        shown to staff, parents
+      {spring_club}
+      event tour: Choir tour
+        for staff, parents
+        dates 2027-03-27 to 2027-04-02
+      """))
+    expect build("plan", "2027-03-01", "2027-03-31") == CommandResult {}
+    expect event_lines("audiences/staff.ics").join("\n") == expected
+    expect event_lines("people/ann.ics").join("\n").starts_with(expected)
+    expect written("people/ann.ics").count("BEGIN:VEVENT") == 3 + 4
   })
 }

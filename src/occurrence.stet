@@ -2,14 +2,15 @@
 import time { Date }
 import ./clock_table { ClockTable, Instant, Reading }
 import ./dates { Minute, Span, minutes_per_day }
-import ./entry { Entry }
+import ./entry { Entry, EntryKind }
 import ./identity { Identity, identity_of, is_aligned }
 import ./series { Hours, Series, meeting_date }
 
 pub type Status = as_planned | moved | cancelled
 
-// What an occurrence comes from. It's the same for every meeting of a series.
-pub type About = series(name: Text, sentence: Text) | event(sentence: Text)
+// What an occurrence comes from. It's the same for every meeting of a series. A period is a break
+// or a term.
+pub type About = series(name: Text, sentence: Text) | event(sentence: Text) | period
 
 pub data Occurrence {
   id: Text,
@@ -79,7 +80,7 @@ pub spec fn About.is_series(self, wanted: Str) -> Bool {
 pub spec fn Occurrence.is_entry(self, calendar: Str, entry: Entry, clock: ClockTable) -> Bool {
   opaque
 
-  @id == entry.name + "_event@" + calendar
+  @id == entry_identifier(calendar, entry.name, entry.kind)
     and @status == (if entry.is_cancelled { Status.cancelled } else { Status.as_planned })
     and match entry.hours {
       none => @when == :all_day(entry.span)
@@ -98,6 +99,16 @@ pub spec fn identifier_of(calendar: Str, series: Series, planned: Date) -> [u8] 
 spec fn spelled(calendar: [u8], series_name: [u8], identity: Identity) -> [u8] {
   change: [u8] = if identity.change == 0 { [] } else { "_" + signed_decimal(identity.change) }
   series_name + "_" + time.date_text(identity.date) + change + "@" + calendar
+}
+
+// The same for an entry. Nothing else goes into it, so only renaming can change it.
+pub spec fn entry_identifier(calendar: [u8], name: [u8], kind: EntryKind) -> [u8] {
+  match kind {
+    :event => name + "_event@" + calendar
+    :holiday => name + "_break@" + calendar
+    :term_start => name + "_begins@" + calendar
+    :term_end => name + "_ends@" + calendar
+  }
 }
 
 // No two meetings of a plan share an identifier, whatever dates are published.
@@ -180,7 +191,7 @@ pub fn Occurrence.of_entry(
   claim result.is_entry(calendar, entry, clock)
 
   Occurrence {
-    id: "{entry.name}_event@{calendar}",
+    id: "{entry.name}_{entry.kind.suffix}@{calendar}",
     about: Frozen.of(about),
     status: if entry.is_cancelled { :cancelled } else { :as_planned },
     when: match entry.hours {

@@ -1,4 +1,4 @@
-// An organization's plan: its audiences, its people, its series of meetings and its events.
+// An organization's plan: its audiences, its people, its series of meetings and its other entries.
 import ./entry { Entry }
 import ./identity { is_aligned }
 import ./series { Period, Series }

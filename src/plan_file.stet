@@ -2,7 +2,7 @@
 import time { Date }
 import ./blocks { Block, Kind, read_names }
 import ./dates { Span }
-import ./entry { Entry }
+import ./entry { Entry, EntryKind }
 import ./identity { is_aligned }
 import ./pattern { Pattern }
 import ./plan { Break, Plan, Reader }
@@ -43,7 +43,7 @@ pub fn read(text: Str) -> Plan {
     readers: of_kind(all, :audience).map(read_audience)
       + of_kind(all, :person).map(block => read_person(block, declared.audiences)),
     series: of_kind(all, :series).map(block => read_series(block, declared)),
-    entries: of_kind(all, :event).map(block => read_event(block, declared)),
+    entries: all.flat_map(block => read_entries(block, declared)),
     breaks: declared.breaks,
   }
 }
@@ -86,6 +86,49 @@ fn read_break(block: Block, noun: Str, subjects: Set<Text>) -> Break {
   Break { period: read_period(block), only, except: except else Set() }
 }
 
+// What a heading puts on the calendar, apart from meetings.
+fn read_entries(block: Block, declared: Declared) -> List<Entry> {
+  if block.kind is :event { return [read_event(block, declared)] }
+
+  // Only a break or a term can have this line.
+  audiences =
+    block.optional("shown", phrase => read_shown(phrase, declared.audiences)) else return []
+  span = block.required("dates", read_span)
+  check_all_day(block, span)
+  if block.kind is :holiday {
+    return [new_entry(block, :holiday, block.title, span, audiences)]
+  }
+
+  (first_day, last_day) = (Span { ..span, last: span.first }, Span { ..span, first: span.last })
+  [
+    new_entry(block, :term_start, "{block.title} begins", first_day, audiences),
+    new_entry(block, :term_end, "{block.title} ends", last_day, audiences),
+  ]
+}
+
+fn read_shown(phrase: Str, known: Set<Text>) -> List<Text> {
+  ("to", names) = first_word(phrase) else fail bad_phrase("expected 'shown to AUDIENCE'")
+  read_names(names, "audience", known)
+}
+
+fn new_entry(
+  block: Block,
+  kind: EntryKind,
+  title: Str,
+  span: Span,
+  audiences: List<Text>,
+) -> Entry {
+  Entry {
+    kind,
+    name: block.name,
+    line: block.heading.number,
+    dates_line: dates_line(block).number,
+    title,
+    span,
+    audiences,
+  }
+}
+
 fn read_event(block: Block, declared: Declared) -> Entry {
   if declared.series.has(block.name) {
     fail block.heading.mistake("there's a series called '{block.name}', so an event can't be")
@@ -100,14 +143,9 @@ fn read_event(block: Block, declared: Declared) -> Entry {
 
   if hours is none { check_all_day(block, span) }
   Entry {
-    name: block.name,
-    line: block.heading.number,
-    dates_line: dates_line(block).number,
-    title: block.title,
-    span,
+    ..new_entry(block, :event, block.title, span, audiences),
     hours,
     place: block.optional("place", phrase => "{phrase}") else "",
-    audiences,
     is_cancelled: block.optional("cancelled", _ => true) else false,
   }
 }

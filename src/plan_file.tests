@@ -167,3 +167,17 @@ test "a break that's only for an event stops no series" {
   text = choir_with(gala("2027-03-01", "break b: B\n dates 2027-01-14\n only gala"))
   expect read(text).series[0].breaks.is_empty()
 }
+
+test "a mistake in showing a break or a term is refused, with its line" {
+  (more, expected) = each(
+    ("dates 2027-03-01\n shown singers", "10: expected 'shown to AUDIENCE'"),
+    ("dates 2027-03-01\n shown to", "10: expected a name"),
+    ("dates 2027-03-01\n shown to singers\n shown to singers", "11: 'shown' is given twice"),
+    (
+      "dates 2027-03-01 to 9999-12-31\n shown to singers",
+      "9: an all-day entry has to end before 9999-12-31",
+    ),
+    ("dates 2027-03-01 to 9999-12-31", "accepted"),
+  )
+  expect refusal(choir_with("{each("break", "term")} a: A\n {more}")) == expected
+}

@@ -146,7 +146,13 @@ fn expand_entries(
   for entry in entries {
     if entry.span.overlap(window) is none { continue }
 
-    listed = Occurrence.of_entry(calendar, entry, :event(english.event_sentence(entry)), clock)
+    about: About = if entry.kind is :event {
+      :event(english.event_sentence(entry))
+    } else {
+      :period
+    }
+
+    listed = Occurrence.of_entry(calendar, entry, about, clock)
     if entry.hours is some(hours) {
       check_hours(entry.name, entry.line, listed, hours, clock, edit warnings)
     }

@@ -43,7 +43,8 @@ spec fn meets_in(series: Series, first: Date, last: Date) -> Bool {
 
 // Whether the event is going ahead on a day of a break that applies to it.
 spec fn falls_in(event: Entry, holiday: Break) -> Bool {
-  not event.is_cancelled
+  event.kind is :event
+    and not event.is_cancelled
     and (if holiday.only is some(names) {
       names.has(event.name)
     } else {
@@ -96,7 +97,8 @@ fn of_event(event: Entry, breaks: [Break]) -> List<Mistake> {
 fn clashes(event: Entry, holiday: Break) -> Bool {
   claim result == falls_in(event, holiday)
 
-  not event.is_cancelled
+  event.kind is :event
+    and not event.is_cancelled
     and event.span.overlap(holiday.period.span) is not none
     and holiday.applies_to(event.name)
 }
