@@ -8,14 +8,27 @@ person ann: Ann Lee
 
 term spring: Spring term
   dates 2027-01-05 to 2027-03-26
+  shown to staff, parents
 term summer: Summer term
   dates 2027-04-12 to 2027-07-21
+  shown to staff, parents
 
 break february: February half term
   dates 2027-02-15 to 2027-02-19
+  shown to staff, parents
 break trip: the choir's trip
   dates 2027-05-10 to 2027-05-14
   only choir
+
+event concert: Spring concert
+  for staff, parents
+  dates 2027-03-18
+  at 19:00 to 21:00
+  place Main hall
+event sports: Sports day
+  for staff, parents
+  dates 2027-07-02
+  place Playing field
 
 series council: School council
   for staff, parents

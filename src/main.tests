@@ -12,6 +12,8 @@ test "check says when each series meets" with scenarios {
     School council: Meets on the last Thursday of every month from 19:00 to 20:30 starting 28 January 2027, with 1 meeting moved and 1 meeting cancelled.
     Parents' choir: Meets every other Tuesday from 17:30 to 18:30 between 5 January 2027 and 11 April 2027, then every other Wednesday from 17:30 to 18:30 starting 14 April 2027, only during Spring term and Summer term, except during February half term and the choir's trip.
     Staff briefing: Meets every Monday and Friday from 08:15 to 08:30 between 8 January 2027 and 31 May 2027, then every Monday and Friday from 08:00 to 08:15 starting 4 June 2027, only during Spring term and Summer term, except during February half term.
+    Spring concert: On Thursday 18 March 2027 from 19:00 to 21:00.
+    Sports day: On Friday 2 July 2027, all day.
 
     """
   with_tool(() => {
@@ -137,7 +139,7 @@ test "bad input writes nothing" with scenarios {
     write_file("plan", school + "  move 2027-01-08 to 2027-12-31 at 23:00 to 01:00")
     expect build("plan") == CommandResult {
       exit_code: 2,
-      stderr: "plan:38: briefing: the meeting on 2027-12-31 ends after the clock table does\n",
+      stderr: "plan:51: briefing: the meeting on 2027-12-31 ends after the clock table does\n",
     }
 
     expect read_file("site/audiences/staff.ics") is none

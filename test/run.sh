@@ -17,6 +17,9 @@ test "$(grep -c '<section>' site/people/ann.html)" = 7
 identifiers > before
 test -s before
 test -z "$(uniq -d before)"
+for name in concert_event sports_event february_break spring_begins spring_ends; do
+  grep -q "^UID:$name@riverside.example" before
+done
 
 # The briefing is the plan's last series, so these lines edit it.
 cat >> plan <<'END'
@@ -24,7 +27,12 @@ cat >> plan <<'END'
   cancel 2027-01-11
   from 2027-04-12 meets every Tuesday and Friday
 END
+
+# Postponing an event, or making it last all day, keeps its identifier too.
+sed -e 's/dates 2027-03-18/dates 2027-03-23/' -e '/at 19:00 to 21:00/d' plan > edited
+mv edited plan
 build
+grep -q '^DTSTART;VALUE=DATE:20270323' site/people/ann.ics
 identifiers | diff before -
 grep -q '^DTSTART:20270406T071500Z' site/people/ann.ics
 test "$(grep -c '^DTSTART:20270108' site/people/ann.ics)" = 0
