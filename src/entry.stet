@@ -23,3 +23,10 @@ pub data Entry {
   audiences: List<Text>,
   is_cancelled: Bool = false,
 } where hours is none or span.first == span.last
+
+// What it takes for entries' identifiers to be distinct.
+pub spec fn are_distinct_entries(entries: [Entry]) -> Bool {
+  (every entry in entries { not entry.name.has('_') }) and every i in 0..entries.size, j in 0..i {
+    entries[i].kind != entries[j].kind or entries[i].name != entries[j].name
+  }
+}

@@ -128,6 +128,36 @@ pub proof fn identifiers_differ(calendar: Str, ours: Series, a: Date, theirs: Se
   )
 }
 
+// Nor do two entries, unless they have the same kind and name.
+pub proof fn entry_identifiers_differ(calendar: [u8], ours: Entry, theirs: Entry) {
+  require not ours.name.has('_'), not theirs.name.has('_')
+  require ours.kind != theirs.kind or ours.name != theirs.name
+  claim entry_identifier(calendar, ours.name, ours.kind)
+    != entry_identifier(calendar, theirs.name, theirs.kind)
+
+  if entry_identifier(calendar, ours.name, ours.kind)
+      == entry_identifier(calendar, theirs.name, theirs.kind) {
+    prove ours.name.size == theirs.name.size
+  }
+}
+
+// Nor do an entry and a meeting, even if a break or a term has the series' name.
+pub proof fn entry_differs_from_meeting(
+  calendar: [u8],
+  entry: Entry,
+  name: [u8],
+  identity: Identity,
+) {
+  require not entry.name.has('_'), not name.has('_')
+  claim entry_identifier(calendar, entry.name, entry.kind) != spelled(calendar, name, identity)
+
+  // A date is longer than any kind's word.
+  time.date_text_round_trip(identity.date, [])
+  if entry_identifier(calendar, entry.name, entry.kind) == spelled(calendar, name, identity) {
+    prove entry.name.size == name.size
+  }
+}
+
 proof fn reads_one_way(
   calendar: [u8],
   our_name: [u8],

@@ -1,5 +1,5 @@
 // An organization's plan: its audiences, its people, its series of meetings and its other entries.
-import ./entry { Entry }
+import ./entry { Entry, are_distinct_entries }
 import ./identity { is_aligned }
 import ./series { Period, Series }
 
@@ -27,8 +27,9 @@ pub data Plan {
   breaks: List<Break>,
 }
 
-// What it takes for identifiers to be distinct. In one of those, a '_' ends the series' name.
+// What it takes for identifiers to be distinct. In one of those, a '_' ends the name.
 pub spec fn Plan.is_well_formed(self) -> Bool {
   (every each in @series { is_aligned(each.pattern) and not each.name.has('_') })
     and every i in 0..@series.size, j in 0..i { @series[i].name != @series[j].name }
+    and are_distinct_entries(@entries)
 }

@@ -2,7 +2,7 @@
 import time { Date }
 import ./blocks { Block, Kind, read_names }
 import ./dates { Span }
-import ./entry { Entry, EntryKind }
+import ./entry { Entry, EntryKind, are_distinct_entries }
 import ./identity { is_aligned }
 import ./pattern { Pattern }
 import ./plan { Break, Plan, Reader }
@@ -43,7 +43,7 @@ pub fn read(text: Str) -> Plan {
     readers: of_kind(all, :audience).map(read_audience)
       + of_kind(all, :person).map(block => read_person(block, declared.audiences)),
     series: of_kind(all, :series).map(block => read_series(block, declared)),
-    entries: all.flat_map(block => read_entries(block, declared)),
+    entries: read_all_entries(all, declared),
     breaks: declared.breaks,
   }
 }
@@ -86,11 +86,42 @@ fn read_break(block: Block, noun: Str, subjects: Set<Text>) -> Break {
   Break { period: read_period(block), only, except: except else Set() }
 }
 
+spec fn comes_from(entry: Entry, block: Block) -> Bool {
+  entry.name == block.name and match entry.kind {
+    :event => block.kind is :event
+    :holiday => block.kind is :holiday
+    :term_start | :term_end => block.kind is :term
+  }
+}
+
+fn read_all_entries(all: [Block], declared: Declared) -> List<Entry> {
+  proved require blocks.have_distinct_names(all) and every block in all { not block.name.has('_') }
+  claim if succeeds { are_distinct_entries(result) }
+
+  var entries = List<Entry>()
+  for at, block in all {
+    invariant are_distinct_entries(entries)
+    invariant every entry in entries {
+      any done in all[..at] { comes_from(entry, done) }
+    }
+
+    entries += read_entries(block, declared)
+  }
+
+  entries
+}
+
 // What a heading puts on the calendar, apart from meetings.
 fn read_entries(block: Block, declared: Declared) -> List<Entry> {
-  if block.kind is :event { return [read_event(block, declared)] }
+  claim if succeeds {
+    every entry in result { comes_from(entry, block) }
+  }
 
-  // Only a break or a term can have this line.
+  claim if succeeds and not block.name.has('_') { are_distinct_entries(result) }
+
+  if block.kind is :event { return [read_event(block, declared)] }
+  if block.kind is not :holiday | :term { return [] }
+
   audiences =
     block.optional("shown", phrase => read_shown(phrase, declared.audiences)) else return []
   span = block.required("dates", read_span)

@@ -3,7 +3,7 @@ import time { Date }
 import ./clock_table { ClockTable, Instant }
 import ./dates { Span }
 import ./english
-import ./entry { Entry }
+import ./entry { Entry, are_distinct_entries }
 import ./identity { is_aligned }
 import ./occurrence { About, Occurrence, hours_of }
 import ./plan { Plan, Reader }
@@ -43,6 +43,31 @@ spec fn is_from(meeting: Occurrence, calendar: Str, series: Series, clock: Clock
 
 spec fn share_a_day(a: Span, b: Span) -> Bool { max(a.first, b.first) <= min(a.last, b.last) }
 
+spec fn is_in(listed: Occurrence, window: Span) -> Bool {
+  match listed.when {
+    :all_day(span) => share_a_day(span, window)
+    :timed(slot) => window.first <= slot.date <= window.last
+  }
+}
+
+// Whether `listed` has each of the entries that has a day in the window, and nothing else.
+spec fn are_entries(
+  listed: [Occurrence],
+  calendar: Str,
+  entries: [Entry],
+  clock: ClockTable,
+  window: Span,
+) -> Bool {
+  (every entry in entries {
+    if share_a_day(entry.span, window) {
+      any each in listed { each.is_entry(calendar, entry, clock) }
+    }
+  })
+    and every each in listed {
+      is_in(each, window) and any entry in entries { each.is_entry(calendar, entry, clock) }
+    }
+}
+
 // Whether `listed` has all of the plan's meetings and entries in the window, and nothing else.
 pub spec fn are_occurrences_of(
   listed: [Occurrence],
@@ -57,7 +82,7 @@ pub spec fn are_occurrences_of(
       }
     })
     and every each in listed {
-      share_a_day(each.when.span(), window)
+      is_in(each, window)
         and ((any series in plan.series { is_from(each, plan.name, series, clock) })
           or any entry in plan.entries { each.is_entry(plan.name, entry, clock) })
     }
@@ -108,7 +133,7 @@ pub fn Schedule.expand(plan: Plan, clock: ClockTable, window: Span) -> Schedule 
     }
 
     invariant every meeting in occurrences {
-      share_a_day(meeting.when.span(), window)
+      is_in(meeting, window)
         and any done in plan.series[..at] { is_from(meeting, plan.name, done, clock) }
     }
 
@@ -122,7 +147,16 @@ pub fn Schedule.expand(plan: Plan, clock: ClockTable, window: Span) -> Schedule 
     occurrences += meetings
   }
 
-  occurrences += expand_entries(plan.name, plan.entries, clock, window, edit warnings)
+  entries = expand_entries(plan.name, plan.entries, clock, window, edit warnings)
+  prove every series in plan.series, meeting in occurrences, entry in plan.entries, listed in entries {
+    if is_from(meeting, plan.name, series, clock) and listed.is_entry(plan.name, entry, clock) {
+      meeting.id != listed.id
+    }
+  } by {
+    is_not_a_meeting(plan.name, clock, entry, listed, series, meeting)
+  }
+
+  occurrences += entries
   occurrences.sort_by(rank)
   Schedule { window, occurrences, warnings }
 }
@@ -142,8 +176,22 @@ fn expand_entries(
   window: Span,
   edit warnings: List<Mistake>,
 ) -> List<Occurrence> {
+  proved require are_distinct_entries(entries)
+  claim if succeeds {
+    are_entries(result, calendar, entries, clock, window) and has_distinct_ids(result)
+  }
+
+  claim if succeeds {
+    warnings.size == old warnings.size + result.count(each => starts_late(each))
+  }
+
+  claim fails == any entry in entries { entry_overruns(entry, clock, window) }
+
   var found = List<Occurrence>()
-  for entry in entries {
+  for at, entry in entries {
+    invariant are_entries(found, calendar, entries[..at], clock, window) and has_distinct_ids(found)
+    invariant every done in entries[..at] { not entry_overruns(done, clock, window) }
+
     if entry.span.overlap(window) is none { continue }
 
     about: About = if entry.kind is :event {
@@ -155,6 +203,12 @@ fn expand_entries(
     listed = Occurrence.of_entry(calendar, entry, about, clock)
     if entry.hours is some(hours) {
       check_hours(entry.name, entry.line, listed, hours, clock, edit warnings)
+    }
+
+    prove every earlier in found, done in entries[..at] {
+      if earlier.is_entry(calendar, done, clock) { earlier.id != listed.id }
+    } by {
+      occurrence.entry_identifiers_differ(calendar, done, entry)
     }
 
     found.push(listed)
@@ -177,7 +231,7 @@ fn expand_series(
 
   claim if succeeds {
     every meeting in result {
-      share_a_day(meeting.when.span(), window) and is_from(meeting, calendar, series, clock)
+      is_in(meeting, window) and is_from(meeting, calendar, series, clock)
     }
   }
 
@@ -200,7 +254,7 @@ fn expand_series(
     }
 
     invariant every meeting in meetings {
-      share_a_day(meeting.when.span(), window) and any done: Date {
+      is_in(meeting, window) and any done: Date {
         not _rest.has(done) and meeting.is_meeting(calendar, series, done, clock)
       }
     }
@@ -247,6 +301,30 @@ proof fn series_differ(
     }
   } by {
     occurrence.identifiers_differ(calendar, ours, a, theirs, b)
+  }
+}
+
+proof fn is_not_a_meeting(
+  calendar: Str,
+  clock: ClockTable,
+  entry: Entry,
+  listed: Occurrence,
+  series: Series,
+  meeting: Occurrence,
+) {
+  require not entry.name.has('_'), not series.name.has('_')
+  require listed.is_entry(calendar, entry, clock), is_from(meeting, calendar, series, clock)
+  claim meeting.id != listed.id
+
+  prove every planned: Date {
+    if meeting.is_meeting(calendar, series, planned, clock) { meeting.id != listed.id }
+  } by {
+    occurrence.entry_differs_from_meeting(
+      calendar,
+      entry,
+      series.name,
+      identity.identity_of(series.pattern, planned),
+    )
   }
 }
 
