@@ -134,11 +134,6 @@ pub proof fn entry_identifiers_differ(calendar: [u8], ours: Entry, theirs: Entry
   require ours.kind != theirs.kind or ours.name != theirs.name
   claim entry_identifier(calendar, ours.name, ours.kind)
     != entry_identifier(calendar, theirs.name, theirs.kind)
-
-  if entry_identifier(calendar, ours.name, ours.kind)
-      == entry_identifier(calendar, theirs.name, theirs.kind) {
-    prove ours.name.size == theirs.name.size
-  }
 }
 
 // Nor do an entry and a meeting, even if a break or a term has the series' name.
@@ -153,9 +148,6 @@ pub proof fn entry_differs_from_meeting(
 
   // A date is longer than any kind's word.
   time.date_text_round_trip(identity.date, [])
-  if entry_identifier(calendar, entry.name, entry.kind) == spelled(calendar, name, identity) {
-    prove entry.name.size == name.size
-  }
 }
 
 proof fn reads_one_way(

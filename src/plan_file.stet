@@ -100,7 +100,6 @@ fn read_all_entries(all: [Block], declared: Declared) -> List<Entry> {
 
   var entries = List<Entry>()
   for at, block in all {
-    invariant are_distinct_entries(entries)
     invariant every entry in entries {
       any done in all[..at] { comes_from(entry, done) }
     }

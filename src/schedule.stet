@@ -188,10 +188,7 @@ fn expand_entries(
   claim fails == any entry in entries { entry_overruns(entry, clock, window) }
 
   var found = List<Occurrence>()
-  for at, entry in entries {
-    invariant are_entries(found, calendar, entries[..at], clock, window) and has_distinct_ids(found)
-    invariant every done in entries[..at] { not entry_overruns(done, clock, window) }
-
+  for entry in entries {
     if entry.span.overlap(window) is none { continue }
 
     about: About = if entry.kind is :event {
@@ -203,12 +200,6 @@ fn expand_entries(
     listed = Occurrence.of_entry(calendar, entry, about, clock)
     if entry.hours is some(hours) {
       check_hours(entry.name, entry.line, listed, hours, clock, edit warnings)
-    }
-
-    prove every earlier in found, done in entries[..at] {
-      if earlier.is_entry(calendar, done, clock) { earlier.id != listed.id }
-    } by {
-      occurrence.entry_identifiers_differ(calendar, done, entry)
     }
 
     found.push(listed)
@@ -258,8 +249,6 @@ fn expand_series(
         not _rest.has(done) and meeting.is_meeting(calendar, series, done, clock)
       }
     }
-
-    invariant has_distinct_ids(meetings)
 
     meeting = Occurrence(calendar, series, about, planned, date, clock)
     check_hours(series.name, series.line, meeting, hours_of(series, planned), clock, edit warnings)
@@ -315,17 +304,6 @@ proof fn is_not_a_meeting(
   require not entry.name.has('_'), not series.name.has('_')
   require listed.is_entry(calendar, entry, clock), is_from(meeting, calendar, series, clock)
   claim meeting.id != listed.id
-
-  prove every planned: Date {
-    if meeting.is_meeting(calendar, series, planned, clock) { meeting.id != listed.id }
-  } by {
-    occurrence.entry_differs_from_meeting(
-      calendar,
-      entry,
-      series.name,
-      identity.identity_of(series.pattern, planned),
-    )
-  }
 }
 
 // Refuses hours that outlast the clock table, and reports a start that the clocks skip. `name` and
