@@ -1,9 +1,7 @@
 # Notes
 
 ## Open questions
-- **Should `place Main hall at 19:00 to 21:00` be refused in an event that has no `at` line?** It
-  isn't. The place is the rest of its line, as in a series, so the event lasts all day, and `check`
-  says so. A move or a `from` line with such a place is refused, since it was likely meant as hours.
+None.
 
 ## Rules that must always hold
 1. A meeting keeps its identifier when it's moved, cancelled or changed, or when others are, and no
@@ -13,10 +11,10 @@
 3. A meeting at 19:00 is at 19:00 on the local clock, on both sides of a clock change.
 4. If I cancel or move a meeting that doesn't exist, I'm told.
 5. My feed has every meeting of my audiences, once each, and nobody else's.
-6. No series meets out of term unless I moved it there. None meets in a break unless I moved it
-   there from another date, or said to hold it anyway. If a break stops a meeting that I'd changed,
-   I'm told. An event stays on its dates. If it's in a break that applies to it, and isn't
-   cancelled, I'm told.
+6. No series meets out of term unless I moved it there, or it's an extra meeting. None meets in a
+   break unless I moved it there from another date, or said to hold it anyway. If a break stops a
+   meeting that I'd changed, I'm told. An event stays on its dates. If it's in a break that applies
+   to it, and isn't cancelled, I'm told.
 7. A change from a given date leaves the meetings before that date alone.
 8. A date on which a sentence says that meetings start is one on which a meeting really takes place,
    at those hours. A sentence gives hours as they're written, even if the clocks skip them.
@@ -27,6 +25,9 @@
     with nothing else.
 12. My feed has each event, break and term entry that's for my audiences once, and nobody else's. My
     grid agrees with it.
+13. An extra meeting is in its audiences' feeds and grids once, unless a break stops it, and then I'm
+    told.
+14. An extra meeting never shifts the dates or hours of the regular ones.
 
 ## Other rules that a user would notice
 - Nothing is saved between runs, so identifiers don't survive every rewriting of a pattern. They
@@ -52,15 +53,25 @@
   and I decide.
 - An exception that matches nothing is reported, the feeds are still written, and the exit code is 1.
 - Cancelling a meeting in a break is reported, since there's nothing to cancel, and so is moving one
-  from a date that's out of term.
+  from a date that's out of term and has no extra meeting.
 - A move that keeps its date gives way to a break even if the hours or the place that it names are
   the usual ones. The sentence doesn't count it as moved. One that's held anyway counts as moved.
-- A meeting is always named by the date that the pattern now gives it, even once it's moved. Two
-  exceptions for one meeting are refused, as are two changes to one detail from the same date.
-- A place or a title is the rest of its line. But a place with "at" and a time in it is refused in
-  a `from` line, or in a move that gives no hours before it, since those were likely meant as hours.
+- A meeting is always named by the date that the pattern now gives it, or by that of its `also` line,
+  even once it's moved. Two exceptions for one meeting are refused, as are two changes to one detail
+  from the same date.
+- A place or a title is the rest of its line, so an event with `place Gate at 08:30` and no `at` line
+  lasts all day. But a place with "at" and a time in it is refused in a `from` line, or in a move or
+  an `also` line that gives no hours before it, since those were likely meant as hours.
 - Exceptions and changes are matched against the series' whole life, whatever dates are published.
   A series that never meets is reported too. A break that hits no meeting isn't.
+- An extra meeting that no break stops keeps its series from being reported as never meeting. It's
+  also a match for the changes that are in force on its date, even if it names its own hours or
+  place, as a moved meeting is. But it's never a match for `from DATE meets …`.
+- An extra meeting may be on a date that the pattern gives out of term or after `ends`, or on one to
+  which another meeting was moved. `cancel` and `move` then mean the extra one.
+- If an edit to a pattern, a term, `starts` or `ends` puts a regular meeting on an extra one's date,
+  the `also` line is refused. The regular meeting doesn't take over the extra one's identifier.
+- If a break stops an extra meeting that has a `cancel` or `move` line, both lines are reported.
 - A meeting belongs to the local date on which it starts, for breaks, terms and the published dates.
 - A time that the clock shows twice means the first. A start that the clock skips is late by the
   size of the jump, keeps its length, and is reported by `build`. If the jump takes it past midnight,
