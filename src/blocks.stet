@@ -7,7 +7,7 @@ pub table Kind | details: Str {
   person       | "in"
   term         | "dates shown"
   holiday      | "dates only except shown"
-  series       | "for meets at starts ends during place from cancel move"
+  series       | "for meets at starts ends during place from cancel move also"
   event        | "for dates at place cancelled"
 }
 

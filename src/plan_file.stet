@@ -6,7 +6,7 @@ import ./entry { Entry, EntryKind, are_distinct_entries }
 import ./identity { is_aligned }
 import ./pattern { Pattern }
 import ./plan { Break, Plan, Reader }
-import ./series { Action, Exception, Hours, Move, Period, Series }
+import ./series { Action, Exception, Extra, Hours, Move, Period, Series }
 import ./source { Line, Mistake, bad_phrase, first_word, read_date }
 import ./timeline { Change, Timeline }
 
@@ -216,9 +216,12 @@ fn read_series(block: Block, declared: Declared) -> Series {
         (planned, move) = line.read(read_move)
         add_exception(edit found, line, planned, :move(move))
       }
-      else => {}  // These were read above.
+      else => {}  // These are read elsewhere.
     }
   }
+
+  // These come last, since any `from` line may decide which dates have a regular meeting.
+  for line in block.all("also") { add_extra(edit found, line) }
 
   found
 }
@@ -261,20 +264,46 @@ fn add_exception(edit found: Series, line: Line, planned: Date, take action: Act
   found.exceptions[planned] = Exception { line: line.number, action }
 }
 
+fn add_extra(edit found: Series, line: Line) {
+  (date, extra) = line.read(phrase => read_extra(line.number, phrase))
+  if found.extras.get(date) is some(other) {
+    fail line.mistake("line {other.line} already adds an extra meeting on {date}")
+  }
+
+  if found.is_planned(date) {
+    fail line.mistake("{date} already names a regular meeting of {found.name}")
+  }
+
+  found.extras[date] = extra
+}
+
+fn read_extra(line: Int, phrase: Str) -> (Date, Extra) {
+  (days, hours, place) = cut_at_and_in(phrase)
+  [date] = days.words().list()
+    else fail bad_phrase("expected 'also DATE', then perhaps 'at TIME to TIME' and 'in PLACE'")
+  (read_date(date), Extra { line, hours: hours.map(read_hours), place: read_in(place, hours) })
+}
+
 fn read_move(phrase: Str) -> (Date, Move) {
-  (timing, place) = phrase.cut_text(" in ")
-  (days, hours) = timing.cut_text(" at ")
+  (days, hours, place) = cut_at_and_in(phrase)
   [planned, "to", to] = days.words().list() else fail bad_phrase(
     "expected 'move DATE to DATE', then perhaps 'at TIME to TIME' and 'in PLACE'"
   )
 
-  move = Move {
-    to: read_date(to),
-    hours: hours.map(read_hours),
-    place: place.map(text => if hours is none { read_new_place(text) } else { "{text}" }),
-  }
-
+  move = Move { to: read_date(to), hours: hours.map(read_hours), place: read_in(place, hours) }
   (read_date(planned), move)
+}
+
+// Splits "DAYS at HOURS in PLACE", in which the hours and the place are optional.
+fn cut_at_and_in(phrase: Str) -> (Str, Str?, Str?) {
+  (timing, place) = phrase.cut_text(" in ")
+  (days, hours) = timing.cut_text(" at ")
+  (days, hours, place)
+}
+
+// The place may name a time only if the hours came before it.
+fn read_in(place: Str?, hours: Str?) -> Text? {
+  place.map(text => if hours is none { read_new_place(text) } else { "{text}" })
 }
 
 // A place runs to the end of its line, so hours that came after it would be lost in its name.

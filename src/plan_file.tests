@@ -181,3 +181,54 @@ test "a mistake in showing a break or a term is refused, with its line" {
   )
   expect refusal(choir_with("{each("break", "term")} a: A\n {more}")) == expected
 }
+
+test "an extra meeting may name its hours and its place, as a move does" {
+  hours = Hours { start: 10 * 60, end: 11 * 60 }
+  (more, expected) = each(
+    ("", Extra { line: 8 }),
+    (" at 10:00 to 11:00", Extra { line: 8, hours }),
+    (" in The Inn at Eyam in town", Extra { line: 8, place: "The Inn at Eyam in town" }),
+    (" at 10:00 to 11:00 in Gate at 09:45", Extra { line: 8, hours, place: "Gate at 09:45" }),
+  )
+  expect read(choir_with(" also 2027-01-09{more}")).series[0].extras
+    == Map.of_pairs([(day("2027-01-09"), expected)])
+}
+
+test "a mistake in an 'also' line is refused, with its line" {
+  (more, expected) = each(
+    (" also", "8: something has to follow 'also'"),
+    (" also 2027-02-30", "8: '2027-02-30' isn't a date"),
+    (" also 2027-01-09 to 2027-01-10", "8: expected 'also DATE'"),
+    (" also 2027-01-09 in", "8: expected 'also DATE'"),
+    (" also 2027-01-09 at 10:00", "8: '10:00' isn't a pair of times"),
+    (" also 2027-01-09 in Hall at 10:00 to 11:00", "8: hours can't follow a place"),
+    (
+      " also 2027-01-09\n also 2027-01-09 at 10:00 to 11:00",
+      "9: line 8 already adds an extra meeting on 2027-01-09",
+    ),
+  )
+  expect refusal(choir_with(more)).first_bytes(expected.size) == expected
+}
+
+test "an extra meeting can't have the date of a regular one, whatever became of that" {
+  (date, more) = each(
+    ("2027-01-14", ""),
+    ("2027-01-14", " cancel 2027-01-14"),
+    ("2027-01-14", " move 2027-01-14 to 2027-01-15"),
+    ("2027-01-14", "break b: B\n dates 2027-01-14"),
+    ("2027-01-15", " from 2027-01-10 meets every Friday"),
+  )
+  expect refusal(choir_with(" also {date}\n{more}"))
+    == "8: {date} already names a regular meeting of choir"
+}
+
+test "an extra meeting can be on a Thursday that names no regular one" {
+  more = each(
+    " also 2026-12-31",
+    " also 2027-01-14\n ends 2027-01-13",
+    " also 2027-01-14\n during t\nterm t: T\n dates 2027-01-07",
+    " also 2027-01-14\n from 2027-01-10 meets every Friday",
+    " also 2027-01-14\n from 2027-01-10 meets every Friday\n move 2027-01-15 to 2027-01-14",
+  )
+  expect refusal(choir_with(more)) == "accepted"
+}

@@ -1,6 +1,7 @@
 // A series of meetings, and what its terms, breaks and exceptions do to the dates of its pattern.
 //
-// A meeting is always known by its planned date, which is the one that the pattern gives it.
+// A meeting is always known by its planned date, which is the one that the pattern gives it, or
+// for an extra meeting, the one on its `also` line.
 import time { Date }
 import ./dates { Minute, Span }
 import ./pattern { Pattern }
@@ -16,6 +17,9 @@ pub data Move { to: Date, hours: Hours? = none, place: Text? = none }
 pub type Action = cancel | move(Move)
 pub data Exception { line: Int, action: Action }
 
+// A meeting on a date that the plan's author chose, and that has no regular one.
+pub data Extra { line: Int, hours: Hours? = none, place: Text? = none }
+
 pub data Series {
   name: Text,
   line: Int,
@@ -28,9 +32,10 @@ pub data Series {
   terms: List<Period> = [],  // If there are any, it meets only during these.
   breaks: List<Period> = [],
   exceptions: Map<Date, Exception> = Map(),  // By planned date.
+  extras: Map<Date, Extra> = Map(),          // By planned date.
 }
 
-// Whether the pattern, the terms and the end all allow a meeting on this date.
+// Whether the pattern, the terms and the end all allow a regular meeting on this date.
 pub spec fn is_due(series: Series, date: Date) -> Bool {
   pattern.falls_on(series.pattern.on(date), date)
     and (series.terms.is_empty() or is_during(series.terms, date))
@@ -62,7 +67,7 @@ pub fn Series.break_on(self, date: Date) -> read Period? {
   @breaks.first_where(period => period.span.has(date))
 }
 
-// Whether a meeting is planned for this date, before breaks and exceptions have their say.
+// Whether a regular meeting is planned for this date, before breaks and exceptions have their say.
 pub fn Series.is_planned(self, date: Date) -> Bool {
   claim result == is_due(self, date)
 
@@ -159,7 +164,7 @@ pub fn Series.listings(self, window: Span) -> Map<Date, Date> {
   found
 }
 
-// The first date in `span` on which a meeting is planned and there's no break.
+// The first date in `span` on which a regular meeting is planned and there's no break.
 pub fn Series.first_meeting(self, span: Span) -> Date? {
   claim if result is some(first) {
     span.has(first) and is_due(self, first) and not is_during(@breaks, first)
@@ -186,7 +191,7 @@ pub fn Series.first_meeting(self, span: Span) -> Date? {
   }
 }
 
-// The first date in `span` on which a meeting is planned, whether or not it's in a break.
+// The first date in `span` on which a regular meeting is planned, even if it's in a break.
 pub fn Series.first_planned(self, span: Span) -> Date? {
   claim if result is some(first) { span.has(first) and is_due(self, first) }
   claim every other: Date {
