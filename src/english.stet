@@ -4,7 +4,7 @@ import ./dates { Span, minute_text }
 import ./entry { Entry }
 import ./occurrence { hours_of }
 import ./pattern { Pattern, Weekday }
-import ./series { Hours, Series, is_during, meeting_date }
+import ./series { Hours, Series, is_due, is_during, meeting_date }
 
 pub fn sentence(series: Series) -> Text {
   routines = routines(series)
@@ -54,13 +54,15 @@ fn routines(series: Series) -> List<Text> {
   })
 }
 
-// Whether someone who turns up on this date, at the series' usual hours, finds its meeting on.
+// Whether someone who turns up on this date, at the series' usual hours, finds a regular meeting.
 spec fn takes_place(series: Series, date: Date) -> Bool {
-  meeting_date(series, date) == date and match series.exceptions.get(date)?.action {
-    none => true
-    some(:cancel) => false
-    some(:move(move)) => if move.hours is some(hours) { hours == series.hours.on(date) }
-  }
+  is_due(series, date)
+    and meeting_date(series, date) == date
+    and match series.exceptions.get(date)?.action {
+      none => true
+      some(:cancel) => false
+      some(:move(move)) => if move.hours is some(hours) { hours == series.hours.on(date) }
+    }
 }
 
 // Passes over moved and cancelled meetings, so that the sentence sends nobody to an empty room.

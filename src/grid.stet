@@ -90,6 +90,7 @@ fn entry(meeting: Occurrence) -> Html {
   place: Html = if meeting.place.is_empty() { "" } else { "<small>{meeting.place}</small>" }
   match meeting.status {
     :as_planned => "<p>{hours}{meeting.title}{place}</p>"
+    :extra => "<p>{hours}{meeting.title} <i>(extra)</i>{place}</p>"
     :moved => "<p>{hours}{meeting.title} <i>(moved)</i>{place}</p>"
     :cancelled => "<p><s>{hours}{meeting.title}</s> <i>(cancelled)</i></p>"
   }

@@ -172,3 +172,19 @@ test "a day has its events, breaks and terms in the order of their headings" {
   )
   expect text.count("<li>") == 1
 }
+
+test "an extra meeting is marked as extra, unless it's moved or cancelled" {
+  text = choir_page("""
+      also 2027-03-01 in Hall
+      also 2027-03-02
+      move 2027-03-02 to 2027-03-03
+      also 2027-03-05
+      cancel 2027-03-05
+    """)
+  expect text.contains(
+    "<td><b>1</b><p>19:00–20:00 Choir <i>(extra)</i><small>Hall</small></p></td><td><b>2</b></td>"
+      + "<td><b>3</b><p>19:00–20:00 Choir <i>(moved)</i></p></td>"
+      + "<td><b>4</b><p>19:00–20:00 Choir</p></td>"
+      + "<td><b>5</b><p><s>19:00–20:00 Choir</s> <i>(cancelled)</i></p></td>"
+  )
+}

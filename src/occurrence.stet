@@ -6,7 +6,8 @@ import ./entry { Entry, EntryKind }
 import ./identity { Identity, identity_of, is_aligned }
 import ./series { Hours, Series, meeting_date }
 
-pub type Status = as_planned | moved | cancelled
+// An extra meeting that's moved or cancelled has that status instead.
+pub type Status = as_planned | extra | moved | cancelled
 
 // What an occurrence comes from. It's the same for every meeting of a series. A period is a break
 // or a term.
@@ -54,8 +55,11 @@ pub spec fn Occurrence.is_meeting(
 ) -> Bool {
   opaque
 
-  (usual_hours, usual_place) = (series.hours.on(planned), series.place.on(planned))
+  extra = series.extras.get(planned)
+  usual_hours = extra?.hours else series.hours.on(planned)
+  usual_place = extra?.place else series.place.on(planned)
   (status, hours, place) = match series.exceptions.get(planned)?.action {
+    none if extra is not none => (Status.extra, usual_hours, usual_place)
     none => (Status.as_planned, usual_hours, usual_place)
     some(:cancel) => (Status.cancelled, usual_hours, usual_place)
     some(:move(move)) => (Status.moved, move.hours else usual_hours, move.place else usual_place)
@@ -92,6 +96,7 @@ pub spec fn Occurrence.is_entry(self, calendar: Str, entry: Entry, clock: ClockT
 }
 
 pub spec fn identifier_of(calendar: Str, series: Series, planned: Date) -> [u8] {
+  if series.extras.has(planned) { return extra_identifier(calendar, series.name, planned) }
   spelled(calendar, series.name, identity_of(series.pattern, planned))
 }
 
@@ -99,6 +104,12 @@ pub spec fn identifier_of(calendar: Str, series: Series, planned: Date) -> [u8] 
 spec fn spelled(calendar: [u8], series_name: [u8], identity: Identity) -> [u8] {
   change: [u8] = if identity.change == 0 { [] } else { "_" + signed_decimal(identity.change) }
   series_name + "_" + time.date_text(identity.date) + change + "@" + calendar
+}
+
+// The same for an extra meeting. Its date alone wouldn't do, since a regular meeting that has
+// changed its day may still be known by that.
+spec fn extra_identifier(calendar: [u8], series_name: [u8], planned: Date) -> [u8] {
+  series_name + "_" + time.date_text(planned) + "_extra@" + calendar
 }
 
 // The same for an entry. Nothing else goes into it, so only renaming can change it.
@@ -180,26 +191,29 @@ pub fn Occurrence.new(
   clock: ClockTable,
 ) -> Occurrence {
   // Nothing else goes into the identifier, so no other edit can change it.
-  claim result.id == identifier(calendar, series.name, Identity.of(series.pattern, planned))
+  claim result.id == identifier_of(calendar, series, planned)
   claim result.when is :timed(slot) and slot.date == date and slot.times.start < slot.times.end
   claim if meeting_date(series, planned) == date and about.is_series(series.name) {
     result.is_meeting(calendar, series, planned, clock)
   }
 
   move = series.move_of(planned)
+  extra = series.extras.get(planned)
   Occurrence {
-    id: identifier(calendar, series.name, Identity.of(series.pattern, planned)),
+    id: identifier(calendar, series, planned),
     about,
     status: if move is not none {
       :moved
     } else if series.is_cancelled(planned) {
       :cancelled
+    } else if extra is not none {
+      :extra
     } else {
       :as_planned
     },
     when: :timed(Slot(date, hours_of(series, planned), clock)),
     title: series.title.on(planned),
-    place: move?.place else series.place.on(planned),
+    place: move?.place else extra?.place else series.place.on(planned),
     audiences: series.audiences.on(planned),
   }
 }
@@ -227,15 +241,20 @@ pub fn Occurrence.of_entry(
 }
 
 pub fn hours_of(series: Series, planned: Date) -> Hours {
-  series.move_of(planned)?.hours else series.hours.on(planned)
+  series.move_of(planned)?.hours
+    else series.extras.get(planned)?.hours
+    else series.hours.on(planned)
 }
 
 // Subscribers' calendars store these, so changing the format would duplicate every meeting.
-fn identifier(calendar: Str, series_name: Str, identity: Identity) -> Text {
-  claim result == spelled(calendar, series_name, identity)
+fn identifier(calendar: Str, series: Series, planned: Date) -> Text {
+  claim result == identifier_of(calendar, series, planned)
 
+  if series.extras.has(planned) { return "{series.name}_{planned}_extra@{calendar}" }
+
+  identity = Identity.of(series.pattern, planned)
   change = if identity.change == 0 { "" } else { "_{identity.change}" }
-  "{series_name}_{identity.date}{change}@{calendar}"
+  "{series.name}_{identity.date}{change}@{calendar}"
 }
 
 spec fn Slot.fits(self, date: Date, hours: Hours, clock: ClockTable) -> Bool {

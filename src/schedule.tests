@@ -131,3 +131,51 @@ test "a published event can't run past the end of the clock table" {
 
   expect expanded(text, "2027-12-30", "2027-12-30").occurrences.size == 1
 }
+
+test "an extra meeting has the series' details on its date, apart from those that it names" {
+  text = choir_with("""
+      also 2027-01-09
+      also 2027-01-10
+      also 2027-01-11 at 10:00 to 11:00 in Yard
+      from 2027-01-10 title Band
+      from 2027-01-10 place Hall
+      from 2027-01-10 at 18:00 to 19:00
+    """)
+  occurrences = expanded(text, "2027-01-08", "2027-01-14").occurrences
+  expect occurrences.map(each => "{each.title}/{each.place}")
+    == ["Choir/", "Band/Hall", "Band/Yard", "Band/Hall"]
+  expect summaries(occurrences) == [
+    "choir_2027-01-09_extra 01-09T19:00 01-09T20:00 extra",
+    "choir_2027-01-10_extra 01-10T18:00 01-10T19:00 extra",
+    "choir_2027-01-11_extra 01-11T10:00 01-11T11:00 extra",
+    "choir_2027-01-14 01-14T18:00 01-14T19:00",
+  ]
+}
+
+test "a moved or cancelled extra meeting keeps its identifier, and all that a move doesn't name" {
+  (change, expected, place) = each(
+    ("cancel 2027-03-27", "03-27T10:00 03-27T11:00 cancelled", "Yard"),
+    ("move 2027-03-27 to 2027-03-29", "03-29T09:00 03-29T10:00 moved", "Yard"),
+    ("move 2027-03-27 to 2027-03-27 in Gym", "03-27T10:00 03-27T11:00 moved", "Gym"),
+    ("move 2027-03-27 to 2027-03-27 at 12:00 to 13:00", "03-27T12:00 03-27T13:00 moved", "Yard"),
+  )
+  text = choir_with(" {change}\n also 2027-03-27 at 10:00 to 11:00 in Yard")
+  occurrences = expanded(text, "2027-03-26", "2027-03-31").occurrences
+  expect summaries(occurrences) == ["choir_2027-03-27_extra {expected}"]
+  expect occurrences[0].place == place
+}
+
+test "an extra meeting doesn't share an identifier with the regular one that once had its date" {
+  text = choir_with(" from 2027-02-01 meets every Wednesday\n also 2027-03-04")
+  expect expanded(text, "2027-03-03", "2027-03-04").occurrences.map(each => each.id)
+    == ["choir_2027-03-04@test.example", "choir_2027-03-04_extra@test.example"]
+}
+
+test "an extra meeting is under the same rules for the clocks" {
+  text = choir_with(" also 2027-03-28 at 01:45 to 02:15\n also 2027-12-31 at 22:00 to 02:00")
+  expect expanded(text, "2027-03-28", "2027-03-28").warnings == [
+    Mistake { line: 3, message: "choir: the clocks skip 01:45 on 2027-03-28, so it starts late" },
+  ]
+
+  expect expanded(text, "2027-12-31", "2027-12-31") fails Mistake { line: 3, .. }
+}

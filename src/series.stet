@@ -51,7 +51,7 @@ pub spec fn is_during(periods: [Period], date: Date) -> Bool {
 pub spec fn meeting_date(series: Series, planned: Date) -> Date? {
   opaque
 
-  if not is_due(series, planned) { return none }
+  if not is_due(series, planned) and not series.extras.has(planned) { return none }
   if series.exceptions.get(planned)?.action is some(:move(move)) {
     if move.to != planned or (move.hours is none and move.place is none) { return move.to }
   }
@@ -74,6 +74,9 @@ pub fn Series.is_planned(self, date: Date) -> Bool {
   date <= (@ends else date) and @pattern.on(date).gives(date) and @is_in_term(date)
 }
 
+// Whether a meeting is known by this date, regular or extra, even if a break stops it.
+pub fn Series.names_a_meeting(self, date: Date) -> Bool { @is_planned(date) or @extras.has(date) }
+
 pub fn Series.move_of(self, planned: Date) -> read Move? {
   :move(move) = (try @exceptions.get(planned)).action else return none
   move
@@ -87,7 +90,7 @@ pub fn Series.is_cancelled(self, planned: Date) -> Bool {
 pub fn Series.listed_date(self, planned: Date) -> Date? {
   claim result == meeting_date(self, planned)
 
-  if not @is_planned(planned) { return none }
+  if not @names_a_meeting(planned) { return none }
   if @move_of(planned) is some(move) and move.outranks_breaks(planned) { return move.to }
   if @break_on(planned) is none { planned } else { none }
 }
@@ -112,7 +115,7 @@ pub fn Series.listings(self, window: Span) -> Map<Date, Date> {
   // A moved meeting is listed at its new date alone, however far it came. Only a break can stop it,
   // and only if the move keeps its date and names hours or a place.
   claim every planned: Date {
-    if @is_planned(planned) and @exceptions.get(planned)?.action is some(:move(move)) {
+    if @names_a_meeting(planned) and @exceptions.get(planned)?.action is some(:move(move)) {
       is_stopped = move.to == planned
         and (move.hours is not none or move.place is not none)
         and is_during(@breaks, planned)
@@ -123,21 +126,22 @@ pub fn Series.listings(self, window: Span) -> Map<Date, Date> {
 
   // No other meeting in the window is lost, unless it's in a break.
   claim every planned: Date {
-    if @is_planned(planned) and window.has(planned) and @move_of(planned) is none {
+    if @names_a_meeting(planned) and window.has(planned) and @move_of(planned) is none {
       result.get(planned) == planned or @breaks.any(period => period.span.has(planned))
     }
   }
 
   // Nobody is sent to a meeting in a break, out of term or after the end, unless it was moved
-  // there.
+  // there. An extra meeting gives way to breaks alone.
   claim every planned, date in result {
-    @pattern.on(planned).gives(planned)
+    is_in_season = (@terms.is_empty()
+        or any term in @terms { term.span.first <= date <= term.span.last })
+      and (if @ends is some(last) { date <= last })
+    (@pattern.on(planned).gives(planned) or @extras.has(planned))
       and (@move_of(planned) is some(move) and move.to == date
         or date == planned
           and (every period in @breaks { date < period.span.first or period.span.last < date })
-          and (@terms.is_empty()
-            or any term in @terms { term.span.first <= date <= term.span.last })
-          and (if @ends is some(last) { date <= last }))
+          and (is_in_season or @extras.has(planned)))
   }
 
   // Nobody comes to a locked building: a meeting in a break was moved there from another date, or

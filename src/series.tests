@@ -62,3 +62,23 @@ test "a new pattern takes over on its date" {
   expect series.pattern.add(Change { line: 2, from, value: Pattern.read("every Monday", from) })
   expect series.days_in_march() == [4, 11, 15, 22, 29]
 }
+
+test "an extra meeting is held out of term, before the start and after the end, but not in a break" {
+  var series = Series {
+    ..thursdays(),
+    pattern: Timeline.new(Pattern.read("every Thursday", day("2027-03-08"))),
+    ends: day("2027-03-25"),
+    terms: [Period { title: "Term", span: span("2027-03-01", "2027-03-14") }],
+    breaks: [Period { title: "Rest", span: span("2027-03-20", "2027-03-22") }],
+  }
+
+  for date in ["2027-03-04", "2027-03-18", "2027-03-20", "2027-03-30", "2027-04-01"] {
+    series.extras[day(date)] = Extra { line: 2 }
+  }
+
+  expect series.days_in_march() == [4, 11, 18, 30]
+
+  series.move("2027-03-20", "2027-03-20")
+  series.move("2027-04-01", "2027-03-21")
+  expect series.days_in_march() == [4, 11, 18, 20, 21, 30]
+}
