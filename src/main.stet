@@ -62,8 +62,8 @@ fn report(file: cli.File, mistakes: [Mistake]) {
   for mistake in mistakes.sorted_by(each => each.line) { io.print_error(at_line(file, mistake)) }
 }
 
-// Whether each unmatched exception and each event in a break in the plan that was read has been
-// reported, and if anything has, `exit_code` says so.
+// Whether each unmatched exception, stopped extra meeting and event in a break in the plan that was
+// read has been reported, and if anything has, `exit_code` says so.
 spec fn has_reported(exit_code: u8) -> Bool {
   any read_input<Plan>(_, _) returned plan {
     any report(_, mistakes) returned _ {

@@ -95,6 +95,15 @@ pub fn Series.listed_date(self, planned: Date) -> Date? {
   if @break_on(planned) is none { planned } else { none }
 }
 
+// The planned dates of the extra meetings that no break stops, even if they're cancelled.
+pub fn Series.listed_extras(self) -> List<Date> {
+  claim every planned: Date {
+    result.has(planned) == (@extras.has(planned) and meeting_date(self, planned) is not none)
+  }
+
+  @extras.keys().filter(planned => @listed_date(planned) is not none)
+}
+
 // New hours or a new room say nothing about a break, which may have been added later. But a move to
 // the same date that names neither can only mean "hold it anyway".
 fn Move.outranks_breaks(self, planned: Date) -> Bool {

@@ -4,20 +4,26 @@ import time { Date }
 import ./dates { Span }
 import ./entry { Entry }
 import ./plan { Break, Plan }
-import ./series { Exception, Series, meeting_date }
+import ./series { Exception, Series, is_due, meeting_date }
 import ./source { Mistake }
 import ./timeline { Timeline }
 
-// Whether `mistakes` blames each line that cancels or moves a meeting which doesn't exist.
+// Whether `mistakes` blames each line that cancels or moves a meeting which doesn't exist, and
+// each that adds one which isn't held.
 pub spec fn tells_of_unmatched(mistakes: [Mistake], series: Series) -> Bool {
-  every planned, exception in series.exceptions {
+  (every planned, exception in series.exceptions {
     if meeting_date(series, planned) is none {
       any mistake in mistakes { mistake.line == exception.line }
     }
-  }
+  })
+    and every planned, extra in series.extras {
+      if meeting_date(series, planned) is none {
+        any mistake in mistakes { mistake.line == extra.line }
+      }
+    }
 }
 
-// A report may blame a heading or a change, but an exception only if it matches no meeting.
+// A report may blame a heading or a change, but an exception or an extra only if it has no meeting.
 spec fn may_blame(series: Series, line: Int) -> Bool {
   line == series.line
     or changes_on(series.pattern, line)
@@ -25,8 +31,11 @@ spec fn may_blame(series: Series, line: Int) -> Bool {
     or changes_on(series.title, line)
     or changes_on(series.place, line)
     or changes_on(series.audiences, line)
-    or any planned, exception in series.exceptions {
+    or (any planned, exception in series.exceptions {
       exception.line == line and meeting_date(series, planned) is none
+    })
+    or any planned, extra in series.extras {
+      extra.line == line and meeting_date(series, planned) is none
     }
 }
 
@@ -34,10 +43,12 @@ spec fn changes_on<T>(timeline: Timeline<T>, line: Int) -> Bool {
   any change in timeline.changes { change.line == line }
 }
 
-// Whether any meeting has its planned date in the span.
+// Whether any regular meeting has its planned date in the span.
 spec fn meets_in(series: Series, first: Date, last: Date) -> Bool {
   any planned: Date {
-    first <= planned <= last and meeting_date(series, planned) is not none
+    first <= planned <= last
+      and is_due(series, planned)
+      and meeting_date(series, planned) is not none
   }
 }
 
@@ -108,13 +119,16 @@ pub fn of_series(series: Series) -> List<Mistake> {
   claim tells_of_unmatched(result, series)
   claim every mistake in result { may_blame(series, mistake.line) }
 
-  var found = unmatched_exceptions(series)
-  found += idle_changes(series, series.pattern)
-  found += idle_changes(series, series.hours)
-  found += idle_changes(series, series.title)
-  found += idle_changes(series, series.place)
-  found += idle_changes(series, series.audiences)
-  if not has_meeting(series, Span { first: series.pattern.first.starts, last: dates.last_date }) {
+  extras = series.listed_extras()
+  var found = unmatched_exceptions(series) + stopped_extras(series)
+  found += idle_changes(series, series.pattern, [])  // No pattern applies to an extra meeting.
+  found += idle_changes(series, series.hours, extras)
+  found += idle_changes(series, series.title, extras)
+  found += idle_changes(series, series.place, extras)
+  found += idle_changes(series, series.audiences, extras)
+
+  life = Span { first: series.pattern.first.starts, last: dates.last_date }
+  if extras.is_empty() and not has_regular_meeting(series, life) {
     found.push(Mistake { line: series.line, message: "{series.name} never meets" })
   }
 
@@ -145,6 +159,15 @@ fn unmatched_exceptions(series: Series) -> List<Mistake> {
   unmatched
 }
 
+fn stopped_extras(series: Series) -> List<Mistake> {
+  series.extras.filter_map((planned, extra) => {
+    if series.listed_date(planned) is not none { return none }
+
+    message = "{series.name} has no extra meeting on {planned}: {why_stopped(series, planned)}"
+    Mistake { line: extra.line, message }
+  })
+}
+
 fn explain(series: Series, date: Date, exception: Exception) -> Text {
   verb = if exception.action is :cancel { "cancel" } else { "move" }
   "{series.name} has no meeting to {verb} on {date}: {why_none(series, date)}"
@@ -152,27 +175,33 @@ fn explain(series: Series, date: Date, exception: Exception) -> Text {
 
 fn why_none(series: Series, date: Date) -> Text {
   // If a break has stopped a changed meeting, say so, whatever else was moved to its date.
-  is_stopped = series.is_planned(date) and series.move_of(date) is not none
+  is_stopped = series.names_a_meeting(date) and series.move_of(date) is not none
   if not is_stopped {
     moved = series.exceptions.keys().first_where(planned => series.listed_date(planned) == date)
     if moved is some(planned) { return "the one that was moved there is known as {planned}" }
   }
 
+  if series.extras.has(date) { return why_stopped(series, date) }
   if date < series.pattern.first.starts { return "that's before the series starts" }
   if date > (series.ends else date) { return "that's after the series ends" }
   if not series.pattern.on(date).gives(date) { return "the pattern doesn't give that date" }
   if not series.is_in_term(date) { return "that's out of term" }
 
+  why_stopped(series, date)
+}
+
+fn why_stopped(series: Series, date: Date) -> Text {
   period = series.break_on(date) else panic("nothing else can keep a meeting from being listed")
   "that's during {period.title}"
 }
 
-fn idle_changes<T>(series: Series, timeline: Timeline<T>) -> List<Mistake> {
+// `extras` are the planned dates of the extra meetings that such a change can apply to.
+fn idle_changes<T>(series: Series, timeline: Timeline<T>, extras: [Date]) -> List<Mistake> {
   claim every mistake in result { changes_on(timeline, mistake.line) }
 
   var idle = List<Mistake>()
   for at, spell in dates.spans_from(timeline.changes.map(change => change.from)) {
-    if not has_meeting(series, spell) {
+    if not has_regular_meeting(series, spell) and not extras.any(date => spell.has(date)) {
       message = "this change from {spell.first} applies to no meeting of {series.name}"
       idle.push(Mistake { line: timeline.changes[at].line, message })
     }
@@ -182,10 +211,10 @@ fn idle_changes<T>(series: Series, timeline: Timeline<T>) -> List<Mistake> {
 }
 
 // A meeting that was moved out of a break counts too.
-fn has_meeting(series: Series, span: Span) -> Bool {
+fn has_regular_meeting(series: Series, span: Span) -> Bool {
   claim result == meets_in(series, span.first, span.last)
 
   series.first_meeting(span) is not none or series.exceptions.any((planned, _) => {
-    span.has(planned) and series.listed_date(planned) is not none
+    span.has(planned) and series.is_planned(planned) and series.listed_date(planned) is not none
   })
 }

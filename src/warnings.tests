@@ -55,6 +55,62 @@ test "of several changes, the report names the line of the idle one" {
 
 expect warnings_for(choir_with(" ends 2027-01-02")) == ["3: choir never meets"]
 
+const summer = "\nbreak summer: the summer\n dates 2027-07-01 to 2027-08-31"
+
+test "an extra meeting that a break stops is reported, even if it's past the end or out of term" {
+  more = each(
+    "",
+    "\n ends 2027-06-30",
+    "\n during t\nterm t: T\n dates 2027-01-07",
+    "\n move 2027-01-07 to 2027-07-03",
+  )
+  expect warnings_for(choir_with(" also 2027-07-03{more}{summer}"))
+    == ["8: choir has no extra meeting on 2027-07-03: that's during the summer"]
+}
+
+test "an extra meeting isn't reported if a move overrules the break, or the break is for others" {
+  more = each(
+    "\n move 2027-07-03 to 2027-07-03{summer}",
+    "\n move 2027-07-03 to 2027-07-04 in Hall{summer}",
+    "{summer}\n except choir",
+  )
+  expect warnings_for(choir_with(" also 2027-07-03 at 10:00 to 11:00 in Yard{more}")).is_empty()
+}
+
+test "an exception for an extra meeting that a break stops is reported too, and names the break" {
+  (verb, rest) = each(
+    ("cancel", ""),
+    ("move", " to 2027-07-03 in Hall"),
+    ("move", " to 2027-07-03 in Hall\n move 2027-01-07 to 2027-07-03"),
+  )
+  expect warnings_for(choir_with(" also 2027-07-03\n {verb} 2027-07-03{rest}{summer}")) == [
+    "9: choir has no meeting to {verb} on 2027-07-03: that's during the summer",
+    "8: choir has no extra meeting on 2027-07-03: that's during the summer",
+  ]
+}
+
+test "a series with an extra meeting does meet, unless a break stops that" {
+  expect warnings_for(choir_with(" ends 2027-01-02\n also {each("2026-06-01", "2027-07-03")}"))
+    .is_empty()
+  expect warnings_for(choir_with(" ends 2027-01-02\n also 2027-07-03{summer}"))
+    .has("3: choir never meets")
+}
+
+test "a change that reaches only an extra meeting isn't reported, unless a break stops that" {
+  detail = each("place Hall", "title Band", "for singers", "at 10:00 to 11:00")
+  change = " from 2027-07-03 {detail}\n ends 2027-06-30"
+  idle = "8: this change from 2027-07-03 applies to no meeting of choir"
+  expect warnings_for(choir_with("{change}\n also 2027-07-03")).is_empty()
+  expect warnings_for(choir_with("{change}\n also 2027-07-02")) == [idle]
+  expect warnings_for(choir_with("{change}\n also 2027-07-03{summer}")).has(idle)
+}
+
+test "a change of pattern never applies to an extra meeting" {
+  more = each("", "\n cancel 2027-07-05", "\n move 2027-07-05 to 2027-07-06")
+  text = choir_with(" from 2027-07-01 meets every Monday\n ends 2027-06-30\n also 2027-07-05{more}")
+  expect warnings_for(text) == ["8: this change from 2027-07-01 applies to no meeting of choir"]
+}
+
 const half_term = "\nbreak half: half term\n dates 2027-02-15 to 2027-02-19"
 
 test "an event is reported if any of its dates is in a break" {
