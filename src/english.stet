@@ -16,7 +16,7 @@ pub fn sentence(series: Series) -> Text {
     parts += limits(series)
   }
 
-  if exceptions(series) is some(text) { parts.push(text) }
+  if counts(series) is some(text) { parts.push(text) }
   "{parts.join(", ")}."
 }
 
@@ -115,14 +115,19 @@ fn interrupts(span: Span, series: Series) -> Bool {
   series.first_planned(Span { first, last: span.last }) is not none
 }
 
-// This only counts them, so that a moved meeting's old date isn't shown.
-fn exceptions(series: Series) -> Text? {
+// Counts the extra, moved and cancelled meetings. It gives no dates, so a moved meeting's old one
+// isn't shown.
+fn counts(series: Series) -> Text? {
   listed = series.exceptions.keys().filter(planned => series.listed_date(planned) is not none)
   cancelled = listed.count(planned => series.is_cancelled(planned))
-  counts = [(listed.size - cancelled, "moved"), (cancelled, "cancelled")]
-    .filter(((count, _)) => count > 0)
-    .map(((count, verb)) => "{count.with_noun("meeting", "meetings")} {verb}")
-  if counts.is_empty() { none } else { "with {list_text(counts)}" }
+  phrases = [
+    (series.listed_extras().size, "extra meeting", "extra meetings"),
+    (listed.size - cancelled, "meeting moved", "meetings moved"),
+    (cancelled, "meeting cancelled", "meetings cancelled"),
+  ]
+    .filter(((count, _, _)) => count > 0)
+    .map(((count, one, many)) => count.with_noun(one, many))
+  if phrases.is_empty() { none } else { "with {list_text(phrases)}" }
 }
 
 fn pattern_text(pattern: Pattern) -> Text {

@@ -82,6 +82,21 @@ test "a spell whose meetings are all cancelled is left out, and they're still co
 
 expect choir_sentence(" ends 2027-01-02") == "Has no regular meetings."
 
+test "an extra meeting doesn't start a spell, or bring a break into the sentence" {
+  more = """
+      also 2027-01-02
+      also 2027-01-09
+      also 2027-02-06
+      from 2027-02-01 at 10:00 to 11:00
+      ends 2027-01-31
+    break fair: the fair
+      dates 2027-01-09
+    """
+  expect choir_sentence(more)
+    == "Meets every Thursday from 19:00 to 20:00 between 7 January 2027 and 31 January 2027, with "
+      + "2 extra meetings."
+}
+
 // Walking through these a day at a time would take the test far past its limit.
 test "breaks, terms and gaps of thousands of years are passed over at once" {
   (breaks, terms, ends, expected) = each(

@@ -582,3 +582,101 @@ test "a person gets each shown break and term date once, with no description" wi
     expect written("people/ann.ics").count("BEGIN:VEVENT") == 3 + 4
   })
 }
+
+// A plan whose choir meets on every other Tuesday in spring. `more` begins on line 13.
+fn spring_choir_with(more: Str, starts: Str = "2027-01-05") -> Text {
+  """
+    calendar riverside.example: Riverside School
+    audience parents: Parents
+    term spring: Spring term
+      dates 2027-01-05 to 2027-03-26
+    break february: February half term
+      dates 2027-02-15 to 2027-02-19
+    series choir: Choir
+      for parents
+      meets every other Tuesday
+      during term
+      at 17:30 to 18:30
+      starts {starts}
+    {more}
+    """
+}
+
+fn spring_choir_sentence(counts: Str, range: Str = "starting 5 January 2027") -> Text {
+  "Choir: Meets every other Tuesday from 17:30 to 18:30 {range}, only during Spring term, "
+    + "except during February half term, with {counts}.\n"
+}
+
+test "a sentence counts the extra meetings ahead of the moved and the cancelled" with scenarios {
+  (more, counts) = each(
+    (" also 2027-03-13\n also 2027-03-17 at 18:00 to 20:00 in Main hall", "2 extra meetings"),
+    (
+      " move 2027-03-13 to 2027-03-14\n also 2027-03-13\n also 2027-03-17 in Main hall\n"
+        + " cancel 2027-03-17",
+      "2 extra meetings, 1 meeting moved and 1 meeting cancelled",
+    ),
+    (
+      " also 2027-02-17 at 10:00 to 12:00\n move 2027-02-17 to 2027-02-17",
+      "1 extra meeting and 1 meeting moved",
+    ),
+  )
+  with_tool(() => {
+    write_file("plan", spring_choir_with(more))
+    expect run_command("check plan") == CommandResult { stdout: spring_choir_sentence(counts) }
+  })
+}
+
+test "extra meetings before the start and after the end are held, and leave the sentence's dates"
+    with scenarios {
+  with_tool(() => {
+    write_file("plan", spring_choir_with(" ends 2027-03-26\n also 2027-01-02\n also 2027-03-30"))
+    stdout = spring_choir_sentence("2 extra meetings", "between 5 January 2027 and 26 March 2027")
+    expect run_command("check plan") == CommandResult { stdout }
+    expect build("plan") == CommandResult {}
+
+    lines = feed_lines("audiences/parents.ics")
+    expect lines.has("DTSTART:20270102T173000Z") and lines.has("DTSTART:20270330T163000Z")
+    expect written("audiences/parents.html").count("17:30–18:30 Choir <i>(extra)</i>") == 2
+  })
+}
+
+test "a series may have extra meetings alone" with scenarios {
+  with_tool(() => {
+    write_file("plan", spring_choir_with(" ends 2027-01-11\n also 2027-01-09", "2027-01-06"))
+    expect run_command("check plan")
+      == CommandResult { stdout: "Choir: Has no regular meetings, with 1 extra meeting.\n" }
+  })
+}
+
+test "both commands report an extra meeting that a break stops, whatever dates are published"
+    with scenarios {
+  with_tool(() => {
+    write_file("plan", spring_choir_with(" also 2027-02-17\n also 2027-03-13"))
+    stdout = spring_choir_sentence("1 extra meeting")
+    stderr = "plan:13: choir has no extra meeting on 2027-02-17: that's during February half term\n"
+    expect run_command("check plan") == CommandResult { exit_code: 1, stdout, stderr }
+    expect build("plan", each("2027-01-01", "2027-03-01")) == CommandResult { exit_code: 1, stderr }
+    expect feed_lines("audiences/parents.ics").filter(line => line.contains("_extra@"))
+      == ["UID:choir_2027-03-13_extra@riverside.example"]
+  })
+}
+
+test "both commands refuse an extra meeting whose date is taken, and write nothing" with scenarios {
+  (more, message) = each(
+    (
+      " cancel 2027-01-19\n also 2027-01-19 at 10:00 to 11:00",
+      "2027-01-19 already names a regular meeting of choir",
+    ),
+    (
+      " also 2027-03-13\n also 2027-03-13 at 10:00 to 11:00",
+      "line 13 already adds an extra meeting on 2027-03-13",
+    ),
+  )
+  with_tool(() => {
+    write_file("plan", spring_choir_with(more))
+    refused = CommandResult { exit_code: 2, stderr: "plan:14: {message}\n" }
+    expect run_command("check plan") == refused
+    expect build("plan", to: "2027-03-31") == refused
+    expect read_file("site/audiences/parents.ics") is none
+  })
+}
