@@ -9,6 +9,7 @@ import ./helpers { day, london }
 import ./ics
 import ./plan_file
 import ./schedule { Schedule }
+import ./source { Mistake }
 import ./warnings
 
 // A day counted from Monday 1 March 2027. The clocks go forward on day 27.
@@ -21,8 +22,8 @@ type Hour = Int where 2 <= it <= 22
 type Rule = weekly(Weekday, Interval) | nth(Nth, Weekday) | last(Weekday)
 type Audiences = red | blue | both
 
-// An exception names a day outright, or picks one of the days that the patterns give.
-type Pick = exactly(Day) | due(Day)
+// An exception names a day outright, or picks one that the patterns give or that has an extra.
+type Pick = exactly(Day) | due(Day) | added(Day)
 
 type Room = hall | yard
 
@@ -34,7 +35,16 @@ type Edit =
   | at(Day, Hour)
   | give(Day, Audiences)
 
-data World { rule: Rule, new_rule: (Day, Rule)?, term: (Day, Day)?, edits: List<Edit> }
+data Also { day: Day, hour: Hour?, room: Room? }
+
+data World {
+  rule: Rule,
+  new_rule: (Day, Rule)?,
+  term: (Day, Day)?,
+  edits: List<Edit>,
+  extras: List<Also>,
+}
+
 data Event { start: Text, end: Text, id: Text, place: Text, is_cancelled: Bool }
 
 const weekdays = ["Monday", "Tuesday", "Wednesday", "Thursday", "Friday", "Saturday", "Sunday"]
@@ -80,11 +90,19 @@ fn World.due_days(self) -> List<Int> {
   @rule.days(0).filter(each => each <= from) + rule.days(from + 1)
 }
 
+fn World.is_regular(self, number: Int) -> Bool {
+  @due_days().has(number) and if @term is some((a, b)) { is_between(number, a, b) } else { true }
+}
+
+fn World.regular_days(self) -> List<Int> { @due_days().filter(number => @is_regular(number)) }
+fn World.extra_days(self) -> List<Int> { @extras.map(also => Int(also.day)) }
+
 fn World.picked(self, pick: Pick) -> Int {
   due = @due_days()
   match pick {
     :exactly(n) => n
     :due(n) => if due.is_empty() { n } else { due[n % due.size] }
+    :added(n) => if @extras.is_empty() { n } else { @extras[n % @extras.size].day }
   }
 }
 
@@ -98,10 +116,19 @@ fn World.subject(self, change: Edit) -> Text {
   }
 }
 
+fn World.has_room_for(self, also: Also) -> Bool {
+  not @is_regular(also.day) and not @extra_days().has(also.day)
+}
+
 fn World.without_clashes(self) -> World {
-  var world = World { ..self, edits: [] }
+  var world = World { ..self, edits: [], extras: [] }
+  for also in @extras.first_items(5) {
+    if world.has_room_for(also) { world.extras.push(also) }
+  }
+
   for change in @edits.first_items(12) {
-    if not world.edits.any(kept => @subject(kept) == @subject(change)) { world.edits.push(change) }
+    subject = world.subject(change)
+    if not world.edits.any(kept => world.subject(kept) == subject) { world.edits.push(change) }
   }
 
   world
@@ -110,6 +137,13 @@ fn World.without_clashes(self) -> World {
 fn between(a: Int, b: Int) -> Text { "{date(min(a, b))} to {date(max(a, b))}" }
 fn is_between(n: Int, a: Int, b: Int) -> Bool { a <= n <= b or b <= n <= a }
 fn hours(hour: Int) -> Text { "{hour.zero_pad(2)}:00 to {hour.zero_pad(2)}:45" }
+
+fn at_and_in(hour: Hour?, room: Room?) -> Text {
+  var text = ""
+  if hour is some(given) { text += " at {hours(given)}" }
+  if room is some(given) { text += " in {given.name}" }
+  text
+}
 
 fn World.text(self) -> Text {
   var top = "calendar c: C\naudience red: R\naudience blue: B\nperson pat: P\n in red, blue\n"
@@ -126,9 +160,7 @@ fn World.text(self) -> Text {
       :cancel(pick) => series += " cancel {date(@picked(pick))}\n"
       :move(pick, to, hour, room) => {
         series += " move {date(@picked(pick))} to {date(to else @picked(pick))}"
-        if hour is some(given) { series += " at {hours(given)}" }
-        if room is some(given) { series += " in {given.name}" }
-        series += "\n"
+        series += "{at_and_in(hour, room)}\n"
       }
       :rest(a, b) => top += "break b{a}-{b}: B\n dates {between(a, b)}\n"
       :at(from, hour) => series += " from {date(from + 1)} at {hours(hour)}\n"
@@ -136,6 +168,10 @@ fn World.text(self) -> Text {
         series += " from {date(from + 1)} for {if who is :both { "red, blue" } else { who.name }}\n"
       }
     }
+  }
+
+  for also in @extras {
+    series += " also {date(also.day)}{at_and_in(also.hour, also.room)}\n"
   }
 
   top + series
@@ -149,10 +185,11 @@ data Meeting {
   room: Room? = none,
   audiences: Audiences,
   is_cancelled: Bool,
+  is_marked_extra: Bool = false,
 }
 
 fn World.meeting(self, planned: Int) -> Meeting? {
-  if @term is some((a, b)) and not is_between(planned, a, b) { return none }
+  if not @is_regular(planned) and not @extra_days().has(planned) { return none }
 
   var meeting = Meeting { planned, day: planned, hour: 19, audiences: :both, is_cancelled: false }
   for earlier in 0..planned {
@@ -162,10 +199,29 @@ fn World.meeting(self, planned: Int) -> Meeting? {
     }
   }
 
+  if @extras.first_where(each => each.day == planned) is some(also) {
+    meeting = Meeting {
+      ..meeting,
+      hour: also.hour else meeting.hour,
+      room: also.room,
+      is_marked_extra: true,
+    }
+  }
+
   for change in @edits {
-    if change is :cancel(pick) and @picked(pick) == planned { meeting.is_cancelled = true }
+    if change is :cancel(pick) and @picked(pick) == planned {
+      meeting = Meeting { ..meeting, is_cancelled: true, is_marked_extra: false }
+    }
+
     if change is :move(pick, to, hour, room) and @picked(pick) == planned {
-      meeting = Meeting { ..meeting, day: to else planned, hour: hour else meeting.hour, room }
+      meeting = Meeting {
+        ..meeting,
+        day: to else planned,
+        hour: hour else meeting.hour,
+        room: room else meeting.room,
+        is_marked_extra: false,
+      }
+
       gives_way = meeting.day == planned and (hour is not none or room is not none)
       if not gives_way { return meeting }
     }
@@ -210,19 +266,21 @@ test "feeds and reports match the model, and no edit changes an identifier" (
   world = drawn.without_clashes()
 
   // Each meeting has to have the identifier that it had before there were any edits.
-  unedited = real_feeds(World { ..world, term: none, edits: [] }.text(), 0, 91)[0]
+  unedited = real_feeds(World { ..world, term: none, edits: [], extras: [] }.text(), 0, 91)[0]
   due = world.due_days()
   expect unedited.size == due.size
+
+  var ids = Map<Int, Text>()
+  for at, planned in due { ids[planned] = unedited[at].id }
+  for planned in world.extra_days() { ids[planned] = "s_{date(planned)}_extra@c" }
 
   (a, b) = window else (0, 69)
   for reader, feed in real_feeds(world.text(), min(a, b), max(a, b)) {
     var expected = List<Event>()
-    for at, planned in due {
+    for planned, id in ids {
       meeting = world.meeting(planned) else continue
       is_theirs = reader == 2 or meeting.audiences is :both or Int(meeting.audiences) == reader
-      if is_theirs and is_between(meeting.day, a, b) {
-        expected.push(meeting.event(unedited[at].id))
-      }
+      if is_theirs and is_between(meeting.day, a, b) { expected.push(meeting.event(id)) }
     }
 
     expect feed == expected.sorted_by(event => (event.start[..], event.id[..]))
@@ -232,9 +290,29 @@ test "feeds and reports match the model, and no edit changes an identifier" (
   for change in world.edits {
     if change is :cancel(pick) | :move(pick, _, _, _) {
       planned = world.picked(pick)
-      is_reported = reports.any(report => report.message.contains(" on {date(planned)}:"))
-      expect is_reported == (not due.has(planned) or world.meeting(planned) is none)
+      verb = if change is :cancel(_) { "cancel" } else { "move" }
+      is_reported = reports.any(report => report.message.contains(" to {verb} on {date(planned)}:"))
+      expect is_reported == (world.meeting(planned) is none)
     }
+  }
+
+  stopped = world.extra_days().filter(planned => world.meeting(planned) is none)
+  expect reports.map(report => report.message).filter(message => message.contains("extra"))
+    == stopped.map(planned => "s has no extra meeting on {date(planned)}: that's during B")
+}
+
+test "an 'also' line is refused if, and only if, its date already names a meeting" (
+  drawn: World,
+  pick: Pick,
+) {
+  world = drawn.without_clashes()
+  number = Day.of(world.picked(pick)) else return
+  also = Also { day: number, hour: none, room: none }
+  text = world.text() + " also {date(number)}"
+  if world.has_room_for(also) {
+    expect plan_file.read(text).series[0].extras.has(date(number))
+  } else {
+    expect plan_file.read(text) fails Mistake { .. }
   }
 }
 
@@ -246,18 +324,21 @@ test "each day of the grid has the model's meetings, and no others" (drawn: Worl
   cells = page.split_text("<td><b>").list()[1..].map(rest => rest.cut_text("</td>").0)
   expect cells.size == 70
 
-  meetings = world.due_days().filter_map(planned => world.meeting(planned))
+  meetings =
+    (world.regular_days() + world.extra_days()).filter_map(planned => world.meeting(planned))
   for number, cell in cells {
     shown = cell.split_text("<p>").list()[1..].map(entry => {
       (
         entry.trim_prefix("<s>").first_bytes(2).to_int()
           else panic("an entry begins with its hour"),
         entry.contains("(cancelled)"),
+        entry.contains("(extra)"),
       )
     })
 
-    expected =
-      meetings.filter(each => each.day == number).map(each => (each.hour, each.is_cancelled))
+    expected = meetings
+      .filter(each => each.day == number)
+      .map(each => (each.hour, each.is_cancelled, each.is_marked_extra))
     expect shown.sorted() == expected.sorted()
   }
 }
@@ -273,7 +354,7 @@ test "a sentence starts each spell at its first meeting that takes place at its 
 ) {
   world = drawn.without_clashes()
   unmoved = World { ..world, edits: world.edits.filter(change => change is not :move(_, _, _, _)) }
-  var expected = world.due_days().filter_map(planned => {
+  var expected = world.regular_days().filter_map(planned => {
     (usual, actual) = (try unmoved.meeting(planned), try world.meeting(planned))
     is_on = (actual.day, actual.hour) == (usual.day, usual.hour) and not actual.is_cancelled
     if is_on { (planned, usual.hour) } else { none }
@@ -291,4 +372,31 @@ test "a sentence starts each spell at its first meeting that takes place at its 
   }
 
   expect named == expected
+}
+
+fn sentence_of(text: Str) -> Text { english.sentence(plan_file.read(text).series[0]) }
+
+test "extra meetings add to a sentence's counts, and change nothing else in it" (drawn: World) {
+  world = drawn.without_clashes()
+  held =
+    Set.of((world.regular_days() + world.extra_days()).filter(n => world.meeting(n) is not none))
+  extra = world.extra_days().count(planned => held.has(planned))
+  moved =
+    world.edits.count(change => change is :move(pick, _, _, _) and held.has(world.picked(pick)))
+  cancelled = world.edits.count(change => change is :cancel(pick) and held.has(world.picked(pick)))
+
+  var counts = List<Text>()
+  if extra > 0 { counts.push(extra.with_noun("extra meeting")) }
+  if moved > 0 { counts.push("{moved.with_noun("meeting")} moved") }
+  if cancelled > 0 { counts.push("{cancelled.with_noun("meeting")} cancelled") }
+  ending = match counts {
+    [] => "."
+    [a, b, c] => ", with {a}, {b} and {c}."
+    else => ", with {counts.join(" and ")}."
+  }
+
+  text = world.text()
+  without_extras =
+    sentence_of(text.lines().filter(line => not line.starts_with(" also")).join("\n"))
+  expect sentence_of(text) == "{without_extras.cut_text(", with").0.trim_suffix(".")}{ending}"
 }
