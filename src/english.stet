@@ -4,9 +4,11 @@ import ./dates { Span, minute_text }
 import ./entry { Entry }
 import ./occurrence { hours_of }
 import ./pattern { Pattern, Weekday }
-import ./series { Hours, Series, is_due, is_during, meeting_date }
+import ./series { Hours, Series, is_due, is_during, keeps_extras_apart, meeting_date }
 
 pub fn sentence(series: Series) -> Text {
+  proved require keeps_extras_apart(series)
+
   routines = routines(series)
   var parts = List<Text>()
   if routines.is_empty() {
@@ -34,6 +36,8 @@ pub fn event_sentence(event: Entry) -> Text {
 // Describes each spell in which the pattern and the hours stay the same. It gives the spell's first
 // meeting, since "every other Tuesday" doesn't say which Tuesdays.
 fn routines(series: Series) -> List<Text> {
+  proved require keeps_extras_apart(series)
+
   var starts = [series.pattern.first.starts]
     + series.pattern.changes.map(change => change.from)
     + series.hours.changes.map(change => change.from)
@@ -67,6 +71,7 @@ spec fn takes_place(series: Series, date: Date) -> Bool {
 
 // Passes over moved and cancelled meetings, so that the sentence sends nobody to an empty room.
 fn first_regular_meeting(series: Series, span: Span) -> Date? {
+  proved require keeps_extras_apart(series)
   claim if result is some(first) { span.has(first) and takes_place(series, first) }
 
   // It's the earliest, apart from any that's held in a break.

@@ -48,6 +48,8 @@ fn read_input<T: Owned>(file: cli.File, reader: fn(Str) -> T fails Mistake) -> T
 }
 
 fn print_sentences(plan: Plan) {
+  proved require plan.is_well_formed()
+
   events = plan.entries.filter(entry => entry.kind is :event)
   lines = plan.series.map(series => "{series.title.first}: {english.sentence(series)}\n")
     + events.map(event => "{event.title}: {english.event_sentence(event)}\n")

@@ -4,7 +4,7 @@ import ./clock_table { ClockTable, Instant, Reading }
 import ./dates { Minute, Span, minutes_per_day }
 import ./entry { Entry, EntryKind }
 import ./identity { Identity, identity_of, is_aligned }
-import ./series { Hours, Series, meeting_date }
+import ./series { Hours, Series, is_due, keeps_extras_apart, meeting_date }
 
 // An extra meeting that's moved or cancelled has that status instead.
 pub type Status = as_planned | extra | moved | cancelled
@@ -122,6 +122,24 @@ pub spec fn entry_identifier(calendar: [u8], name: [u8], kind: EntryKind) -> [u8
   }
 }
 
+// Adding, editing or removing extra meetings leaves each regular one just as it was, with its date,
+// its hours and its identifier.
+pub proof fn ignores_extras(
+  calendar: Str,
+  before: Series,
+  after: Series,
+  planned: Date,
+  clock: ClockTable,
+) {
+  require identical(after, Series { ..before, extras: after.extras })
+  require keeps_extras_apart(before), keeps_extras_apart(after), is_due(before, planned)
+  claim meeting_date(after, planned) == meeting_date(before, planned)
+  claim every listed: Occurrence {
+    listed.is_meeting(calendar, after, planned, clock)
+      == listed.is_meeting(calendar, before, planned, clock)
+  }
+}
+
 // No two meetings of a plan share an identifier, whatever dates are published.
 pub proof fn identifiers_differ(calendar: Str, ours: Series, a: Date, theirs: Series, b: Date) {
   require is_aligned(ours.pattern), not ours.name.has('_'), not theirs.name.has('_')
@@ -129,14 +147,16 @@ pub proof fn identifiers_differ(calendar: Str, ours: Series, a: Date, theirs: Se
   require ours.name != theirs.name or (identical(ours, theirs) and a != b)
   claim identifier_of(calendar, ours, a) != identifier_of(calendar, theirs, b)
 
-  if ours.name == theirs.name { identity.is_never_shared(ours.pattern, a, b) }
-  reads_one_way(
-    calendar,
-    ours.name,
-    identity_of(ours.pattern, a),
-    theirs.name,
-    identity_of(theirs.pattern, b),
-  )
+  (our_identity, their_identity) = (identity_of(ours.pattern, a), identity_of(theirs.pattern, b))
+  match (ours.extras.has(a), theirs.extras.has(b)) {
+    (true, true) => extras_read_one_way(calendar, ours.name, a, theirs.name, b)
+    (true, false) => extra_is_not_regular(calendar, ours.name, a, theirs.name, their_identity)
+    (false, true) => extra_is_not_regular(calendar, theirs.name, b, ours.name, our_identity)
+    (false, false) => {
+      if ours.name == theirs.name { identity.is_never_shared(ours.pattern, a, b) }
+      reads_one_way(calendar, ours.name, our_identity, theirs.name, their_identity)
+    }
+  }
 }
 
 // Nor do two entries, unless they have the same kind and name.
@@ -159,6 +179,42 @@ pub proof fn entry_differs_from_meeting(
 
   // A date is longer than any kind's word.
   time.date_text_round_trip(identity.date, [])
+}
+
+// Nor do an entry and an extra meeting.
+pub proof fn entry_differs_from_extra(calendar: [u8], entry: Entry, name: [u8], planned: Date) {
+  require not entry.name.has('_'), not name.has('_')
+  claim entry_identifier(calendar, entry.name, entry.kind)
+    != extra_identifier(calendar, name, planned)
+
+  time.date_text_round_trip(planned, [])
+}
+
+proof fn extras_read_one_way(calendar: [u8], our_name: [u8], a: Date, their_name: [u8], b: Date) {
+  claim if extra_identifier(calendar, our_name, a) == extra_identifier(calendar, their_name, b) {
+    our_name == their_name and a == b
+  }
+
+  time.date_text_round_trip(a, [])
+  time.date_text_round_trip(b, [])
+}
+
+proof fn extra_is_not_regular(
+  calendar: [u8],
+  our_name: [u8],
+  planned: Date,
+  their_name: [u8],
+  theirs: Identity,
+) {
+  require not our_name.has('_'), not their_name.has('_')
+  claim extra_identifier(calendar, our_name, planned) != spelled(calendar, their_name, theirs)
+
+  // The number of a change is never spelled "extra".
+  if extra_identifier(calendar, our_name, planned) == spelled(calendar, their_name, theirs) {
+    time.date_text_round_trip(planned, [])
+    time.date_text_round_trip(theirs.date, [])
+    prove their_name.size == our_name.size
+  }
 }
 
 proof fn reads_one_way(

@@ -1,7 +1,7 @@
 // An organization's plan: its audiences, its people, its series of meetings and its other entries.
 import ./entry { Entry, are_distinct_entries }
 import ./identity { is_aligned }
-import ./series { Period, Series }
+import ./series { Period, Series, keeps_extras_apart }
 
 pub table ReaderKind | folder: Str {
   audience           | "audiences"
@@ -27,9 +27,11 @@ pub data Plan {
   breaks: List<Break>,
 }
 
-// What it takes for identifiers to be distinct. In one of those, a '_' ends the name.
+// What it takes for identifiers to be distinct, and for a date to name one meeting of a series at
+// most. In an identifier, a '_' ends the name.
 pub spec fn Plan.is_well_formed(self) -> Bool {
   (every each in @series { is_aligned(each.pattern) and not each.name.has('_') })
+    and (every each in @series { keeps_extras_apart(each) })
     and every i in 0..@series.size, j in 0..i { @series[i].name != @series[j].name }
     and are_distinct_entries(@entries)
 }

@@ -6,7 +6,7 @@ import ./entry { Entry, EntryKind, are_distinct_entries }
 import ./identity { is_aligned }
 import ./pattern { Pattern }
 import ./plan { Break, Plan, Reader }
-import ./series { Action, Exception, Extra, Hours, Move, Period, Series }
+import ./series { Action, Exception, Extra, Hours, Move, Period, Series, keeps_extras_apart }
 import ./source { Line, Mistake, bad_phrase, first_word, read_date }
 import ./timeline { Change, Timeline }
 
@@ -192,6 +192,7 @@ fn check_all_day(block: Block, span: Span) {
 
 fn read_series(block: Block, declared: Declared) -> Series {
   claim if succeeds { result.name == block.name and is_aligned(result.pattern) }
+  claim if succeeds { keeps_extras_apart(result) }
 
   starts = block.required("starts", read_date)
   audiences = block.required("for", phrase => read_names(phrase, "audience", declared.audiences))

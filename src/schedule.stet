@@ -7,7 +7,7 @@ import ./entry { Entry, are_distinct_entries }
 import ./identity { is_aligned }
 import ./occurrence { About, Occurrence, hours_of }
 import ./plan { Plan, Reader }
-import ./series { Hours, Series, meeting_date }
+import ./series { Hours, Series, keeps_extras_apart, meeting_date }
 import ./source { Mistake }
 
 pub type Schedule {
@@ -216,6 +216,7 @@ fn expand_series(
   edit warnings: List<Mistake>,
 ) -> List<Occurrence> {
   proved require is_aligned(series.pattern) and not series.name.has('_')
+  proved require keeps_extras_apart(series)
   claim if succeeds {
     has_all(result, calendar, series, clock, window) and has_distinct_ids(result)
   }

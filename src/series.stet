@@ -42,6 +42,11 @@ pub spec fn is_due(series: Series, date: Date) -> Bool {
     and (if series.ends is some(last) { date <= last })
 }
 
+// Whether no date names both an extra meeting and a regular one.
+pub spec fn keeps_extras_apart(series: Series) -> Bool {
+  every planned, _ in series.extras { not is_due(series, planned) }
+}
+
 pub spec fn is_during(periods: [Period], date: Date) -> Bool {
   any period in periods { period.span.first <= date <= period.span.last }
 }
@@ -57,6 +62,12 @@ pub spec fn meeting_date(series: Series, planned: Date) -> Date? {
   }
 
   if is_during(series.breaks, planned) { none } else { planned }
+}
+
+// Whatever the pattern, the terms and the end are, only a break can stop an extra meeting.
+pub proof fn holds_an_extra(series: Series, planned: Date) {
+  require series.extras.has(planned)
+  claim meeting_date(series, planned) is not none or is_during(series.breaks, planned)
 }
 
 pub fn Series.is_in_term(self, date: Date) -> Bool {
