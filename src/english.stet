@@ -83,7 +83,6 @@ fn first_regular_meeting(series: Series, span: Span) -> Date? {
 
   var date = try series.first_meeting(span)
   while series.is_cancelled(date) or not keeps_its_time(series, date) {
-    invariant span.has(date)
     invariant every other: Date {
       if span.first <= other < date and takes_place(series, other) {
         is_during(series.breaks, other)

@@ -186,17 +186,12 @@ pub proof fn entry_differs_from_extra(calendar: [u8], entry: Entry, name: [u8], 
   require not entry.name.has('_'), not name.has('_')
   claim entry_identifier(calendar, entry.name, entry.kind)
     != extra_identifier(calendar, name, planned)
-
-  time.date_text_round_trip(planned, [])
 }
 
 proof fn extras_read_one_way(calendar: [u8], our_name: [u8], a: Date, their_name: [u8], b: Date) {
   claim if extra_identifier(calendar, our_name, a) == extra_identifier(calendar, their_name, b) {
     our_name == their_name and a == b
   }
-
-  time.date_text_round_trip(a, [])
-  time.date_text_round_trip(b, [])
 }
 
 proof fn extra_is_not_regular(
