@@ -14,7 +14,8 @@ so subscribers see it change and not turn up twice.
 writes NAME.ics and NAME.html in the folders audiences/ and people/. A browser prints the page one
 month to a sheet. If a month is only partly published, its other days are grey, and a line by its
 heading says so, as in "Shows 15 to 31 January only." Both commands report each cancellation, move or
-change that matches no meeting, and each event that falls in a break, with its line.
+change that matches no meeting, each extra meeting that a break stops, and each event that falls in a
+break, with its line.
 
 | Exit code | Meaning |
 |-|-|
@@ -71,9 +72,10 @@ A series needs `for`, `meets`, `at` and `starts`.
 | `meets PATTERN` | Which dates it falls on. |
 | `at TIME to TIME` | Local times. An end that's before the start is on the next day. |
 | `place TEXT` | Where it meets. |
-| `starts DATE`, `ends DATE` | The first and last dates on which it may meet. |
-| `during term`, `during TERM, …` | It meets only in any term, or only in these. |
-| `cancel DATE` | Cancels the meeting that the pattern puts on that date. |
+| `starts DATE`, `ends DATE` | The first and last dates on which it may have a regular meeting. |
+| `during term`, `during TERM, …` | Its regular meetings are only in any term, or only in these. |
+| `also DATE` | Adds an extra meeting. Add `at` or `in`, as for a move. |
+| `cancel DATE` | Cancels the meeting that the pattern or an `also` line puts on that date. |
 | `move DATE to DATE` | Moves it. Add `at TIME to TIME` or `in PLACE`, or both in that order. |
 | `from DATE DETAIL` | Changes `meets`, `at`, `place`, `for` or `title` from that date onward. |
 
@@ -95,6 +97,24 @@ Patterns look like these:
 | `every Monday, Wednesday and Friday` | `first and third Monday monthly` |
 | `every other Tuesday` | `day 15 every 3 months` |
 | `Tuesday every 3 weeks` | `last day every other month` |
+
+### Extra meetings
+    also 2027-03-13
+    also 2027-03-17 at 18:00 to 20:00 in Main hall
+
+An extra meeting has the series' details on its date, apart from those that its line names. `cancel`
+and `move` name it by that date. It's held even out of term, before `starts` or after `ends`. But it
+gives way to a break as a regular meeting does, and the same moves overrule that. If a break stops
+it, its line is reported:
+
+    school.plan:13: choir has no extra meeting on 2027-02-17: that's during February half term
+
+The line is refused if an earlier `also` in the series has its date. So is one whose date names a
+regular meeting, even one that's cancelled, moved away or in a break.
+
+A grid marks it "(extra)", unless it's marked as moved or cancelled. The sentence counts the extras
+that no break stops, as in "with 2 extra meetings, 1 meeting moved and 1 meeting cancelled". A moved
+or cancelled extra is in both counts.
 
 ### Events
 An event needs `for` and `dates`, and can't have a series' name. To postpone it, edit `dates`.
@@ -149,6 +169,9 @@ the meeting on 3 February is `choir_2027-02-02` under `starts 2027-01-05`, and `
 under `starts 2027-01-12`. So move `starts` by whole fortnights or other rounds of the pattern, or
 drop the first meetings with a break.
 
+An extra meeting's is `choir_2027-03-13_extra@riverside.example`, whatever the patterns are. **To
+change its date, add a `move`**, since editing the date on its `also` line makes it another meeting.
+
 An event's identifier is `concert_event@riverside.example`, and likewise a shown break has
 `february_break`, and a shown term `spring_begins` and `spring_ends`. Only renaming the heading or the
 calendar changes these. So **next year's concert needs a new name, or this year's will move** in
@@ -163,11 +186,16 @@ Proved, for every input:
   or months from the first date that fits. Which pattern a phrase stands for is only tested.
 - **Meetings.** `build` publishes each of the plan's meetings from `--from` to `--to` once, and no
   other. A moved meeting is on its new date alone. None is out of term or after the end unless it
-  was moved there. None is in a break unless it was moved there from another date, or has a move to
-  its own date that names neither hours nor a place.
-- **Details.** A meeting has the hours and the place that its move names. Otherwise its hours, place,
-  title and audiences are those of the latest change on or before its original date. It's marked as
-  moved or cancelled if, and only if, it is.
+  was moved there or is an extra. None is in a break unless it was moved there from another date, or
+  has a move to its own date that names neither hours nor a place.
+- **Extra meetings.** Only a break can stop one. No plan is accepted in which a date names both an
+  extra meeting and a regular one. Adding, editing or removing extras leaves each regular meeting's
+  date, hours, identifier and other details alone. That each `also` line gives an extra, and that no
+  good one is refused, are only tested.
+- **Details.** A meeting has the hours and the place that its move names, or failing that, its `also`
+  line. Otherwise its hours, place, title and audiences are those of the latest change on or before
+  its original date. It's marked as moved or cancelled if, and only if, it is, and as extra just if
+  it's an extra that's neither.
 - **Events, breaks and terms.** `build` publishes each entry that has a day from `--from` to `--to`
   once, and no other, with its title, place and audiences, and marked as cancelled only if it is. One
   that lasts all day has exactly its own dates, whatever the clocks do and whichever dates are
@@ -178,9 +206,10 @@ Proved, for every input:
   and a meeting that starts late keeps its length. Every meeting ends after it starts.
 - **Distinct identifiers.** No two meetings or entries of a plan share one, whatever dates are
   published.
-- **Steady identifiers.** An entry's is worked out from just its kind, its name and the calendar's. A
-  meeting's comes from just the two names, the series' patterns and the date that they gave it.
-  These edits leave it alone:
+- **Steady identifiers.** An entry's is worked out from just its kind, its name and the calendar's. An
+  extra meeting's comes from just the two names and the date on its line. A regular meeting's comes
+  from just the two names, the series' patterns and the date that they gave it. These edits leave it
+  alone:
   - any edit to the `from DATE meets …` lines whose dates are, and stay, after the meeting's
     original date;
   - adding such a line after the others, if the meeting's date stays, or if it's traded for one other
@@ -188,23 +217,23 @@ Proved, for every input:
     fortnight or a month, and how several changed dates pair up, are only tested;
   - an edit to `starts` that keeps the first pattern on the same weeks or months.
 - **Sentences' starts.** The date that's found for the start of a spell, in which the pattern and the
-  hours stay the same, has a meeting that isn't cancelled and keeps its date and its written hours.
-  No earlier one in the spell is passed over, unless it's in a break. Dividing a series into spells,
-  and putting them into words, are only tested.
+  hours stay the same, has a regular meeting that isn't cancelled and keeps its date and its written
+  hours. No earlier one in the spell is passed over, unless it's in a break. Dividing a series into
+  spells, putting them into words and counting meetings are only tested.
 - **Readers.** Each reader's feed and grid are made from all of their audiences' meetings and
   entries and no others, with no identifier twice. That each is saved under that reader's name is
   only tested.
 - **Reports.** Unless it exits with 2 or 3, each command prints a report for every cancellation or
-  move that matches no meeting, including a move that a break stops, and for every event that isn't
-  cancelled and has a day in a break that applies to it. It then exits with 1. No other cancellation,
-  move or event's dates are picked out. What a report says, including its line number, is only
-  tested, and so is that an event has one for each break. So are the other reports, and that a run
-  with nothing to report exits with 0.
+  move that matches no meeting, including a move that a break stops, for every extra meeting that a
+  break stops, and for every event that isn't cancelled and has a day in a break that applies to it.
+  It then exits with 1. No other cancellation, move, `also` line or event's dates are picked out. What
+  a report says, including its line number, is only tested, and so is that an event has one for each
+  break. So are the other reports, and that a run with nothing to report exits with 0.
 - **Files.** `build` writes nothing if it refuses an input. The program's only ways to change the
   disk are to make a folder and to replace a file whole.
 
 Only tested: that the two files are read as they're written, and the text of the sentences, the
 feeds and the grids, including their order. Generated plans are compared with slow models, from the
-plan's text to the feed's, the grid's, the reports of events in breaks and the dates on which a
-sentence starts. The days that a sheet says it shows are checked on generated dates. `build` is also
-run on a simulated disk that fails.
+plan's text to the feed's, the grid's, the reports of events and extra meetings in breaks, the dates on
+which a sentence starts and its counts. The days that a sheet says it shows are checked on generated
+dates. `build` is also run on a simulated disk that fails.
