@@ -73,7 +73,7 @@ A series needs `for`, `meets`, `at` and `starts`.
 | `at TIME to TIME` | Local times. An end that's before the start is on the next day. |
 | `place TEXT` | Where it meets. |
 | `starts DATE`, `ends DATE` | The first and last dates on which it may have a regular meeting. |
-| `during term`, `during TERM, …` | Its regular meetings are only in any term, or only in these. |
+| `during term`, `during TERM, …` | Keeps its regular meetings to any term, or to these. |
 | `also DATE` | Adds an extra meeting. Add `at` or `in`, as for a move. |
 | `cancel DATE` | Cancels the meeting that the pattern or an `also` line puts on that date. |
 | `move DATE to DATE` | Moves it. Add `at TIME to TIME` or `in PLACE`, or both in that order. |
