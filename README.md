@@ -178,62 +178,69 @@ calendar changes these. So **next year's concert needs a new name, or this year'
 subscribers' calendars. The same goes for next year's breaks and terms.
 
 ## What's proved and what's tested
-The proofs begin once the plan and the clock table have been read, and end at the list of meetings
-and entries that's handed to the code that writes a feed or a grid. They cover the runs that finish.
+The proofs cover the middle of the job. They begin once the plan and the clock table have been read,
+and end at the list of meetings and entries from which a feed or a grid is written. So below,
+"published" means that it's on that list. They cover the runs that finish. A meeting's "original date"
+is the one that its pattern or its `also` line gives it, before any move.
 
 Proved, for every input:
 - **Dates.** A pattern gives just the days that a wall calendar says it should, counting its weeks
-  or months from the first date that fits. Which pattern a phrase stands for is only tested.
-- **Meetings.** `build` publishes each of the plan's meetings from `--from` to `--to` once, and no
-  other. A moved meeting is on its new date alone. None is out of term or after the end unless it
-  was moved there or is an extra. None is in a break unless it was moved there from another date, or
-  has a move to its own date that names neither hours nor a place.
+  or months from the first date that fits.
+- **Meetings.** Each of the plan's meetings from `--from` to `--to` is published once, and no other
+  is. A moved meeting is on its new date alone. None is outside its series' terms or after its end,
+  unless it was moved there or is an extra. None is in one of its series' breaks, unless it was moved
+  there from another date, or has a move to its own date that names neither hours nor a place.
 - **Extra meetings.** Only a break can stop one. No plan is accepted in which a date names both an
   extra meeting and a regular one. Adding, editing or removing extras leaves each regular meeting's
-  date, hours, identifier and other details alone. That each `also` line gives an extra, and that no
-  good one is refused, are only tested.
+  date, hours, place, title, audiences and identifier alone.
 - **Details.** A meeting has the hours and the place that its move names, or failing that, its `also`
-  line. Otherwise its hours, place, title and audiences are those of the latest change on or before
-  its original date. It's marked as moved or cancelled if, and only if, it is, and as extra just if
-  it's an extra that's neither.
-- **Events, breaks and terms.** `build` publishes each entry that has a day from `--from` to `--to`
-  once, and no other, with its title, place and audiences, and marked as cancelled only if it is. One
-  that lasts all day has exactly its own dates, whatever the clocks do and whichever dates are
-  published. An event with hours starts and ends as a meeting does. Which entries a heading gives,
-  such as a term's two, is only tested, and so is which days of a grid they're drawn on.
+  line. Otherwise its hours, place, title and audiences are those in force on its original date. It's
+  marked as moved or cancelled just when it is. Any other extra meeting is marked as extra, and
+  nothing else is.
+- **Events, breaks and terms.** Each entry that has a day from `--from` to `--to` is published once,
+  and no other is. It has its title, place and audiences, and is marked as cancelled just when it is.
+  One that lasts all day has exactly its own dates, whatever the clocks do and whichever dates are
+  published. An event with hours starts and ends as a meeting does.
 - **Times.** A meeting starts when the local clock first shows its start, and ends when it first
   shows its end, by the table's offsets. A time that the clock skips is late by the size of the jump,
   and a meeting that starts late keeps its length. Every meeting ends after it starts.
 - **Distinct identifiers.** No two meetings or entries of a plan share one, whatever dates are
   published.
-- **Steady identifiers.** An entry's is worked out from just its kind, its name and the calendar's. An
-  extra meeting's comes from just the two names and the date on its line. A regular meeting's comes
-  from just the two names, the series' patterns and the date that they gave it. These edits leave it
-  alone:
-  - any edit to the `from DATE meets …` lines whose dates are, and stay, after the meeting's
-    original date;
-  - adding such a line after the others, if the meeting's date stays, or if it's traded for one other
-    date and nothing else differs in that round of the patterns. Whether a round is a week, a
-    fortnight or a month, and how several changed dates pair up, are only tested;
-  - an edit to `starts` that keeps the first pattern on the same weeks or months.
-- **Sentences' starts.** The date that's found for the start of a spell, in which the pattern and the
-  hours stay the same, has a regular meeting that isn't cancelled and keeps its date and its written
-  hours. No earlier one in the spell is passed over, unless it's in a break. Dividing a series into
-  spells, putting them into words and counting meetings are only tested.
-- **Readers.** Each reader's feed and grid are made from all of their audiences' meetings and
-  entries and no others, with no identifier twice. That each is saved under that reader's name is
-  only tested.
-- **Reports.** Unless it exits with 2 or 3, each command prints a report for every cancellation or
-  move that matches no meeting, including a move that a break stops, for every extra meeting that a
-  break stops, and for every event that isn't cancelled and has a day in a break that applies to it.
-  It then exits with 1. No other cancellation, move, `also` line or event's dates are picked out. What
-  a report says, including its line number, is only tested, and so is that an event has one for each
-  break. So are the other reports, and that a run with nothing to report exits with 0.
+- **Steady identifiers.** An identifier depends on just the calendar's name, its heading's name and:
+  for an entry, its kind; for an extra meeting, its original date; and for a regular meeting, its
+  original date and the series' patterns. A regular meeting also keeps it when you:
+  - add, edit or remove `from DATE meets …` lines that are dated after its original date, both
+    before and after the edit;
+  - add a `from DATE meets …` line that's dated after all the others, if the meeting's date stays, or
+    if it's the only meeting to differ in that round of the patterns and just changes its day. Whether
+    a round is a week, a fortnight or a month, and how several changed dates pair up, are only tested;
+  - edit `starts`, if the first pattern stays on the same weeks or months.
+- **Sentences' starts.** A sentence has a start date for each spell in which the pattern and the
+  hours stay the same. The search for that date gives the spell's first regular meeting that isn't
+  cancelled or moved to another time, though it may pass over one that's held in a break. Dividing a
+  series into spells, and putting the date into the sentence, are only tested.
+- **Readers.** Each audience's and each person's list has all of their audiences' meetings and
+  entries and no others, with no identifier twice.
+- **Reports.** Unless it refuses an input or can't write its output, each command prints a report,
+  and exits with 1, for:
+  - every cancellation or move that matches no meeting, including a move that a break stops;
+  - every extra meeting that a break stops;
+  - every event that isn't cancelled and has a day in a break that applies to it.
 - **Files.** `build` writes nothing if it refuses an input. The program's only ways to change the
   disk are to make a folder and to replace a file whole.
 
-Only tested: that the two files are read as they're written, and the text of the sentences, the
-feeds and the grids, including their order. Generated plans are compared with slow models, from the
-plan's text to the feed's, the grid's, the reports of events and extra meetings in breaks, the dates on
-which a sentence starts and its counts. The days that a sheet says it shows are checked on generated
-dates. `build` is also run on a simulated disk that fails.
+Only tested:
+- **Reading.** That a good plan or clock table is accepted, and read as it's written. This includes
+  which pattern a phrase stands for, that each `also` line gives an extra, and which entries a heading
+  gives, such as a term's two. It also includes **which breaks and terms apply to a series**, by
+  `only`, `except` and `during`.
+- **Writing.** That every feed and grid is saved, and under the right name. All of their text, such
+  as their order, the days of a grid on which things are drawn, and the sentences with their counts.
+- **The rest of the reports.** What a report says, including its line number, and that an event gets
+  one for each break. The kinds that aren't listed above. That nothing is reported without cause.
+- **Exit codes 0, 2 and 3.**
+
+The tests compare generated plans with slow models, from the plan's text to the feeds, the grids, the
+reports of events and extra meetings in breaks, and each sentence's start dates and counts. The days
+that a sheet says it shows are checked on generated dates. `build` is also run on a simulated disk
+that fails.
