@@ -680,3 +680,56 @@ test "both commands refuse an extra meeting whose date is taken, and write nothi
     expect read_file("site/audiences/parents.ics") is none
   })
 }
+
+// A plan whose choir meets on every Thursday from 7 January 2027. `more` begins on line 8.
+fn weekly_choir_with(more: Str) -> Text {
+  """
+    calendar riverside.example: Riverside School
+    audience parents: Parents
+    series choir: Choir
+      for parents
+      meets every Thursday
+      at 19:00 to 20:00
+      starts 2027-01-07
+    {more}
+    """
+}
+
+const choir_meets = "Choir: Meets every Thursday from 19:00 to 20:00 starting 7 January 2027"
+
+test "both commands refuse hours that follow a place or a title, and write nothing" with scenarios {
+  after_place = "hours can't follow a place: put them before 'in', or on a 'from' line of their own"
+  after_title = "hours can't follow a title: put them on a 'from' line of their own"
+  (line, message) = each(
+    (" also 2027-03-13 in Main hall at 18.00 to 20.00", after_place),
+    (" also 2027-03-13 in Main hall at 6pm", after_place),
+    (" also 2027-03-13 in Main hall from 18:00", after_place),
+    (" also 2027-03-13 in Main hall at\u{a0}18:00 to 20:00", after_place),
+    (" move 2027-03-11 to 2027-03-12 in Main hall From\u{a0}6 PM", after_place),
+    (" from 2027-03-10 title Senior choir at 18:00 to 19:00", after_title),
+  )
+  with_tool(() => {
+    write_file("plan", weekly_choir_with(line))
+    refused = CommandResult { exit_code: 2, stderr: "plan:8: {message}\n" }
+    expect run_command("check plan") == refused
+    expect build("plan") == refused
+    expect read_file("site/audiences/parents.ics") is none
+  })
+}
+
+test "a place may have a number that's no time, or a time that comes after the hours"
+    with scenarios {
+  with_tool(() => {
+    write_file("plan", weekly_choir_with("""
+        also 2027-03-06 in Room 2.14
+        also 2027-03-13 at 18:00 to 20:00 in Gate at 5.45pm
+        from 2027-04-01 place The hall at 10 Amber Road
+        move 2027-03-11 to 2027-03-18
+        move 2027-03-18 to 2027-03-11
+        move 2027-02-04 to 2027-02-11 at 17:00 to 18:00
+        cancel 2027-02-11
+      """))
+    stdout = "{choir_meets}, with 2 extra meetings, 3 meetings moved and 1 meeting cancelled.\n"
+    expect run_command("check plan") == CommandResult { stdout }
+  })
+}
