@@ -28,6 +28,8 @@ None.
 13. An extra meeting is in its audiences' feeds and grids once, unless a break stops it, and then I'm
     told.
 14. An extra meeting never shifts the dates or hours of the regular ones.
+15. A `move`, `also` or `from` line with no hours is refused if its place or title has "at" or "from"
+    before a time.
 
 ## Other rules that a user would notice
 - Nothing is saved between runs, so identifiers don't survive every rewriting of a pattern. They
@@ -60,8 +62,10 @@ None.
   even once it's moved. Two exceptions for one meeting are refused, as are two changes to one detail
   from the same date.
 - A place or a title is the rest of its line, so an event with `place Gate at 08:30` and no `at` line
-  lasts all day. But a place with "at" and a time in it is refused in a `from` line, or in a move or
-  an `also` line that gives no hours before it, since those were likely meant as hours.
+  lasts all day.
+- In rule 15, "at" or "from" is a word unless a letter of any alphabet, or its accent, comes just
+  before it. So `Hall (from 6pm)` is refused, and `Flat 2.14` isn't. The spaces of zero width, U+200B
+  and U+FEFF, count as spaces. A time's digits are 0 to 9.
 - Exceptions and changes are matched against the series' whole life, whatever dates are published.
   A series that never meets is reported too. A break that hits no meeting isn't.
 - An extra meeting that no break stops keeps its series from being reported as never meeting. It's

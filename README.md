@@ -98,6 +98,22 @@ Patterns look like these:
 | `every other Tuesday` | `day 15 every 3 months` |
 | `Tuesday every 3 weeks` | `last day every other month` |
 
+### Hours in a place or a title
+A place or a title is the rest of its line, so hours that came after it would be lost in its name. A
+`from … place` or `from … title` line, or a `move` or an `also` that gives no hours before `in`, is
+refused if its place or title has the word "at" or "from", then spaces of any kind, and then a time. A
+time is digits followed by one of these, and capitals make no difference:
+
+| After the digits | Refused | Accepted |
+|-|-|-|
+| A colon | `Hall at 18:00` | `Room 2:15` |
+| A full stop and a digit | `Hall from 18.00` | `Room 2.14` |
+| "am" or "pm", with or without a space, and with no letter next | `Hall at 6 PM` | `Hall at 10 Amber Road` |
+
+**Hours that are written any other way become part of the name,** and the meeting keeps its usual
+ones. That goes for `Hall 18:00`, `Hall at 6`, `Hall at 6 p.m.`, `Hall at 18h00` and `Hall at noon`.
+A heading's title, a `place` line and a place that follows its line's hours aren't checked at all.
+
 ### Extra meetings
     also 2027-03-13
     also 2027-03-17 at 18:00 to 20:00 in Main hall

@@ -1,5 +1,6 @@
 // Reads a plan file. README.md describes the format.
 import time { Date }
+import unicode
 import ./blocks { Block, Kind, read_names }
 import ./dates { Span }
 import ./entry { Entry, EntryKind, are_distinct_entries }
@@ -245,7 +246,7 @@ fn add_change(edit found: Series, line: Int, phrase: Str, audiences: Set<Text>) 
   is_added = match detail {
     "meets" => found.pattern.add(Change { line, from, value: Pattern.read(text, from) })
     "at" => found.hours.add(Change { line, from, value: read_hours(text) })
-    "title" => found.title.add(Change { line, from, value: "{text}" })
+    "title" => found.title.add(Change { line, from, value: read_new_title(text) })
     "place" => found.place.add(Change { line, from, value: read_new_place(text) })
     "for" =>
       found.audiences.add(Change { line, from, value: read_names(text, "audience", audiences) })
@@ -307,10 +308,9 @@ fn read_in(place: Str?, hours: Str?) -> Text? {
   place.map(text => if hours is none { read_new_place(text) } else { "{text}" })
 }
 
-// A place runs to the end of its line, so hours that came after it would be lost in its name.
+// A place or a title runs to the end of its line, so hours that came after it would be lost in it.
 fn read_new_place(phrase: Str) -> Text {
-  words = phrase.words().list()
-  if any at in 1..words.size { words[at - 1] == "at" and looks_like_time(words[at]) } {
+  if has_hours(phrase) {
     fail bad_phrase(
       "hours can't follow a place: put them before 'in', or on a 'from' line of their own"
     )
@@ -319,9 +319,39 @@ fn read_new_place(phrase: Str) -> Text {
   "{phrase}"
 }
 
-fn looks_like_time(word: Str) -> Bool {
-  (hour, rest) = word.cut(':')
-  rest is not none and hour.parse_digits(10) is not none
+fn read_new_title(phrase: Str) -> Text {
+  if has_hours(phrase) {
+    fail bad_phrase("hours can't follow a title: put them on a 'from' line of their own")
+  }
+
+  "{phrase}"
+}
+
+// Whether the word "at" or "from" comes before a time, even after a bracket or a dash.
+fn has_hours(phrase: Str) -> Bool {
+  lower = phrase.lower_ascii()
+  words = unicode.split_where(lower, is_any_space).filter(word => not word.is_empty())
+  any at in 1..words.size {
+    unicode.split_suffix_where(words[at - 1], is_in_word).1 is "at" | "from"
+      and begins_with_time(words[at], words.get(at + 1) else "")
+  }
+}
+
+// "am" or "pm" may be in the next word.
+fn begins_with_time(word: Str, next: Str) -> Bool {
+  (digits, rest) = unicode.split_prefix_where(word, char => char.is_digit())
+  if digits.is_empty() { return false }
+
+  (letters, _) = unicode.split_prefix_where(if rest.is_empty() { next } else { rest }, is_in_word)
+  rest.starts_with(":") or rest.bytes is ['.', '0'..='9', ..] or letters is "am" | "pm"
+}
+
+// Unicode doesn't count the two spaces of zero width as white space.
+fn is_any_space(char: Char) -> Bool { char.is_space() or char is '\u{200b}' | '\u{feff}' }
+
+// An accent may be written apart from its letter.
+fn is_in_word(char: Char) -> Bool {
+  unicode.is_letter(char) or unicode.category(char) is :nonspacing_mark
 }
 
 fn read_hours(phrase: Str) -> Hours {
