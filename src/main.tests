@@ -733,3 +733,35 @@ test "a place may have a number that's no time, or a time that comes after the h
     expect run_command("check plan") == CommandResult { stdout }
   })
 }
+
+test "both commands report a move onto another meeting's date and start, whatever dates are published"
+    with scenarios {
+  (more, counts, report) = each(
+    (
+      " move 2027-03-11 to 2027-03-18\n cancel 2027-03-18",
+      "1 meeting moved and 1 meeting cancelled",
+      "8: choir is listed more than once at 19:00 on 2027-03-18",
+    ),
+    (
+      " move 2027-03-11 to 2027-03-18",
+      "1 meeting moved",
+      "8: choir is listed more than once at 19:00 on 2027-03-18",
+    ),
+    (
+      " also 2027-03-13 at 10:00 to 12:00\n move 2027-03-11 to 2027-03-13 at 10:00 to 11:00 in Main hall",
+      "1 extra meeting and 1 meeting moved",
+      "9: choir is listed more than once at 10:00 on 2027-03-13",
+    ),
+  )
+  with_tool(() => {
+    write_file("plan", weekly_choir_with(more))
+    (stdout, stderr) = ("{choir_meets}, with {counts}.\n", "plan:{report}\n")
+    expect run_command("check plan") == CommandResult { exit_code: 1, stdout, stderr }
+    expect build("plan", to: "2027-01-31") == CommandResult { exit_code: 1, stderr }
+
+    // Both meetings are still published.
+    expect build("plan", "2027-03-11", "2027-03-18") == CommandResult { exit_code: 1, stderr }
+    starts = feed_lines("audiences/parents.ics").filter(line => line.starts_with("DTSTART:"))
+    expect starts[0] == starts[1]
+  })
+}
