@@ -64,12 +64,13 @@ fn report(file: cli.File, mistakes: [Mistake]) {
   for mistake in mistakes.sorted_by(each => each.line) { io.print_error(at_line(file, mistake)) }
 }
 
-// Whether each unmatched exception, stopped extra meeting and event in a break in the plan that was
-// read has been reported, and if anything has, `exit_code` says so.
+// Whether each unmatched exception, stopped extra meeting, meeting that's listed twice and event in
+// a break in the plan that was read has been reported, and if anything has, `exit_code` says so.
 spec fn has_reported(exit_code: u8) -> Bool {
   any read_input<Plan>(_, _) returned plan {
     any report(_, mistakes) returned _ {
       (every series in plan.series { warnings.tells_of_unmatched(mistakes, series) })
+        and (every series in plan.series { warnings.tells_of_doubles(mistakes, series) })
         and warnings.tells_of_clashes(mistakes, plan)
         and (mistakes.is_empty() or exit_code == 1)
     }

@@ -301,6 +301,51 @@ test "feeds and reports match the model, and no edit changes an identifier" (
     == stopped.map(planned => "s has no extra meeting on {date(planned)}: that's during B")
 }
 
+// Days and hours that are drawn freely seldom meet, so this sends the first few meetings to each
+// other's days, at one of two hours or at their own.
+type Few = Int where 0 <= it <= 3
+data Shuffle { from: Few, to: Few, is_late: Bool?, room: Room? }
+
+fn World.shuffled(self, shuffles: [Shuffle]) -> World {
+  world = @without_clashes()
+  days = world.extra_days().first_items(1).list() + world.due_days().filter(number => number <= 69)
+  if days.is_empty() { return world }
+
+  moves = shuffles.first_items(4).map(each => {
+    hour: Hour? = each.is_late.map(is_late => if is_late { Hour(19) } else { Hour(2) })
+    Edit.move(
+      :exactly(days[each.from % days.size]),
+      Day(days[each.to % days.size]),
+      hour,
+      each.room,
+    )
+  })
+
+  World { ..world, edits: moves + world.edits }.without_clashes()
+}
+
+test "each move is reported once if its meeting has another's date and start, and otherwise isn't" (
+  drawn: World,
+  shuffles: List<Shuffle>,
+) {
+  world = drawn.shuffled(shuffles)
+  text = world.text()
+  meetings =
+    (world.regular_days() + world.extra_days()).filter_map(planned => world.meeting(planned))
+
+  var expected = List<Mistake>()
+  for ours in meetings {
+    move = text.lines().find_where(line => line.starts_with(" move {date(ours.planned)}"))
+    if meetings.count(each => each.day == ours.day and each.hour == ours.hour) > 1 {
+      message = "s is listed more than once at {ours.hour.zero_pad(2)}:00 on {date(ours.day)}"
+      if move is some(index) { expected.push(Mistake { line: index + 1, message }) }
+    }
+  }
+
+  reports = warnings.of_plan(plan_file.read(text)).filter(each => each.message.contains("listed"))
+  expect reports.sorted_by(each => each.line) == expected.sorted_by(each => each.line)
+}
+
 test "an 'also' line is refused if, and only if, its date already names a meeting" (
   drawn: World,
   pick: Pick,

@@ -3,6 +3,7 @@
 import time { Date }
 import ./dates { Span }
 import ./entry { Entry }
+import ./occurrence { hours_of }
 import ./plan { Break, Plan }
 import ./series { Exception, Series, is_due, meeting_date }
 import ./source { Mistake }
@@ -21,6 +22,30 @@ pub spec fn tells_of_unmatched(mistakes: [Mistake], series: Series) -> Bool {
         any mistake in mistakes { mistake.line == extra.line }
       }
     }
+}
+
+// Whether these are two meetings of the series, with the same date and the same start as written.
+spec fn coincide(series: Series, ours: Date, theirs: Date) -> Bool {
+  ours != theirs
+    and meeting_date(series, ours) is not none
+    and meeting_date(series, ours) == meeting_date(series, theirs)
+    and hours_of(series, ours).start == hours_of(series, theirs).start
+}
+
+spec fn blames_move(mistakes: [Mistake], series: Series, planned: Date) -> Bool {
+  series.exceptions.get(planned) is some(exception)
+    and exception.action is :move(_)
+    and any mistake in mistakes { mistake.line == exception.line }
+}
+
+// Whether `mistakes` blames a move for any two meetings that coincide, however they came to, and
+// blames every move whose meeting is one of them.
+pub spec fn tells_of_doubles(mistakes: [Mistake], series: Series) -> Bool {
+  every ours: Date, theirs: Date {
+    if coincide(series, ours, theirs) {
+      blames_move(mistakes, series, if series.move_of(ours) is none { theirs } else { ours })
+    }
+  }
 }
 
 // A report may blame a heading or a change, but an exception or an extra only if it has no meeting.
@@ -75,6 +100,7 @@ pub spec fn tells_of_clashes(mistakes: [Mistake], plan: Plan) -> Bool {
 
 pub fn of_plan(plan: Plan) -> List<Mistake> {
   claim every series in plan.series { tells_of_unmatched(result, series) }
+  claim every series in plan.series { tells_of_doubles(result, series) }
   claim tells_of_clashes(result, plan)
   claim every mistake in result {
     (any series in plan.series { may_blame(series, mistake.line) })
@@ -117,6 +143,7 @@ fn clashes(event: Entry, holiday: Break) -> Bool {
 // This looks at the series' whole life, and not only at the dates that are being published.
 pub fn of_series(series: Series) -> List<Mistake> {
   claim tells_of_unmatched(result, series)
+  claim tells_of_doubles(result, series)
   claim every mistake in result { may_blame(series, mistake.line) }
 
   extras = series.listed_extras()
