@@ -30,6 +30,7 @@ None.
 14. An extra meeting never shifts the dates or hours of the regular ones.
 15. A `move`, `also` or `from` line with no hours is refused if its place or title has "at" or "from"
     before a time.
+16. If a series has two meetings with the same date and start, I'm told.
 
 ## Other rules that a user would notice
 - Nothing is saved between runs, so identifiers don't survive every rewriting of a pattern. They
@@ -75,6 +76,8 @@ None.
   which another meeting was moved. `cancel` and `move` then mean the extra one.
 - If an edit to a pattern, a term, `starts` or `ends` puts a regular meeting on an extra one's date,
   the `also` line is refused. The regular meeting doesn't take over the extra one's identifier.
+- A move is reported for listing a meeting twice even if the two are for different audiences. Two
+  series, or a series and an event, may share a date and a start.
 - If a break stops an extra meeting that has a `cancel` or `move` line, both lines are reported.
 - A meeting belongs to the local date on which it starts, for breaks, terms and the published dates.
 - A time that the clock shows twice means the first. A start that the clock skips is late by the

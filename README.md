@@ -14,8 +14,8 @@ so subscribers see it change and not turn up twice.
 writes NAME.ics and NAME.html in the folders audiences/ and people/. A browser prints the page one
 month to a sheet. If a month is only partly published, its other days are grey, and a line by its
 heading says so, as in "Shows 15 to 31 January only." Both commands report each cancellation, move or
-change that matches no meeting, each extra meeting that a break stops, and each event that falls in a
-break, with its line.
+change that matches no meeting, each move that lists a meeting twice, each extra meeting that a break
+stops, and each event that falls in a break, with its line.
 
 | Exit code | Meaning |
 |-|-|
@@ -88,6 +88,13 @@ meeting is back as the move has it. Any other move outranks a break:
 | `move 2027-01-14 to 2027-01-14 in Main hall`, or with `at` | Is left out, and reported. |
 | `move 2027-01-14 to 2027-01-14` | Is held anyway, at its usual hours and place. |
 | A move to another date, whether out of the break, into it or within it | Is held on that date. |
+
+A move is reported if its meeting ends up with the same date and start, as written, as another of its
+series, whatever dates are published. The other may be regular, extra, moved or cancelled, and places
+and end times make no difference. Both are still published. A meeting that's been moved away or left
+out doesn't count, so you can swap two dates.
+
+    school.plan:8: choir is listed more than once at 19:00 on 2027-03-18
 
 Patterns look like these:
 
@@ -240,6 +247,8 @@ Proved, for every input:
 - **Reports.** Unless it refuses an input or can't write its output, each command prints a report,
   and exits with 1, for:
   - every cancellation or move that matches no meeting, including a move that a break stops;
+  - any two meetings of a series that have the same date and start, as written, by a report for
+    each of them that has a move;
   - every extra meeting that a break stops;
   - every event that isn't cancelled and has a day in a break that applies to it.
 - **Files.** `build` writes nothing if it refuses an input. The program's only ways to change the
@@ -252,11 +261,12 @@ Only tested:
   `only`, `except` and `during`.
 - **Writing.** That every feed and grid is saved, and under the right name. All of their text, such
   as their order, the days of a grid on which things are drawn, and the sentences with their counts.
-- **The rest of the reports.** What a report says, including its line number, and that an event gets
-  one for each break. The kinds that aren't listed above. That nothing is reported without cause.
+- **The rest of the reports.** What a report says, including its line number, that an event gets one
+  for each break, and that a move gets just one. The kinds that aren't listed above. That nothing is
+  reported without cause.
 - **Exit codes 0, 2 and 3.**
 
 The tests compare generated plans with slow models, from the plan's text to the feeds, the grids, the
-reports of events and extra meetings in breaks, and each sentence's start dates and counts. The days
-that a sheet says it shows are checked on generated dates. `build` is also run on a simulated disk
-that fails.
+reports of meetings that are listed twice and of events and extra meetings in breaks, and each
+sentence's start dates and counts. The days that a sheet says it shows are checked on generated
+dates. `build` is also run on a simulated disk that fails.

@@ -1,7 +1,7 @@
 // Finds the lines of a plan that may not do what their author meant: those that match no meeting,
-// and those that put an event in a break.
+// those that list a meeting twice, and those that put an event in a break.
 import time { Date }
-import ./dates { Span }
+import ./dates { Minute, Span, minute_text }
 import ./entry { Entry }
 import ./occurrence { hours_of }
 import ./plan { Break, Plan }
@@ -48,7 +48,8 @@ pub spec fn tells_of_doubles(mistakes: [Mistake], series: Series) -> Bool {
   }
 }
 
-// A report may blame a heading or a change, but an exception or an extra only if it has no meeting.
+// A report may blame a heading or a change, but an exception or an extra only if it has no meeting,
+// or if it moves one to another's date and start.
 spec fn may_blame(series: Series, line: Int) -> Bool {
   line == series.line
     or changes_on(series.pattern, line)
@@ -59,9 +60,18 @@ spec fn may_blame(series: Series, line: Int) -> Bool {
     or (any planned, exception in series.exceptions {
       exception.line == line and meeting_date(series, planned) is none
     })
+    or blames_a_double(series, line)
     or any planned, extra in series.extras {
       extra.line == line and meeting_date(series, planned) is none
     }
+}
+
+spec fn blames_a_double(series: Series, line: Int) -> Bool {
+  any planned, exception in series.exceptions {
+    exception.line == line
+      and exception.action is :move(_)
+      and any other: Date { coincide(series, planned, other) }
+  }
 }
 
 spec fn changes_on<T>(timeline: Timeline<T>, line: Int) -> Bool {
@@ -148,6 +158,8 @@ pub fn of_series(series: Series) -> List<Mistake> {
 
   extras = series.listed_extras()
   var found = unmatched_exceptions(series) + stopped_extras(series)
+  prove tells_of_unmatched(found, series)
+  found += doubled_moves(series)
   found += idle_changes(series, series.pattern, [])  // No pattern applies to an extra meeting.
   found += idle_changes(series, series.hours, extras)
   found += idle_changes(series, series.title, extras)
@@ -193,6 +205,71 @@ fn stopped_extras(series: Series) -> List<Mistake> {
     message = "{series.name} has no extra meeting on {planned}: {why_stopped(series, planned)}"
     Mistake { line: extra.line, message }
   })
+}
+
+fn doubled_moves(series: Series) -> List<Mistake> {
+  claim tells_of_doubles(result, series)
+  claim every mistake in result { blames_a_double(series, mistake.line) }
+
+  by_start = exceptions_by_start(series)
+  var doubled = List<Mistake>()
+  for planned, exception in series.exceptions {
+    invariant every mistake in doubled { blames_a_double(series, mistake.line) }
+    invariant every done: Date, other: Date {
+      if series.move_of(done) is not none
+          and not _rest.has(done)
+          and coincide(series, done, other) {
+        blames_move(doubled, series, done)
+      }
+    }
+
+    (date, start) = start_of(series, planned) else continue
+    if exception.action is :move(_) and is_doubled(series, by_start, planned) {
+      message = "{series.name} is listed more than once at {minute_text(start)} on {date}"
+      doubled.push(Mistake { line: exception.line, message })
+    }
+  }
+
+  doubled
+}
+
+spec fn groups_exceptions(by_start: Map<(Date, Minute), List<Date>>, series: Series) -> Bool {
+  every start: (Date, Minute), planned: Date {
+    (by_start.get(start) is some(group) and group.has(planned))
+      == (series.exceptions.has(planned) and start_of(series, planned) == start)
+  }
+}
+
+fn exceptions_by_start(series: Series) -> Map<(Date, Minute), List<Date>> {
+  claim groups_exceptions(result, series)
+
+  var by_start = Map<(Date, Minute), List<Date>>()
+  for planned, _ in series.exceptions {
+    invariant every start: (Date, Minute), done: Date {
+      (by_start.get(start) is some(group) and group.has(done))
+        == (series.exceptions.has(done) and not _rest.has(done) and start_of(series, done) == start)
+    }
+
+    if start_of(series, planned) is some(start) { by_start.get_or_insert(start, []).push(planned) }
+  }
+
+  by_start
+}
+
+// Any other meeting on its date either has an exception or was planned for that date.
+fn is_doubled(series: Series, by_start: Map<(Date, Minute), List<Date>>, planned: Date) -> Bool {
+  proved require groups_exceptions(by_start, series)
+  claim result == any other: Date { coincide(series, planned, other) }
+
+  start = start_of(series, planned) else return false
+  (date, _) = start
+  date != planned and start_of(series, date) == start
+    or by_start.get(start) is some(group) and group.any(other => other != planned)
+}
+
+// The date and the start, as written, of the meeting that's known as `planned`, if it's listed.
+fn start_of(series: Series, planned: Date) -> (Date, Minute)? {
+  (try series.listed_date(planned), hours_of(series, planned).start)
 }
 
 fn explain(series: Series, date: Date, exception: Exception) -> Text {

@@ -140,3 +140,36 @@ test "a break's 'only' and 'except' pick events as they pick series" {
 }
 
 expect warnings_for(choir_with(gala("2027-02-15", " cancelled{half_term}"))).is_empty()
+
+test "each move onto another meeting's date and start is reported, even one that keeps its date" {
+  twice = "choir is listed more than once at 19:00 on"
+  (more, expected) = each(
+    (
+      " move 2027-03-11 to 2027-03-18\n move 2027-03-18 to 2027-03-18 in Hall",
+      ["8: {twice} 2027-03-18", "9: {twice} 2027-03-18"].list(),
+    ),
+    (
+      " move 2027-03-04 to 2027-03-18\n move 2027-03-11 to 2027-03-18 at 19:00 to 22:00",
+      ["8: {twice} 2027-03-18", "9: {twice} 2027-03-18"].list(),
+    ),
+    (
+      " move 2027-03-04 to 9999-12-31\n also 2027-03-13\n move 2027-03-13 to 9999-12-31",
+      ["8: {twice} 9999-12-31", "10: {twice} 9999-12-31"].list(),
+    ),
+    (" move 2027-03-04 to 2026-01-01\n also 2026-01-01", ["8: {twice} 2026-01-01"].list()),
+  )
+  expect warnings_for(choir_with(more)) == expected
+}
+
+test "a move isn't reported if the other meeting has gone, or starts at another time as written" {
+  more = each(
+    " move 2027-03-11 to 2027-03-18\n move 2027-03-18 to 2027-03-11",
+    " move 2027-03-11 to 2027-03-11",
+    " move 2027-01-07 to 2027-01-14{snow}",
+    " move 2027-03-11 to 2027-03-18\n ends 2027-03-17",
+    " move 2027-03-11 to 2027-03-18 at 19:01 to 20:00",
+    " move 2027-03-11 to 2027-03-18\n from 2027-03-12 at 18:00 to 20:00",
+    " move 2027-03-11 to 2027-03-28 at 01:30 to 03:00\n also 2027-03-28 at 02:30 to 03:00",
+  )
+  expect warnings_for(choir_with(more)).is_empty()
+}
