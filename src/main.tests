@@ -765,3 +765,20 @@ test "both commands report a move onto another meeting's date and start, whateve
     expect starts[0] == starts[1]
   })
 }
+
+test "a line separator in a plan or a clock table is refused, even in a comment" with scenarios {
+  separator = each("\u{2028}", "\u{2029}")
+  before = each(" # The hall is booked.", " place Main hall")
+  message = "this line has a line separator in it"
+  with_tool(() => {
+    write_file("plan", weekly_choir_with("{before}{separator}  cancel 2027-03-18"))
+    refused = CommandResult { exit_code: 2, stderr: "plan:8: {message}\n" }
+    expect run_command("check plan") == refused
+    expect build("plan") == refused
+
+    write_file("plan", weekly_choir_with(""))
+    write_file("london", london.replace("change 2027-03", "# Spring{separator}change 2027-03"))
+    expect build("plan") == CommandResult { exit_code: 2, stderr: "london:2: {message}\n" }
+    expect read_file("site/audiences/parents.ics") is none
+  })
+}
