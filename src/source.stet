@@ -19,8 +19,18 @@ pub fn Line.read<T>(self, reader: fn(Str) -> T fails BadPhrase) -> T {
   reader(@rest) catch bad { fail @mistake(bad.message) }
 }
 
+// Every character at which Unicode's line breaking rules (UAX #14) make an editor begin a new line.
+spec fn ends_a_line(char: Char) -> Bool { Int(char) is 0x0a..=0x0d | 0x85 | 0x2028 | 0x2029 }
+
 // Returns the lines that aren't blank or comments, with single spaces between their words.
 pub fn lines(text: Str) -> List<Line> {
+  // What's read as one line, or passed over as one comment, is never shown as two.
+  claim if succeeds {
+    every raw in text.trim_prefix("\u{feff}").lines(), char in raw.char_list() {
+      not ends_a_line(char)
+    }
+  }
+
   var found = List<Line>()
   for index, raw in text.trim_prefix("\u{feff}").lines() {
     number = index + 1
