@@ -26,7 +26,9 @@ stops, and each event that falls in a break, with its line.
 
 ## The plan
 A heading is `KIND NAME: Title`, and its details are indented below it. Headings can come in any
-order. A name has a-z, 0-9, `-` and `.`. A line that begins with `#` is a comment.
+order. A name has a-z, 0-9, `-` and `.`. A line that begins with `#` is a comment. Pasted text can
+have a line separator (U+2028 or U+2029), which some editors show as a new line. A line with one is
+refused, in a plan or a clock table, even if it's a comment.
 
     calendar riverside.example: Riverside School
 
@@ -251,6 +253,8 @@ Proved, for every input:
     each of them that has a move;
   - every extra meeting that a break stops;
   - every event that isn't cancelled and has a day in a break that applies to it.
+- **Line endings.** When a file is split into lines, none of Unicode's line endings is left inside a
+  line or a comment. The rest of reading is only tested.
 - **Files.** `build` writes nothing if it refuses an input. The program's only ways to change the
   disk are to make a folder and to replace a file whole.
 

@@ -34,7 +34,12 @@ pub fn lines(text: Str) -> List<Line> {
   var found = List<Line>()
   for index, raw in text.trim_prefix("\u{feff}").lines() {
     number = index + 1
-    if raw.char_list().any(is_control) {
+    chars = raw.char_list()
+    if chars.any(char => char is '\u{2028}' | '\u{2029}') {
+      fail Mistake { line: number, message: "this line has a line separator in it" }
+    }
+
+    if chars.any(is_control) {
       fail Mistake { line: number, message: "this line has a control character in it" }
     }
 
@@ -86,4 +91,12 @@ test "lines keep their numbers" {
   expect lines("\u{feff}# note\r\n\r\n\tplace  Room\t#4 \r\n")
     == [Line { number: 3, is_indented: true, keyword: "place", rest: "Room #4" }]
   expect lines("a\nb\rc") fails Mistake { line: 2, .. }
+}
+
+test "a line separator is refused anywhere in a line, and doesn't begin another" {
+  line = each("\u{2028}", "\u{2029}b", "b\u{2028}", "# b\u{2029}c", "b\u{7}\u{2028}")
+  expect lines("a\r\n\n{line}\nd") fails Mistake {
+    line: 3,
+    message: "this line has a line separator in it",
+  }
 }
