@@ -782,3 +782,30 @@ test "a line separator in a plan or a clock table is refused, even in a comment"
     expect read_file("site/audiences/parents.ics") is none
   })
 }
+
+test "a sentence for a late day every few months counts the months that lack it too"
+    with scenarios {
+  with_tool(() => {
+    write_file(
+      "plan",
+      riverside_with(
+        [
+          ("audit: Audit", "day 31 every other month"),
+          ("board: Board", "day 30 every 3 months"),
+          ("close: Close", "day 31 monthly"),
+        ]
+          .map(((heading, pattern)) => {
+            "series {heading}\n for parents\n meets {pattern}\n at 19:00 to 20:00\n starts 2027-01-07"
+          })
+          .join("\n")
+      ),
+    )
+    stdout = """
+      Audit: Meets on the 31st of every other month (if it has one) from 19:00 to 20:00 starting 31 January 2027.
+      Board: Meets on the 30th of every 3rd month (if it has one) from 19:00 to 20:00 starting 30 January 2027.
+      Close: Meets on the 31st of every month that has one from 19:00 to 20:00 starting 31 January 2027.
+
+      """
+    expect run_command("check plan") == CommandResult { stdout }
+  })
+}
