@@ -18,6 +18,55 @@ test "each kind of pattern" {
   expect pattern_text(Pattern.read(phrase, day("2027-01-01"))) == expected
 }
 
+fn number_in(word: Str) -> Int {
+  word.trim_chars(ascii_set("stndrh.")).to_int() else panic("'{word}' isn't a number")
+}
+
+// The dates up to `last` on which someone would come, going only by a sentence such as "Meets on
+// the 31st of every other month from 19:00 to 20:00 starting 31 January 2027."
+fn dates_as_read(text: Str, last: time.YearMonth) -> List<Date> {
+  ["Meets", "on", "the", nth_day, "of", "every", step, .., _, name, year] =
+    text.words().list() else panic("the sentence has another shape")
+  wanted = number_in(nth_day)
+  interval = match step {
+    "month" => 1
+    "other" => 2
+    else => number_in(step)
+  }
+
+  month = 1 + (time.month_names.find(name) else panic("there's no such month"))
+
+  // "That has one" narrows the months before they're counted. Anything else leaves them all.
+  var months = Date { year: number_in(year), month, day: 1 }.year_month().through(last)
+  if text.contains("month that has one") { months.retain(each => wanted <= each.last_day().day) }
+
+  var found = List<Date>()
+  for at in 0..months.size by interval {
+    if wanted <= months[at].last_day().day {
+      found.push(months[at].first_day().with_day(wanted))
+    } else {
+      expect text.contains("(if it has one)")
+    }
+  }
+
+  found
+}
+
+test "someone who goes by the sentence for a day of the month comes on just the series' dates" {
+  interval = each(1, 2, 3, 4, 5, 6, 7, 11, 12, 13, 21, 48)
+  window = Span { first: day("2027-01-01"), last: day("2036-12-31") }
+  for number in [1, 2, 3, 15, 28, 29, 30, 31] {
+    for month in 1..=12 {
+      text = choir_with("")
+        .replace("every Thursday", "day {number} every {interval} months")
+        .replace("2027-01-01", "2028-{month.zero_pad(2)}-01")
+      choir = plan_file.read(text).series[0]
+      expect dates_as_read(sentence(choir), window.last.year_month())
+        == choir.listings(window).values()
+    }
+  }
+}
+
 test "the sentence follows changes, and leaves out those that come after the end" {
   more = " from 2027-03-01 at 23:00 to 01:00\n from 2027-06-01 meets every Monday\n ends 2027-05-31"
   expect choir_sentence(more)
