@@ -44,7 +44,9 @@ None.
 - "Every other week" doesn't start again each term. It counts calendar weeks, through breaks and
   holidays, so editing a term or a break never shifts other meetings. To start it again, write
   `from DATE meets …`.
-- A month that has no 31st or no fifth Friday has no meeting.
+- A month that has no 31st or no fifth Friday has no meeting, but still counts toward "every other"
+  and "every N". For days 29 to 31 the sentence then says "on the 31st of every other month (if it
+  has one)". A monthly one says "every month that has one".
 - Weeks of the month need a comma or "and" between them. "Second last Friday" is refused, since no
   pattern counts back past the last.
 - A cancelled meeting stays in the feeds and the grids, marked as cancelled, so that people who saw

@@ -146,9 +146,11 @@ fn pattern_text(pattern: Pattern) -> Text {
     :weekdays_of_month(ordinals, weekday) => {
       "on the {list_text(ordinals.map(ordinal => "{ordinal.name}"))} {weekday.title} of {months}"
     }
-    :day_of_month(day) => {
-      "on the {nth(day)} of {months}{if day > 28 { " that has one" } else { "" }}"
-    }
+    :day_of_month(day) if day <= 28 => "on the {nth(day)} of {months}"
+    :day_of_month(day) if pattern.interval == 1 => "on the {nth(day)} of {months} that has one"
+
+    // "Every other month that has one" would leave the short months out of the count.
+    :day_of_month(day) => "on the {nth(day)} of {months} (if it has one)"
     :last_of_month => "on the last day of {months}"
   }
 }

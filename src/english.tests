@@ -13,6 +13,8 @@ test "each kind of pattern" {
     ("day 22 every 12 months", "on the 22nd of every 12th month"),
     ("day 4 every 20 months", "on the 4th of every 20th month"),
     ("day 31 monthly", "on the 31st of every month that has one"),
+    ("day 28 every other month", "on the 28th of every other month"),
+    ("day 29 every 12 months", "on the 29th of every 12th month (if it has one)"),
     ("last day every other month", "on the last day of every other month"),
   )
   expect pattern_text(Pattern.read(phrase, day("2027-01-01"))) == expected
