@@ -262,7 +262,7 @@ Only tested:
 - **Reading.** That a good plan or clock table is accepted, and read as it's written. This includes
   which pattern a phrase stands for, that each `also` line gives an extra, and which entries a heading
   gives, such as a term's two. It also includes **which breaks and terms apply to a series**, by
-  `only`, `except` and `during`.
+  `only`, `except` and `during`, and that **hours in a place or a title are refused**.
 - **Writing.** That every feed and grid is saved, and under the right name. All of their text, such
   as their order, the days of a grid on which things are drawn, and the sentences with their counts.
 - **The rest of the reports.** What a report says, including its line number, that an event gets one
@@ -273,4 +273,5 @@ Only tested:
 The tests compare generated plans with slow models, from the plan's text to the feeds, the grids, the
 reports of meetings that are listed twice and of events and extra meetings in breaks, and each
 sentence's start dates and counts. The days that a sheet says it shows are checked on generated
-dates. `build` is also run on a simulated disk that fails.
+dates. `build` is also run on a simulated disk that fails. Scripts check that its work grows only with
+what it writes, up to 10,000 people in 2,500 audiences.

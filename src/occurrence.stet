@@ -20,7 +20,8 @@ pub data Occurrence {
   when: When,
   title: Text,
   place: Text,
-  audiences: List<Text>,
+  // Shared, since there may be thousands, and each reader gets a copy.
+  audiences: Frozen<List<Text>>,
 }
 
 pub type When = all_day(Span) | timed(Slot)
@@ -265,7 +266,7 @@ pub fn Occurrence.new(
     when: :timed(Slot(date, hours_of(series, planned), clock)),
     title: series.title.on(planned),
     place: move?.place else extra?.place else series.place.on(planned),
-    audiences: series.audiences.on(planned),
+    audiences: Frozen.of(series.audiences.on(planned)),
   }
 }
 
@@ -287,7 +288,7 @@ pub fn Occurrence.of_entry(
     },
     title: entry.title,
     place: entry.place,
-    audiences: entry.audiences,
+    audiences: Frozen.of(entry.audiences),
   }
 }
 

@@ -14,9 +14,19 @@ pub type Schedule {
   pub readonly window: Span,
   pub readonly occurrences: List<Occurrence>,
   pub readonly warnings: List<Mistake>,
+  by_audience: Map<Text, List<Int>>,  // So that no reader has to go through all of the occurrences.
 }
   // A calendar app would silently drop one of two events with the same identifier.
   claim has_distinct_ids(@occurrences)
+  claim are_positions(@by_audience, @occurrences)
+
+// Whether each audience has the positions of its occurrences, and no others.
+spec fn are_positions(by_audience: Map<Text, List<Int>>, occurrences: [Occurrence]) -> Bool {
+  every name: Text, at: Int {
+    (by_audience.get(name) is some(positions) and positions.has(at))
+      == (0 <= at < occurrences.size and occurrences[at].audiences.has(name))
+  }
+}
 
 spec fn has_distinct_ids(occurrences: [Occurrence]) -> Bool {
   every i in 0..occurrences.size, j in 0..i { occurrences[i].id != occurrences[j].id }
@@ -158,7 +168,29 @@ pub fn Schedule.expand(plan: Plan, clock: ClockTable, window: Span) -> Schedule 
 
   occurrences += entries
   occurrences.sort_by(rank)
-  Schedule { window, occurrences, warnings }
+  by_audience = positions_by_audience(occurrences)
+  Schedule { window, occurrences, warnings, by_audience }
+}
+
+fn positions_by_audience(occurrences: [Occurrence]) -> Map<Text, List<Int>> {
+  claim are_positions(result, occurrences)
+
+  var found = Map<Text, List<Int>>()
+  for at, listed in occurrences {
+    invariant are_positions(found, occurrences[..at])
+
+    for done, name in listed.audiences {
+      invariant every other: Text, position: Int {
+        (found.get(other) is some(positions) and positions.has(position))
+          == (0 <= position < at and occurrences[position].audiences.has(other)
+            or position == at and listed.audiences[..done].has(other))
+      }
+
+      found.get_or_insert(name, []).push(at)
+    }
+  }
+
+  found
 }
 
 // All-day entries tie, so that a sort leaves them in the plan's order.
@@ -339,5 +371,22 @@ pub fn Schedule.for_reader(self, reader: Reader) -> List<Occurrence> {
         and any name in reader.audiences { meeting.audiences.has(name) })
   }
 
-  @occurrences.filter(meeting => meeting.audiences.any(name => reader.audiences.has(name)))
+  var positions = List<Int>()
+  for done, name in reader.audiences {
+    invariant every at: Int {
+      positions.has(at)
+        == (0 <= at < @occurrences.size
+          and any each in reader.audiences[..done] { @occurrences[at].audiences.has(each) })
+    }
+
+    if @by_audience.get(name) is some(theirs) { positions.extend(theirs) }
+  }
+
+  positions.sort()
+  positions.dedup()
+  prove every at, meeting in @occurrences {
+    positions.has(at) == any name in reader.audiences { meeting.audiences.has(name) }
+  }
+
+  positions.map(at => @occurrences[at])
 }
