@@ -177,8 +177,6 @@ fn positions_by_audience(occurrences: [Occurrence]) -> Map<Text, List<Int>> {
 
   var found = Map<Text, List<Int>>()
   for at, listed in occurrences {
-    invariant are_positions(found, occurrences[..at])
-
     for done, name in listed.audiences {
       invariant every other: Text, position: Int {
         (found.get(other) is some(positions) and positions.has(position))

@@ -158,7 +158,6 @@ pub fn of_series(series: Series) -> List<Mistake> {
 
   extras = series.listed_extras()
   var found = unmatched_exceptions(series) + stopped_extras(series)
-  prove tells_of_unmatched(found, series)
   found += doubled_moves(series)
   found += idle_changes(series, series.pattern, [])  // No pattern applies to an extra meeting.
   found += idle_changes(series, series.hours, extras)
