@@ -66,9 +66,9 @@ None.
   from the same date.
 - A place or a title is the rest of its line, so an event with `place Gate at 08:30` and no `at` line
   lasts all day.
-- In rule 15, "at" or "from" is a word unless a letter of any alphabet, or its accent, comes just
-  before it. So `Hall (from 6pm)` is refused, and `Flat 2.14` isn't. The spaces of zero width, U+200B
-  and U+FEFF, count as spaces. A time's digits are 0 to 9.
+- In rule 15, "at" or "from" is a word unless a letter of any alphabet comes just before it. So
+  `Hall (from 6pm)` is refused, and `Flat 2.14` isn't. The spaces of zero width, U+200B and U+FEFF,
+  count as spaces. A time's digits are 0 to 9.
 - Exceptions and changes are matched against the series' whole life, whatever dates are published.
   A series that never meets is reported too. A break that hits no meeting isn't.
 - An extra meeting that no break stops keeps its series from being reported as never meeting. It's

@@ -329,10 +329,10 @@ fn read_new_title(phrase: Str) -> Text {
 
 // Whether the word "at" or "from" comes before a time, even after a bracket or a dash.
 fn has_hours(phrase: Str) -> Bool {
-  lower = phrase.lower_ascii()
+  lower = unicode.nfc(phrase).lower_ascii()  // An accent may be written apart from its letter.
   words = unicode.split_where(lower, is_any_space).filter(word => not word.is_empty())
   any at in 1..words.size {
-    unicode.split_suffix_where(words[at - 1], is_in_word).1 is "at" | "from"
+    unicode.split_suffix_where(words[at - 1], unicode.is_letter).1 is "at" | "from"
       and begins_with_time(words[at], words.get(at + 1) else "")
   }
 }
@@ -342,17 +342,13 @@ fn begins_with_time(word: Str, next: Str) -> Bool {
   (digits, rest) = unicode.split_prefix_where(word, char => char.is_digit())
   if digits.is_empty() { return false }
 
-  (letters, _) = unicode.split_prefix_where(if rest.is_empty() { next } else { rest }, is_in_word)
+  (letters, _) =
+    unicode.split_prefix_where(if rest.is_empty() { next } else { rest }, unicode.is_letter)
   rest.starts_with(":") or rest.bytes is ['.', '0'..='9', ..] or letters is "am" | "pm"
 }
 
 // Unicode doesn't count the two spaces of zero width as white space.
 fn is_any_space(char: Char) -> Bool { char.is_space() or char is '\u{200b}' | '\u{feff}' }
-
-// An accent may be written apart from its letter.
-fn is_in_word(char: Char) -> Bool {
-  unicode.is_letter(char) or unicode.category(char) is :nonspacing_mark
-}
 
 fn read_hours(phrase: Str) -> Hours {
   [first, "to", last] = phrase.words().list()

@@ -82,16 +82,17 @@ test "hours that are written beside a place reach the meeting, or else the line 
 }
 
 // These are the pieces of a name that may have hours in it, such as "Hall (from 6 pm)".
-table Lead   | text: Str         | ends_a_word: Bool {
-  nothing    | ""                | true
-  space      | "Hall "           | true
-  no_break   | "Hall\u{a0}"      | true
-  bracket    | "Hall ("          | true
-  dash       | "Hall–"           | true
-  earlier_at | "Inn at Eyam at " | true
-  letter     | "Fl"              | false
-  accented   | "Lauré"           | false
-  combining  | "Laure\u{301}"    | false
+table Lead   | text: Str               | ends_a_word: Bool {
+  nothing    | ""                      | true
+  space      | "Hall "                 | true
+  no_break   | "Hall\u{a0}"            | true
+  bracket    | "Hall ("                | true
+  dash       | "Hall–"                 | true
+  emoji      | "Hall \u{2600}\u{fe0f}" | true
+  earlier_at | "Inn at Eyam at "       | true
+  letter     | "Fl"                    | false
+  accented   | "Lauré"                 | false
+  combining  | "Laure\u{301}"          | false
 }
 
 table Word   | text: Str | introduces_hours: Bool {
