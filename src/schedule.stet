@@ -292,6 +292,8 @@ fn expand_series(
       occurrence.identifiers_differ(calendar, series, done, series, planned)
     }
 
+    // This spares the prover a long search for the date in the second invariant.
+    prove meeting.is_meeting(calendar, series, planned, clock) and is_in(meeting, window)
     meetings.push(meeting)
   }
 
