@@ -203,10 +203,11 @@ calendar changes these. So **next year's concert needs a new name, or this year'
 subscribers' calendars. The same goes for next year's breaks and terms.
 
 ## What's proved and what's tested
-The proofs cover the middle of the job. They begin once the plan and the clock table have been read,
-and end at the list of meetings and entries from which a feed or a grid is written. So below,
-"published" means that it's on that list. They cover the runs that finish. A meeting's "original date"
-is the one that its pattern or its `also` line gives it, before any move.
+The proofs cover the middle of the job. Apart from the one about line endings, they begin once the
+plan and the clock table have been read. They end at the list of meetings and entries from which a
+feed or a grid is written. So below, "published" means that it's on that list. They cover the runs
+that finish. A meeting's "original date" is the one that its pattern or its `also` line gives it,
+before any move.
 
 Proved, for every input:
 - **Dates.** A pattern gives just the days that a wall calendar says it should, counting its weeks
@@ -254,7 +255,7 @@ Proved, for every input:
   - every extra meeting that a break stops;
   - every event that isn't cancelled and has a day in a break that applies to it.
 - **Line endings.** When a file is split into lines, none of Unicode's line endings is left inside a
-  line or a comment. The rest of reading is only tested.
+  line or a comment.
 - **Files.** `build` writes nothing if it refuses an input. The program's only ways to change the
   disk are to make a folder and to replace a file whole.
 
