@@ -37,3 +37,12 @@ test "a name can't reach another folder, or differ from another only by case" {
   name = each("../up", "a/b", "..", "Ann", "two words", "", "a_b")
   expect refusal("person {name}: Ann").starts_with("1: a name has a-z")
 }
+
+test "'cancelled' goes under an event alone, and stands by itself" {
+  expect refusal("event a: A\n  cancelled") == "accepted"
+  expect refusal("event a: A\n  cancelled no") == "2: nothing can follow 'cancelled'"
+  expect refusal("event a: A\n  cancel")
+    == "2: 'cancel' can't go under 'event', which takes: for, dates, at, place, cancelled"
+  expect refusal("audience a: A\n  cancelled")
+    == "2: 'cancelled' can't go under 'audience', which takes: nothing"
+}

@@ -344,3 +344,37 @@ test "an extra meeting can be on a Thursday that names no regular one" {
   )
   expect refusal(choir_with(more)) == "accepted"
 }
+
+test "a line with several mistakes is refused for the first that's read" {
+  (line, expected) = each(
+    ("move soon later at 1 in Hall", "expected 'move DATE to DATE'"),
+    ("move soon to later at 1 in Hall", "'later' isn't a date"),
+    ("move soon to 2027-01-08 at 1 in Hall", "'1' isn't a pair of times"),
+    ("move soon to 2027-01-08 in Hall at 6pm", "hours can't follow a place"),
+    ("move soon to 2027-01-08 in Hall", "'soon' isn't a date"),
+    ("also soon at 1 in Hall", "'soon' isn't a date"),
+    ("also soon in Hall at 6pm", "'soon' isn't a date"),
+  )
+  expect refusal(choir_with(" {line}")).starts_with("8: {expected}")
+}
+
+test "terms are read first, then breaks, people and series, and then entries in the plan's order" {
+  // Each has a mistake on its last line, and is written above the ones that are read before it.
+  headings = [
+    "term a: A\n dates soon",
+    "break b: B\n dates soon",
+    "person c: C\n in nobody",
+    "series d: D\n starts soon",
+    "event e: E\n for nobody",
+  ]
+  text = choir_with(headings[each(0..5)..].reversed().join("\n"))
+  expect refusal(text).starts_with("{text.lines().size}: ")
+
+  entries = [
+    "term a: A\n dates 9999-12-31\n shown to nobody",
+    "break b: B\n dates 9999-12-31\n shown to nobody",
+    "event c: C\n dates soon\n for nobody",
+  ]
+  expect refusal(choir_with("{entries[each(0..3)]}\n{entries.join("\n").replace(":", "2:")}"))
+    == "10: there's no audience called 'nobody'"
+}

@@ -39,6 +39,13 @@ test "a move that a break stops names the break, even if another meeting was mov
     == ["8: choir has no meeting to move on 2027-01-14: that's during the snow"]
 }
 
+test "a cancellation in a break names the meeting that was moved to its date, if there is one" {
+  more = " cancel 2027-01-14\n move 2027-01-07 to 2027-01-14{snow}"
+  reason = "the one that was moved there is known as 2027-01-07"
+  expect warnings_for(choir_with(more))
+    == ["8: choir has no meeting to cancel on 2027-01-14: {reason}"]
+}
+
 test "a change that reaches no meeting is reported" {
   detail =
     each("place Hall", "title Band", "for singers", "at 10:00 to 11:00", "meets every Monday")
