@@ -2,7 +2,6 @@
 import time { Date }
 import ./dates { Span, minute_text }
 import ./entry { Entry }
-import ./occurrence { hours_of }
 import ./pattern { Pattern, Weekday }
 import ./series { Hours, Series, is_due, is_during, keeps_extras_apart, meeting_date }
 
@@ -97,7 +96,7 @@ fn first_regular_meeting(series: Series, span: Span) -> Date? {
 
 // A move may change just the place.
 fn keeps_its_time(series: Series, planned: Date) -> Bool {
-  series.listed_date(planned) == planned and hours_of(series, planned) == series.hours.on(planned)
+  series.listed_date(planned) == planned and series.hours_of(planned) == series.hours.on(planned)
 }
 
 fn limits(series: Series) -> List<Text> {

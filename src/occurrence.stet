@@ -249,23 +249,21 @@ pub fn Occurrence.new(
     result.is_meeting(calendar, series, planned, clock)
   }
 
-  move = series.move_of(planned)
-  extra = series.extras.get(planned)
   Occurrence {
     id: identifier(calendar, series, planned),
     about,
-    status: if move is not none {
+    status: if series.move_of(planned) is not none {
       :moved
     } else if series.is_cancelled(planned) {
       :cancelled
-    } else if extra is not none {
+    } else if series.extras.has(planned) {
       :extra
     } else {
       :as_planned
     },
-    when: :timed(Slot(date, hours_of(series, planned), clock)),
+    when: :timed(Slot(date, series.hours_of(planned), clock)),
     title: series.title.on(planned),
-    place: move?.place else extra?.place else series.place.on(planned),
+    place: series.place_of(planned),
     audiences: Frozen.of(series.audiences.on(planned)),
   }
 }
@@ -290,12 +288,6 @@ pub fn Occurrence.of_entry(
     place: entry.place,
     audiences: Frozen.of(entry.audiences),
   }
-}
-
-pub fn hours_of(series: Series, planned: Date) -> Hours {
-  series.move_of(planned)?.hours
-    else series.extras.get(planned)?.hours
-    else series.hours.on(planned)
 }
 
 // Subscribers' calendars store these, so changing the format would duplicate every meeting.

@@ -1,5 +1,4 @@
 import ./helpers { choir_with, day, gala, school }
-import ./occurrence
 
 fn refusal(text: Str) -> Text {
   _ = read(text) catch mistake { return "{mistake.line}: {mistake.message}" }
@@ -74,7 +73,7 @@ test "hours that are written beside a place reach the meeting, or else the line 
 
   if layout is :move_hours_first | :changes_apart and has_end and written.starts_with(first) {
     (choir, date) = (read(text).series[0], day("2027-01-07"))
-    expect occurrence.hours_of(choir, date) == hours
+    expect choir.hours_of(date) == hours
     expect (choir.move_of(date)?.place else choir.place.on(date)) == place.text
   } else {
     expect read(text) fails Mistake { line: 8, .. }

@@ -5,7 +5,7 @@ import ./dates { Span }
 import ./english
 import ./entry { Entry, are_distinct_entries }
 import ./identity { is_aligned }
-import ./occurrence { About, Occurrence, hours_of }
+import ./occurrence { About, Occurrence }
 import ./plan { Plan, Reader }
 import ./series { Hours, Series, keeps_extras_apart, meeting_date }
 import ./source { Mistake }
@@ -102,7 +102,7 @@ pub spec fn are_occurrences_of(
 spec fn overruns(series: Series, clock: ClockTable, window: Span) -> Bool {
   window.has(clock.covers.last) and any planned: Date {
     meeting_date(series, planned) == clock.covers.last
-      and hours_of(series, planned).end < hours_of(series, planned).start
+      and series.hours_of(planned).end < series.hours_of(planned).start
   }
 }
 
@@ -271,7 +271,7 @@ fn expand_series(
       if not _rest.has(done) {
         (any meeting in meetings { meeting.is_meeting(calendar, series, done, clock) })
           and not (listed == clock.covers.last
-            and hours_of(series, done).end < hours_of(series, done).start)
+            and series.hours_of(done).end < series.hours_of(done).start)
       }
     }
 
@@ -282,7 +282,7 @@ fn expand_series(
     }
 
     meeting = Occurrence(calendar, series, about, planned, date, clock)
-    check_hours(series.name, series.line, meeting, hours_of(series, planned), clock, edit warnings)
+    check_hours(series.name, series.line, meeting, series.hours_of(planned), clock, edit warnings)
 
     prove every earlier in meetings, done: Date {
       if done != planned and earlier.is_meeting(calendar, series, done, clock) {

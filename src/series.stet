@@ -97,6 +97,16 @@ pub fn Series.is_cancelled(self, planned: Date) -> Bool {
   @exceptions.get(planned)?.action is some(:cancel)
 }
 
+// A meeting's hours are those that its move names, or else its `also` line, or else the usual ones.
+pub fn Series.hours_of(self, planned: Date) -> Hours {
+  @move_of(planned)?.hours else @extras.get(planned)?.hours else @hours.on(planned)
+}
+
+// Its place is found in the same way.
+pub fn Series.place_of(self, planned: Date) -> Text {
+  @move_of(planned)?.place else @extras.get(planned)?.place else @place.on(planned)
+}
+
 // The date under which the meeting that's planned for `planned` is listed, if it's listed at all.
 pub fn Series.listed_date(self, planned: Date) -> Date? {
   claim result == meeting_date(self, planned)

@@ -3,7 +3,6 @@
 import time { Date }
 import ./dates { Minute, Span, minute_text }
 import ./entry { Entry }
-import ./occurrence { hours_of }
 import ./plan { Break, Plan }
 import ./series { Exception, Series, is_due, meeting_date }
 import ./source { Mistake }
@@ -29,7 +28,7 @@ spec fn coincide(series: Series, ours: Date, theirs: Date) -> Bool {
   ours != theirs
     and meeting_date(series, ours) is not none
     and meeting_date(series, ours) == meeting_date(series, theirs)
-    and hours_of(series, ours).start == hours_of(series, theirs).start
+    and series.hours_of(ours).start == series.hours_of(theirs).start
 }
 
 spec fn blames_move(mistakes: [Mistake], series: Series, planned: Date) -> Bool {
@@ -268,7 +267,7 @@ fn is_doubled(series: Series, by_start: Map<(Date, Minute), List<Date>>, planned
 
 // The date and the start, as written, of the meeting that's known as `planned`, if it's listed.
 fn start_of(series: Series, planned: Date) -> (Date, Minute)? {
-  (try series.listed_date(planned), hours_of(series, planned).start)
+  (try series.listed_date(planned), series.hours_of(planned).start)
 }
 
 fn explain(series: Series, date: Date, exception: Exception) -> Text {
