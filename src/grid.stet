@@ -2,8 +2,9 @@
 import markup
 import time { Date, YearMonth }
 import ./dates { Span, minute_text }
-import ./occurrence { Occurrence, Slot }
+import ./occurrence { Occurrence }
 import ./pattern { Weekday }
+import ./slot { Slot }
 
 const style: Html = embed "grid_style.html"
 

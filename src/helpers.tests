@@ -1,6 +1,7 @@
 import time { Date }
 import ./dates
-import ./occurrence { Occurrence, Times }
+import ./occurrence { Occurrence }
+import ./slot { Times }
 
 pub fn day(text: Str) -> Date { Date.parse(text) else panic("a test's dates are valid") }
 
