@@ -3,13 +3,7 @@
 import ./dates { Span }
 import ./series { Hours }
 
-// The suffix follows the name in an identifier.
-pub table EntryKind | suffix: Str {
-  event             | "event"
-  holiday           | "break"
-  term_start        | "begins"
-  term_end          | "ends"
-}
+pub type EntryKind = event | holiday | term_start | term_end
 
 pub data Entry {
   kind: EntryKind,

@@ -2,8 +2,8 @@
 import time { Date }
 import ./clock_table { ClockTable }
 import ./dates { Span }
-import ./entry { Entry, EntryKind }
-import ./identity { Identity, identity_of, is_aligned }
+import ./entry { Entry }
+import ./identifier { entry_identifier, meeting_identifier }
 import ./series { Series, is_due, keeps_extras_apart, meeting_date }
 import ./slot { Slot }
 
@@ -56,7 +56,7 @@ pub spec fn Occurrence.is_meeting(
   }
 
   meeting_date(series, planned) is some(date)
-    and @id == identifier_of(calendar, series, planned)
+    and @id == meeting_identifier(calendar, series, planned)
     and @about.is_series(series.name)
     and @status == status
     and @when is :timed(slot)
@@ -85,33 +85,6 @@ pub spec fn Occurrence.is_entry(self, calendar: Str, entry: Entry, clock: ClockT
     and @audiences == entry.audiences
 }
 
-pub spec fn identifier_of(calendar: Str, series: Series, planned: Date) -> [u8] {
-  if series.extras.has(planned) { return extra_identifier(calendar, series.name, planned) }
-  spelled(calendar, series.name, identity_of(series.pattern, planned))
-}
-
-// The published format. It's stated apart from the code, so that an edit there is noticed.
-spec fn spelled(calendar: [u8], series_name: [u8], identity: Identity) -> [u8] {
-  change: [u8] = if identity.change == 0 { [] } else { "_" + signed_decimal(identity.change) }
-  series_name + "_" + time.date_text(identity.date) + change + "@" + calendar
-}
-
-// The same for an extra meeting. Its date alone wouldn't do, since a regular meeting that has
-// changed its day may still be known by that.
-spec fn extra_identifier(calendar: [u8], series_name: [u8], planned: Date) -> [u8] {
-  series_name + "_" + time.date_text(planned) + "_extra@" + calendar
-}
-
-// The same for an entry. Nothing else goes into it, so only renaming can change it.
-pub spec fn entry_identifier(calendar: [u8], name: [u8], kind: EntryKind) -> [u8] {
-  match kind {
-    :event => name + "_event@" + calendar
-    :holiday => name + "_break@" + calendar
-    :term_start => name + "_begins@" + calendar
-    :term_end => name + "_ends@" + calendar
-  }
-}
-
 // Adding, editing or removing extra meetings leaves each regular one just as it was, with its date,
 // its hours and its identifier.
 pub proof fn ignores_extras(
@@ -130,98 +103,6 @@ pub proof fn ignores_extras(
   }
 }
 
-// No two meetings of a plan share an identifier, whatever dates are published.
-pub proof fn identifiers_differ(calendar: Str, ours: Series, a: Date, theirs: Series, b: Date) {
-  require is_aligned(ours.pattern), not ours.name.has('_'), not theirs.name.has('_')
-  require meeting_date(ours, a) is not none, meeting_date(theirs, b) is not none
-  require ours.name != theirs.name or (identical(ours, theirs) and a != b)
-  claim identifier_of(calendar, ours, a) != identifier_of(calendar, theirs, b)
-
-  (our_identity, their_identity) = (identity_of(ours.pattern, a), identity_of(theirs.pattern, b))
-  match (ours.extras.has(a), theirs.extras.has(b)) {
-    (true, true) => extras_read_one_way(calendar, ours.name, a, theirs.name, b)
-    (true, false) => extra_is_not_regular(calendar, ours.name, a, theirs.name, their_identity)
-    (false, true) => extra_is_not_regular(calendar, theirs.name, b, ours.name, our_identity)
-    (false, false) => {
-      if ours.name == theirs.name { identity.is_never_shared(ours.pattern, a, b) }
-      reads_one_way(calendar, ours.name, our_identity, theirs.name, their_identity)
-    }
-  }
-}
-
-// Nor do two entries, unless they have the same kind and name.
-pub proof fn entry_identifiers_differ(calendar: [u8], ours: Entry, theirs: Entry) {
-  require not ours.name.has('_'), not theirs.name.has('_')
-  require ours.kind != theirs.kind or ours.name != theirs.name
-  claim entry_identifier(calendar, ours.name, ours.kind)
-    != entry_identifier(calendar, theirs.name, theirs.kind)
-}
-
-// Nor do an entry and a meeting, even if a break or a term has the series' name.
-pub proof fn entry_differs_from_meeting(
-  calendar: [u8],
-  entry: Entry,
-  name: [u8],
-  identity: Identity,
-) {
-  require not entry.name.has('_'), not name.has('_')
-  claim entry_identifier(calendar, entry.name, entry.kind) != spelled(calendar, name, identity)
-
-  // A date is longer than any kind's word.
-  time.date_text_round_trip(identity.date, [])
-}
-
-// Nor do an entry and an extra meeting.
-pub proof fn entry_differs_from_extra(calendar: [u8], entry: Entry, name: [u8], planned: Date) {
-  require not entry.name.has('_'), not name.has('_')
-  claim entry_identifier(calendar, entry.name, entry.kind)
-    != extra_identifier(calendar, name, planned)
-}
-
-proof fn extras_read_one_way(calendar: [u8], our_name: [u8], a: Date, their_name: [u8], b: Date) {
-  claim if extra_identifier(calendar, our_name, a) == extra_identifier(calendar, their_name, b) {
-    our_name == their_name and a == b
-  }
-}
-
-proof fn extra_is_not_regular(
-  calendar: [u8],
-  our_name: [u8],
-  planned: Date,
-  their_name: [u8],
-  theirs: Identity,
-) {
-  require not our_name.has('_'), not their_name.has('_')
-  claim extra_identifier(calendar, our_name, planned) != spelled(calendar, their_name, theirs)
-
-  // The number of a change is never spelled "extra".
-  if extra_identifier(calendar, our_name, planned) == spelled(calendar, their_name, theirs) {
-    time.date_text_round_trip(planned, [])
-    time.date_text_round_trip(theirs.date, [])
-    prove their_name.size == our_name.size
-  }
-}
-
-proof fn reads_one_way(
-  calendar: [u8],
-  our_name: [u8],
-  ours: Identity,
-  their_name: [u8],
-  theirs: Identity,
-) {
-  require not our_name.has('_'), not their_name.has('_')
-  claim if spelled(calendar, our_name, ours) == spelled(calendar, their_name, theirs) {
-    our_name == their_name and ours == theirs
-  }
-
-  // The first '_' ends the name, and a date always takes ten bytes.
-  if spelled(calendar, our_name, ours) == spelled(calendar, their_name, theirs) {
-    time.date_text_round_trip(ours.date, [])
-    time.date_text_round_trip(theirs.date, [])
-    prove their_name.size == our_name.size
-  }
-}
-
 // The meeting that's planned for `planned` and listed under `date`.
 pub fn Occurrence.new(
   calendar: Str,
@@ -232,14 +113,14 @@ pub fn Occurrence.new(
   clock: ClockTable,
 ) -> Occurrence {
   // Nothing else goes into the identifier, so no other edit can change it.
-  claim result.id == identifier_of(calendar, series, planned)
+  claim result.id == meeting_identifier(calendar, series, planned)
   claim result.when is :timed(slot) and slot.date == date and slot.times.start < slot.times.end
   claim if meeting_date(series, planned) == date and about.is_series(series.name) {
     result.is_meeting(calendar, series, planned, clock)
   }
 
   Occurrence {
-    id: identifier(calendar, series, planned),
+    id: identifier.of_meeting(calendar, series, planned),
     about,
     status: if series.move_of(planned) is not none {
       :moved
@@ -266,7 +147,7 @@ pub fn Occurrence.of_entry(
   claim result.is_entry(calendar, entry, clock)
 
   Occurrence {
-    id: "{entry.name}_{entry.kind.suffix}@{calendar}",
+    id: identifier.of_entry(calendar, entry),
     about: Frozen.of(about),
     status: if entry.is_cancelled { :cancelled } else { :as_planned },
     when: match entry.hours {
@@ -277,15 +158,4 @@ pub fn Occurrence.of_entry(
     place: entry.place,
     audiences: Frozen.of(entry.audiences),
   }
-}
-
-// Subscribers' calendars store these, so changing the format would duplicate every meeting.
-fn identifier(calendar: Str, series: Series, planned: Date) -> Text {
-  claim result == identifier_of(calendar, series, planned)
-
-  if series.extras.has(planned) { return "{series.name}_{planned}_extra@{calendar}" }
-
-  identity = Identity.of(series.pattern, planned)
-  change = if identity.change == 0 { "" } else { "_{identity.change}" }
-  "{series.name}_{identity.date}{change}@{calendar}"
 }

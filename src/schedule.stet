@@ -4,6 +4,7 @@ import ./clock_table { ClockTable, Instant }
 import ./dates { Span }
 import ./english
 import ./entry { Entry, are_distinct_entries }
+import ./identifier { entry_identifier }
 import ./identity { is_aligned }
 import ./occurrence { About, Occurrence }
 import ./plan { Plan, Reader }
@@ -218,7 +219,7 @@ fn expand_entries(
   claim fails == any entry in entries { entry_overruns(entry, clock, window) }
 
   var found = List<Occurrence>()
-  for entry in entries {
+  for at, entry in entries {
     if entry.span.overlap(window) is none { continue }
 
     about: About = if entry.kind is :event {
@@ -230,6 +231,13 @@ fn expand_entries(
     listed = Occurrence.of_entry(calendar, entry, about, clock)
     if entry.hours is some(hours) {
       check_hours(entry.name, entry.line, listed, hours, clock, edit warnings)
+    }
+
+    // No earlier entry has its kind and its name, so none has its identifier.
+    prove every earlier in entries[..at] {
+      entry_identifier(calendar, earlier.name, earlier.kind) != listed.id
+    } by {
+      identifier.entries_differ(calendar, earlier, entry)
     }
 
     found.push(listed)
@@ -289,7 +297,7 @@ fn expand_series(
         earlier.id != meeting.id
       }
     } by {
-      occurrence.identifiers_differ(calendar, series, done, series, planned)
+      identifier.meetings_differ(calendar, series, done, series, planned)
     }
 
     // This spares the prover a long search for the date in the second invariant.
@@ -322,7 +330,7 @@ proof fn series_differ(
       our_meeting.id != their_meeting.id
     }
   } by {
-    occurrence.identifiers_differ(calendar, ours, a, theirs, b)
+    identifier.meetings_differ(calendar, ours, a, theirs, b)
   }
 }
 
@@ -337,6 +345,13 @@ proof fn is_not_a_meeting(
   require not entry.name.has('_'), not series.name.has('_')
   require listed.is_entry(calendar, entry, clock), is_from(meeting, calendar, series, clock)
   claim meeting.id != listed.id
+
+  // This holds for the meeting of any date, and so for this one.
+  prove every planned: Date {
+    if meeting.is_meeting(calendar, series, planned, clock) { meeting.id != listed.id }
+  } by {
+    identifier.entry_differs_from_meeting(calendar, entry, series, planned)
+  }
 }
 
 // Refuses hours that outlast the clock table, and reports a start that the clocks skip. `name` and
