@@ -41,3 +41,32 @@ pub fn choir_with(more: Str) -> Text {
 pub fn gala(days: Str, more: Str = "") -> Text {
   "event gala: Gala\n for singers\n dates {days}\n{more}"
 }
+
+// A plan whose choir meets on every other Tuesday of a term with a break. `more` begins on line 13.
+pub fn spring_choir_with(more: Str, starts: Str = "2027-01-05") -> Text {
+  """
+    calendar riverside.example: Riverside School
+    audience parents: Parents
+    term spring: Spring term
+      dates 2027-01-05 to 2027-03-26
+    break february: February half term
+      dates 2027-02-15 to 2027-02-19
+    series choir: Choir
+      for parents
+      meets every other Tuesday
+      during term
+      at 17:30 to 18:30
+      starts {starts}
+    {more}
+    """
+}
+
+// A plan with two audiences and nothing for them. `more` begins on line 4.
+pub fn riverside_with(more: Str) -> Text {
+  """
+    calendar riverside.example: Riverside School
+    audience staff: Staff
+    audience parents: Parents
+    {more}
+    """
+}

@@ -1,7 +1,7 @@
 // These tests run the real main on a simulated machine.
 import zone
 import server/scenarios { CommandResult, read_file, run_command, write_file }
-import ./helpers { choir_with, gala, london, school }
+import ./helpers { choir_with, gala, london, riverside_with, school, spring_choir_with }
 
 fn with_tool(scene: fn()) {
   scenarios.run(main, autostart: false, files: [("school", school), ("london", london)], scene)
@@ -57,6 +57,20 @@ fn feed_lines(name: Str) -> List<Text> {
     .map(line => "{line}")
 }
 
+// The number of feeds and grids on the whole disk.
+fn files_written() -> Int {
+  scenarios.count_files_containing("BEGIN:VCALENDAR") + scenarios.count_files_containing("<html")
+}
+
+// Expects both commands to refuse the plan with this "LINE: MESSAGE", and to write nothing.
+fn expect_refused(plan: Str, mistake: Str) {
+  write_file("plan", plan)
+  refused = CommandResult { exit_code: 2, stderr: "plan:{mistake}\n" }
+  expect run_command("check plan") == refused
+  expect build("plan") == refused
+  expect files_written() == 0
+}
+
 test "build writes a whole feed" with scenarios {
   expected = """
     BEGIN:VCALENDAR
@@ -80,6 +94,7 @@ test "build writes a whole feed" with scenarios {
   with_tool(() => {
     expect build("school", "2027-03-27", "2027-04-11") == CommandResult {}
     expect feed_lines("people/ann.ics").join("\n") == expected
+    expect files_written() == 6
   })
 }
 
@@ -142,7 +157,7 @@ test "bad input writes nothing" with scenarios {
       stderr: "plan:51: briefing: the meeting on 2027-12-31 ends after the clock table does\n",
     }
 
-    expect read_file("site/audiences/staff.ics") is none
+    expect files_written() == 0
   })
 }
 
@@ -241,88 +256,72 @@ test "when the disk fails, each file is whole, and exit code 0 means that all ar
   })
 }
 
-// A plan whose club meets on the four Thursdays from 7 January 2027. `more` begins on line 10.
-fn club_with(more: Str) -> Text {
-  """
-    calendar riverside.example: Riverside School
-    audience all: Everyone
-    series club: Club
-      for all
-      meets every Thursday
-      at 19:00 to 20:00
-      place Library
-      starts 2027-01-07
-      ends 2027-01-31
-    {more}
-    """
-}
+const in_january = " place Library\n ends 2027-01-31"
 
-const club_meets = "Club: Meets every Thursday from 19:00 to 20:00"
+const january_meets =
+  "Choir: Meets every Thursday from 19:00 to 20:00 between 7 January 2027 and 31 January 2027"
+
 const closure = "break snow: the closure\n dates 2027-01-11 to 2027-01-15"
 
 test "a break stops a meeting whose room or hours were changed, and that's reported"
     with scenarios {
   change = each("in Main hall", "at 18:00 to 19:00", "at 19:00 to 20:00 in Library")
   with_tool(() => {
-    write_file("plan", club_with(" move 2027-01-14 to 2027-01-14 {change}\n{closure}"))
-    stdout = "{club_meets} between 7 January 2027 and 31 January 2027, except during the closure.\n"
-    stderr = "plan:10: club has no meeting to move on 2027-01-14: that's during the closure\n"
+    write_file(
+      "plan",
+      choir_with("{in_january}\n move 2027-01-14 to 2027-01-14 {change}\n{closure}"),
+    )
+    stdout = "{january_meets}, except during the closure.\n"
+    stderr = "plan:10: choir has no meeting to move on 2027-01-14: that's during the closure\n"
     expect run_command("check plan") == CommandResult { exit_code: 1, stdout, stderr }
     expect build("plan", "2027-01-10", "2027-02-10") == CommandResult { exit_code: 1, stderr }
-    expect feed_lines("audiences/all.ics").filter(line => line.starts_with("UID:"))
-      == ["UID:club_2027-01-21@riverside.example", "UID:club_2027-01-28@riverside.example"]
-    expect written("audiences/all.html").contains("<td><b>14</b></td>")
+    expect feed_lines("audiences/singers.ics").filter(line => line.starts_with("UID:"))
+      == ["UID:choir_2027-01-21@test.example", "UID:choir_2027-01-28@test.example"]
+    expect written("audiences/singers.html").contains("<td><b>14</b></td>")
   })
 }
 
 test "a change of room stands if the break is taken away, or doesn't apply" with scenarios {
-  more = each("", "{closure}\n except club")
+  more = each("", "{closure}\n except choir")
   with_tool(() => {
-    write_file("plan", club_with(" move 2027-01-14 to 2027-01-14 in Main hall\n{more}"))
-    stdout = "{club_meets} between 7 January 2027 and 31 January 2027, with 1 meeting moved.\n"
+    write_file(
+      "plan",
+      choir_with("{in_january}\n move 2027-01-14 to 2027-01-14 in Main hall\n{more}"),
+    )
+    stdout = "{january_meets}, with 1 meeting moved.\n"
     expect run_command("check plan") == CommandResult { stdout }
     expect build("plan", "2027-01-14", "2027-01-14") == CommandResult {}
 
-    lines = feed_lines("audiences/all.ics")
-    expect lines.has("UID:club_2027-01-14@riverside.example") and lines.has("LOCATION:Main hall")
+    lines = feed_lines("audiences/singers.ics")
+    expect lines.has("UID:choir_2027-01-14@test.example") and lines.has("LOCATION:Main hall")
   })
 }
 
 test "a move to another date outranks a break, and so does one that names nothing new"
     with scenarios {
   with_tool(() => {
-    write_file("plan", club_with("""
+    write_file("plan", choir_with("""
+      {in_january}
         move 2027-01-14 to 2027-01-13 in Main hall
         move 2027-01-21 to 2027-01-21
       break snow: the closure
         dates 2027-01-11 to 2027-01-22
       """))
-    stdout = "{club_meets} between 7 January 2027 and 31 January 2027, except during the closure, "
-      + "with 2 meetings moved.\n"
+    stdout = "{january_meets}, except during the closure, with 2 meetings moved.\n"
     expect run_command("check plan") == CommandResult { stdout }
     expect build("plan", "2027-01-11", "2027-01-22") == CommandResult {}
-    expect feed_lines("audiences/all.ics").filter(line => line.starts_with("DTSTART:"))
+    expect feed_lines("audiences/singers.ics").filter(line => line.starts_with("DTSTART:"))
       == ["DTSTART:20270113T190000Z", "DTSTART:20270121T190000Z"]
   })
 }
 
 test "build's grid says which days of a month it shows" with scenarios {
   with_tool(() => {
-    write_file("plan", club_with(""))
+    write_file("plan", choir_with(in_january))
     expect build("plan", "2027-01-15", "2027-02-10") == CommandResult {}
-    expect written("audiences/all.html").count("Shows 15 to 31 January only.") == 1
-    expect written("audiences/all.html").count("Shows 1 to 10 February only.") == 1
+    expect written("audiences/singers.html").count("Shows 15 to 31 January only.") == 1
+    expect written("audiences/singers.html").count("Shows 1 to 10 February only.") == 1
   })
-}
-
-// A plan with two audiences. `more` begins on line 4.
-fn riverside_with(more: Str) -> Text {
-  """
-    calendar riverside.example: Riverside School
-    audience staff: Staff
-    audience parents: Parents
-    {more}
-    """
 }
 
 const spring_club = """
@@ -356,7 +355,7 @@ test "check gives the events after the series, in the plan's order" with scenari
         cancelled
       """))
     stdout = """
-      {club_meets} between 7 January 2027 and 31 March 2027.
+      Club: Meets every Thursday from 19:00 to 20:00 between 7 January 2027 and 31 March 2027.
       Sports day: On Friday 2 July 2027, all day.
       Spring concert: On Thursday 18 March 2027 from 19:00 to 21:00.
       Year 6 trip: From Monday 7 June 2027 to Wednesday 9 June 2027.
@@ -386,13 +385,7 @@ test "both commands refuse a wrong entry, and write nothing" with scenarios {
       "6: there's no audience called 'governors'",
     ),
   )
-  with_tool(() => {
-    write_file("plan", riverside_with(more))
-    refused = CommandResult { exit_code: 2, stderr: "plan:{message}\n" }
-    expect run_command("check plan") == refused
-    expect build("plan") == refused
-    expect read_file("site/audiences/staff.ics") is none
-  })
+  with_tool(() => expect_refused(riverside_with(more), "{message}"))
 }
 
 test "both commands report an event in a break, whatever dates are published" with scenarios {
@@ -517,7 +510,7 @@ test "check says nothing of shown breaks and terms, or of events that no break i
         at 18:00 to 19:00
       """))
     stdout = """
-      {club_meets} between 7 January 2027 and 31 March 2027, except during February half term.
+      Club: Meets every Thursday from 19:00 to 20:00 between 7 January 2027 and 31 March 2027, except during February half term.
       Holiday camp: On Tuesday 16 February 2027, all day.
       Quiz: On Wednesday 17 February 2027, all day (cancelled).
       Egg hunt: On Tuesday 6 April 2027, all day.
@@ -581,25 +574,6 @@ test "a person gets each shown break and term date once, with no description" wi
     expect event_lines("people/ann.ics").join("\n").starts_with(expected)
     expect written("people/ann.ics").count("BEGIN:VEVENT") == 3 + 4
   })
-}
-
-// A plan whose choir meets on every other Tuesday in spring. `more` begins on line 13.
-fn spring_choir_with(more: Str, starts: Str = "2027-01-05") -> Text {
-  """
-    calendar riverside.example: Riverside School
-    audience parents: Parents
-    term spring: Spring term
-      dates 2027-01-05 to 2027-03-26
-    break february: February half term
-      dates 2027-02-15 to 2027-02-19
-    series choir: Choir
-      for parents
-      meets every other Tuesday
-      during term
-      at 17:30 to 18:30
-      starts {starts}
-    {more}
-    """
 }
 
 fn spring_choir_sentence(counts: Str, range: Str = "starting 5 January 2027") -> Text {
@@ -672,27 +646,7 @@ test "both commands refuse an extra meeting whose date is taken, and write nothi
       "line 13 already adds an extra meeting on 2027-03-13",
     ),
   )
-  with_tool(() => {
-    write_file("plan", spring_choir_with(more))
-    refused = CommandResult { exit_code: 2, stderr: "plan:14: {message}\n" }
-    expect run_command("check plan") == refused
-    expect build("plan", to: "2027-03-31") == refused
-    expect read_file("site/audiences/parents.ics") is none
-  })
-}
-
-// A plan whose choir meets on every Thursday from 7 January 2027. `more` begins on line 8.
-fn weekly_choir_with(more: Str) -> Text {
-  """
-    calendar riverside.example: Riverside School
-    audience parents: Parents
-    series choir: Choir
-      for parents
-      meets every Thursday
-      at 19:00 to 20:00
-      starts 2027-01-07
-    {more}
-    """
+  with_tool(() => expect_refused(spring_choir_with(more), "14: {message}"))
 }
 
 const choir_meets = "Choir: Meets every Thursday from 19:00 to 20:00 starting 7 January 2027"
@@ -708,19 +662,13 @@ test "both commands refuse hours that follow a place or a title, and write nothi
     (" move 2027-03-11 to 2027-03-12 in Main hall From\u{a0}6 PM", after_place),
     (" from 2027-03-10 title Senior choir at 18:00 to 19:00", after_title),
   )
-  with_tool(() => {
-    write_file("plan", weekly_choir_with(line))
-    refused = CommandResult { exit_code: 2, stderr: "plan:8: {message}\n" }
-    expect run_command("check plan") == refused
-    expect build("plan") == refused
-    expect read_file("site/audiences/parents.ics") is none
-  })
+  with_tool(() => expect_refused(choir_with(line), "8: {message}"))
 }
 
 test "a place may have a number that's no time, or a time that comes after the hours"
     with scenarios {
   with_tool(() => {
-    write_file("plan", weekly_choir_with("""
+    write_file("plan", choir_with("""
         also 2027-03-06 in Room 2.14
         also 2027-03-13 at 18:00 to 20:00 in Gate at 5.45pm
         from 2027-04-01 place The hall at 10 Amber Road
@@ -754,14 +702,14 @@ test "both commands report a move onto another meeting's date and start, whateve
     ),
   )
   with_tool(() => {
-    write_file("plan", weekly_choir_with(more))
+    write_file("plan", choir_with(more))
     (stdout, stderr) = ("{choir_meets}, with {counts}.\n", "plan:{report}\n")
     expect run_command("check plan") == CommandResult { exit_code: 1, stdout, stderr }
     expect build("plan", to: "2027-01-31") == CommandResult { exit_code: 1, stderr }
 
     // Both meetings are still published.
     expect build("plan", "2027-03-11", "2027-03-18") == CommandResult { exit_code: 1, stderr }
-    starts = feed_lines("audiences/parents.ics").filter(line => line.starts_with("DTSTART:"))
+    starts = feed_lines("audiences/singers.ics").filter(line => line.starts_with("DTSTART:"))
     expect starts[0] == starts[1]
   })
 }
@@ -771,15 +719,12 @@ test "a line separator in a plan or a clock table is refused, even in a comment"
   before = each(" # The hall is booked.", " place Main hall")
   message = "this line has a line separator in it"
   with_tool(() => {
-    write_file("plan", weekly_choir_with("{before}{separator}  cancel 2027-03-18"))
-    refused = CommandResult { exit_code: 2, stderr: "plan:8: {message}\n" }
-    expect run_command("check plan") == refused
-    expect build("plan") == refused
+    expect_refused(choir_with("{before}{separator}  cancel 2027-03-18"), "8: {message}")
 
-    write_file("plan", weekly_choir_with(""))
+    write_file("plan", choir_with(""))
     write_file("london", london.replace("change 2027-03", "# Spring{separator}change 2027-03"))
     expect build("plan") == CommandResult { exit_code: 2, stderr: "london:2: {message}\n" }
-    expect read_file("site/audiences/parents.ics") is none
+    expect files_written() == 0
   })
 }
 
