@@ -1,34 +1,13 @@
-// These tests run the real main on a simulated machine.
+// Runs the real main on a simulated machine, for the tests in commands/.
 import zone
 import server/scenarios { CommandResult, read_file, run_command, write_file }
 import ./helpers { choir_with, gala, london, riverside_with, school, spring_choir_with }
+import ./commands/samples {
+  choir_meets, closure, in_january, january_meets, spring_choir_sentence, spring_club,
+}
 
-fn with_tool(scene: fn()) {
+pub fn with_tool(scene: fn()) {
   scenarios.run(main, autostart: false, files: [("school", school), ("london", london)], scene)
-}
-
-test "check says when each series meets" with scenarios {
-  stdout = """
-    School council: Meets on the last Thursday of every month from 19:00 to 20:30 starting 28 January 2027, with 1 meeting moved and 1 meeting cancelled.
-    Parents' choir: Meets every other Tuesday from 17:30 to 18:30 between 5 January 2027 and 11 April 2027, then every other Wednesday from 17:30 to 18:30 starting 14 April 2027, only during Spring term and Summer term, except during February half term and the choir's trip.
-    Staff briefing: Meets every Monday and Friday from 08:15 to 08:30 between 8 January 2027 and 31 May 2027, then every Monday and Friday from 08:00 to 08:15 starting 4 June 2027, only during Spring term and Summer term, except during February half term.
-    Spring concert: On Thursday 18 March 2027 from 19:00 to 21:00.
-    Sports day: On Friday 2 July 2027, all day.
-
-    """
-  with_tool(() => {
-    expect run_command("check school") == CommandResult { stdout }
-  })
-}
-
-test "a plan that can't be read exits with 2" with scenarios {
-  with_tool(() => {
-    write_file("plan", choir_with(" ends soon"))
-    expect run_command("check plan")
-      == CommandResult { exit_code: 2, stderr: "plan:8: 'soon' isn't a date such as 2027-03-25\n" }
-    expect run_command("check absent")
-      == CommandResult { exit_code: 2, stderr: "calfeeds: absent: no such file or folder\n" }
-  })
 }
 
 test "check reports an exception that matches nothing, and exits with 1" with scenarios {
@@ -43,27 +22,33 @@ test "check reports an exception that matches nothing, and exits with 1" with sc
   })
 }
 
-fn build(plan: Str, from: Str = "2027-01-01", to: Str = "2027-12-31") -> CommandResult {
+pub fn build(plan: Str, from: Str = "2027-01-01", to: Str = "2027-12-31") -> CommandResult {
   run_command("build {plan} --clock london --from {from} --to {to} --out site")
 }
 
-fn written(name: Str) -> Text { read_file("site/{name}") else panic("{name} wasn't written") }
+pub fn written(name: Str) -> Text { read_file("site/{name}") else panic("{name} wasn't written") }
 
 // Leaves out the time of the run.
-fn feed_lines(name: Str) -> List<Text> {
+pub fn feed_lines(name: Str) -> List<Text> {
   written(name)
     .split_text("\r\n")
     .filter(line => not line.starts_with("DTSTAMP:"))
     .map(line => "{line}")
 }
 
+// The lines of a feed from its first event to its last.
+pub fn event_lines(name: Str) -> List<Text> {
+  lines = feed_lines(name)
+  lines[5..lines.size - 2].list()
+}
+
 // The number of feeds and grids on the whole disk.
-fn files_written() -> Int {
+pub fn files_written() -> Int {
   scenarios.count_files_containing("BEGIN:VCALENDAR") + scenarios.count_files_containing("<html")
 }
 
 // Expects both commands to refuse the plan with this "LINE: MESSAGE", and to write nothing.
-fn expect_refused(plan: Str, mistake: Str) {
+pub fn expect_refused(plan: Str, mistake: Str) {
   write_file("plan", plan)
   refused = CommandResult { exit_code: 2, stderr: "plan:{mistake}\n" }
   expect run_command("check plan") == refused
@@ -137,27 +122,6 @@ test "build reports every series' mistakes and skipped starts, in the order of t
 
       """
     expect build("plan") == CommandResult { exit_code: 1, stderr }
-  })
-}
-
-test "bad input writes nothing" with scenarios {
-  with_tool(() => {
-    expect build("school", to: "2028-01-01") == CommandResult {
-      exit_code: 2,
-      stderr: "calfeeds: london only covers 2027-01-01 to 2027-12-31\n",
-    }
-
-    expect build("school", "2026-12-31").exit_code == 2
-    expect build("school", "2027-02-01", "2027-01-01").stderr.contains("--to is before --from")
-    expect build("london").exit_code == 2
-
-    write_file("plan", school + "  move 2027-01-08 to 2027-12-31 at 23:00 to 01:00")
-    expect build("plan") == CommandResult {
-      exit_code: 2,
-      stderr: "plan:51: briefing: the meeting on 2027-12-31 ends after the clock table does\n",
-    }
-
-    expect files_written() == 0
   })
 }
 
@@ -256,13 +220,6 @@ test "when the disk fails, each file is whole, and exit code 0 means that all ar
   })
 }
 
-const in_january = " place Library\n ends 2027-01-31"
-
-const january_meets =
-  "Choir: Meets every Thursday from 19:00 to 20:00 between 7 January 2027 and 31 January 2027"
-
-const closure = "break snow: the closure\n dates 2027-01-11 to 2027-01-15"
-
 test "a break stops a meeting whose room or hours were changed, and that's reported"
     with scenarios {
   change = each("in Main hall", "at 18:00 to 19:00", "at 19:00 to 20:00 in Library")
@@ -324,70 +281,6 @@ test "build's grid says which days of a month it shows" with scenarios {
   })
 }
 
-const spring_club = """
-  series club: Club
-    for parents
-    meets every Thursday
-    at 19:00 to 20:00
-    starts 2027-01-07
-    ends 2027-03-31
-  """
-
-test "check gives the events after the series, in the plan's order" with scenarios {
-  with_tool(() => {
-    write_file("plan", riverside_with("""
-      event sports: Sports day
-        for staff, parents
-        dates 2027-07-02
-      {spring_club}
-      event concert: Spring concert
-        for staff, parents
-        dates 2027-03-18
-        at 19:00 to 21:00
-        place Main hall
-      event trip: Year 6 trip
-        for staff, parents
-        dates 2027-06-07 to 2027-06-09
-      event fair: Book fair
-        for staff, parents
-        dates 2027-05-04 to 2027-05-04
-        at 15:00 to 16:30
-        cancelled
-      """))
-    stdout = """
-      Club: Meets every Thursday from 19:00 to 20:00 between 7 January 2027 and 31 March 2027.
-      Sports day: On Friday 2 July 2027, all day.
-      Spring concert: On Thursday 18 March 2027 from 19:00 to 21:00.
-      Year 6 trip: From Monday 7 June 2027 to Wednesday 9 June 2027.
-      Book fair: On Tuesday 4 May 2027 from 15:00 to 16:30 (cancelled).
-
-      """
-    expect run_command("check plan") == CommandResult { stdout }
-  })
-}
-
-test "both commands refuse a wrong entry, and write nothing" with scenarios {
-  (more, message) = each(
-    (
-      "event trip: Year 6 trip\n for staff, parents\n dates 2027-06-07 to 2027-06-09\n at 08:00 to 16:00",
-      "7: an event of several days can't have 'at'",
-    ),
-    (
-      "{spring_club}\nevent club: Club party\n for staff, parents\n dates 2027-03-19",
-      "10: there's a series called 'club', so an event can't be",
-    ),
-    (
-      "event end: The end\n for staff\n dates 9999-12-31",
-      "6: an all-day entry has to end before 9999-12-31",
-    ),
-    (
-      "break february: February half term\n dates 2027-02-15 to 2027-02-19\n shown to governors",
-      "6: there's no audience called 'governors'",
-    ),
-  )
-  with_tool(() => expect_refused(riverside_with(more), "{message}"))
-}
-
 test "both commands report an event in a break, whatever dates are published" with scenarios {
   with_tool(() => {
     write_file("plan", riverside_with("""
@@ -402,12 +295,6 @@ test "both commands report an event in a break, whatever dates are published" wi
     expect run_command("check plan") == CommandResult { exit_code: 1, stdout, stderr }
     expect build("plan", "2027-06-01") == CommandResult { exit_code: 1, stderr }
   })
-}
-
-// The lines of a feed from its first event to its last.
-fn event_lines(name: Str) -> List<Text> {
-  lines = feed_lines(name)
-  lines[5..lines.size - 2].list()
 }
 
 test "an all-day event is one entry in whole dates, if any of its days is published"
@@ -479,48 +366,6 @@ test "an event whose start the clocks skip is late, and is reported" with scenar
   })
 }
 
-test "check says nothing of shown breaks and terms, or of events that no break is for"
-    with scenarios {
-  with_tool(() => {
-    write_file("plan", riverside_with("""
-      term spring: Spring term
-        dates 2027-01-05 to 2027-03-26
-        shown to parents
-      break february: February half term
-        dates 2027-02-15 to 2027-02-19
-        except camp
-        shown to staff, parents
-      break tour: the tour
-        dates 2027-04-05 to 2027-04-09
-        only talk
-      {spring_club}
-      event camp: Holiday camp
-        for staff, parents
-        dates 2027-02-16
-      event quiz: Quiz
-        for staff, parents
-        dates 2027-02-17
-        cancelled
-      event hunt: Egg hunt
-        for staff, parents
-        dates 2027-04-06
-      event talk: Talk
-        for staff, parents
-        dates 2027-04-12
-        at 18:00 to 19:00
-      """))
-    stdout = """
-      Club: Meets every Thursday from 19:00 to 20:00 between 7 January 2027 and 31 March 2027, except during February half term.
-      Holiday camp: On Tuesday 16 February 2027, all day.
-      Quiz: On Wednesday 17 February 2027, all day (cancelled).
-      Egg hunt: On Tuesday 6 April 2027, all day.
-      Talk: On Monday 12 April 2027 from 18:00 to 19:00.
-
-      """
-    expect run_command("check plan") == CommandResult { stdout }
-  })
-}
-
 test "a person gets each shown break and term date once, with no description" with scenarios {
   expected = """
     BEGIN:VEVENT
@@ -576,30 +421,6 @@ test "a person gets each shown break and term date once, with no description" wi
   })
 }
 
-fn spring_choir_sentence(counts: Str, range: Str = "starting 5 January 2027") -> Text {
-  "Choir: Meets every other Tuesday from 17:30 to 18:30 {range}, only during Spring term, "
-    + "except during February half term, with {counts}.\n"
-}
-
-test "a sentence counts the extra meetings ahead of the moved and the cancelled" with scenarios {
-  (more, counts) = each(
-    (" also 2027-03-13\n also 2027-03-17 at 18:00 to 20:00 in Main hall", "2 extra meetings"),
-    (
-      " move 2027-03-13 to 2027-03-14\n also 2027-03-13\n also 2027-03-17 in Main hall\n"
-        + " cancel 2027-03-17",
-      "2 extra meetings, 1 meeting moved and 1 meeting cancelled",
-    ),
-    (
-      " also 2027-02-17 at 10:00 to 12:00\n move 2027-02-17 to 2027-02-17",
-      "1 extra meeting and 1 meeting moved",
-    ),
-  )
-  with_tool(() => {
-    write_file("plan", spring_choir_with(more))
-    expect run_command("check plan") == CommandResult { stdout: spring_choir_sentence(counts) }
-  })
-}
-
 test "extra meetings before the start and after the end are held, and leave the sentence's dates"
     with scenarios {
   with_tool(() => {
@@ -614,14 +435,6 @@ test "extra meetings before the start and after the end are held, and leave the 
   })
 }
 
-test "a series may have extra meetings alone" with scenarios {
-  with_tool(() => {
-    write_file("plan", spring_choir_with(" ends 2027-01-11\n also 2027-01-09", "2027-01-06"))
-    expect run_command("check plan")
-      == CommandResult { stdout: "Choir: Has no regular meetings, with 1 extra meeting.\n" }
-  })
-}
-
 test "both commands report an extra meeting that a break stops, whatever dates are published"
     with scenarios {
   with_tool(() => {
@@ -632,53 +445,6 @@ test "both commands report an extra meeting that a break stops, whatever dates a
     expect build("plan", each("2027-01-01", "2027-03-01")) == CommandResult { exit_code: 1, stderr }
     expect feed_lines("audiences/parents.ics").filter(line => line.contains("_extra@"))
       == ["UID:choir_2027-03-13_extra@riverside.example"]
-  })
-}
-
-test "both commands refuse an extra meeting whose date is taken, and write nothing" with scenarios {
-  (more, message) = each(
-    (
-      " cancel 2027-01-19\n also 2027-01-19 at 10:00 to 11:00",
-      "2027-01-19 already names a regular meeting of choir",
-    ),
-    (
-      " also 2027-03-13\n also 2027-03-13 at 10:00 to 11:00",
-      "line 13 already adds an extra meeting on 2027-03-13",
-    ),
-  )
-  with_tool(() => expect_refused(spring_choir_with(more), "14: {message}"))
-}
-
-const choir_meets = "Choir: Meets every Thursday from 19:00 to 20:00 starting 7 January 2027"
-
-test "both commands refuse hours that follow a place or a title, and write nothing" with scenarios {
-  after_place = "hours can't follow a place: put them before 'in', or on a 'from' line of their own"
-  after_title = "hours can't follow a title: put them on a 'from' line of their own"
-  (line, message) = each(
-    (" also 2027-03-13 in Main hall at 18.00 to 20.00", after_place),
-    (" also 2027-03-13 in Main hall at 6pm", after_place),
-    (" also 2027-03-13 in Main hall from 18:00", after_place),
-    (" also 2027-03-13 in Main hall at\u{a0}18:00 to 20:00", after_place),
-    (" move 2027-03-11 to 2027-03-12 in Main hall From\u{a0}6 PM", after_place),
-    (" from 2027-03-10 title Senior choir at 18:00 to 19:00", after_title),
-  )
-  with_tool(() => expect_refused(choir_with(line), "8: {message}"))
-}
-
-test "a place may have a number that's no time, or a time that comes after the hours"
-    with scenarios {
-  with_tool(() => {
-    write_file("plan", choir_with("""
-        also 2027-03-06 in Room 2.14
-        also 2027-03-13 at 18:00 to 20:00 in Gate at 5.45pm
-        from 2027-04-01 place The hall at 10 Amber Road
-        move 2027-03-11 to 2027-03-18
-        move 2027-03-18 to 2027-03-11
-        move 2027-02-04 to 2027-02-11 at 17:00 to 18:00
-        cancel 2027-02-11
-      """))
-    stdout = "{choir_meets}, with 2 extra meetings, 3 meetings moved and 1 meeting cancelled.\n"
-    expect run_command("check plan") == CommandResult { stdout }
   })
 }
 
@@ -711,46 +477,5 @@ test "both commands report a move onto another meeting's date and start, whateve
     expect build("plan", "2027-03-11", "2027-03-18") == CommandResult { exit_code: 1, stderr }
     starts = feed_lines("audiences/singers.ics").filter(line => line.starts_with("DTSTART:"))
     expect starts[0] == starts[1]
-  })
-}
-
-test "a line separator in a plan or a clock table is refused, even in a comment" with scenarios {
-  separator = each("\u{2028}", "\u{2029}")
-  before = each(" # The hall is booked.", " place Main hall")
-  message = "this line has a line separator in it"
-  with_tool(() => {
-    expect_refused(choir_with("{before}{separator}  cancel 2027-03-18"), "8: {message}")
-
-    write_file("plan", choir_with(""))
-    write_file("london", london.replace("change 2027-03", "# Spring{separator}change 2027-03"))
-    expect build("plan") == CommandResult { exit_code: 2, stderr: "london:2: {message}\n" }
-    expect files_written() == 0
-  })
-}
-
-test "a sentence for a late day every few months counts the months that lack it too"
-    with scenarios {
-  with_tool(() => {
-    write_file(
-      "plan",
-      riverside_with(
-        [
-          ("audit: Audit", "day 31 every other month"),
-          ("board: Board", "day 30 every 3 months"),
-          ("close: Close", "day 31 monthly"),
-        ]
-          .map(((heading, pattern)) => {
-            "series {heading}\n for parents\n meets {pattern}\n at 19:00 to 20:00\n starts 2027-01-07"
-          })
-          .join("\n")
-      ),
-    )
-    stdout = """
-      Audit: Meets on the 31st of every other month (if it has one) from 19:00 to 20:00 starting 31 January 2027.
-      Board: Meets on the 30th of every 3rd month (if it has one) from 19:00 to 20:00 starting 30 January 2027.
-      Close: Meets on the 31st of every month that has one from 19:00 to 20:00 starting 31 January 2027.
-
-      """
-    expect run_command("check plan") == CommandResult { stdout }
   })
 }
