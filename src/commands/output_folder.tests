@@ -33,7 +33,8 @@ test "a leftover is a feed or a grid that's for nobody of its folder's kind" wit
 test "a folder that can't be written exits with 3" with scenarios {
   with_tool(() => {
     write_file("site", "a file is in the way")
-    expect build("school").exit_code == 3
+    failed = build("school")
+    expect failed.exit_code == 3 and failed.stdout.is_empty() and failed.stderr.contains("site")
   })
 }
 

@@ -92,7 +92,16 @@ test "both commands refuse a wrong entry, and write nothing" with scenarios {
       "6: there's no audience called 'governors'",
     ),
   )
-  with_tool(() => expect_refused(riverside_with(more), "{message}"))
+  with_tool(() => expect_refused(riverside_with(more), message))
+}
+
+test "build refuses a meeting that's moved to end after the clock table does" with scenarios {
+  with_tool(() => {
+    write_file("plan", choir_with(" move 2027-12-30 to 2027-12-31 at 23:00 to 01:00"))
+    stderr = "plan:3: choir: the meeting on 2027-12-31 ends after the clock table does\n"
+    expect build("plan") == CommandResult { exit_code: 2, stderr }
+    expect files_written() == 0
+  })
 }
 
 test "bad input writes nothing" with scenarios {

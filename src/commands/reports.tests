@@ -16,6 +16,43 @@ test "check reports an exception that matches nothing, and exits with 1" with sc
   })
 }
 
+test "check reports a cancellation by a moved meeting's new date" with scenarios {
+  with_tool(() => {
+    write_file("plan", choir_with(" move 2027-03-11 to 2027-03-12\n cancel 2027-03-12"))
+    expect run_command("check plan") == CommandResult {
+      exit_code: 1,
+      stdout: "{choir_meets}, with 1 meeting moved.\n",
+      stderr: "plan:9: choir has no meeting to cancel on 2027-03-12: "
+        + "the one that was moved there is known as 2027-03-11\n",
+    }
+  })
+}
+
+test "check reports a change that comes after the end" with scenarios {
+  more = " ends 2027-03-31\n from 2027-03-01 at 18:00 to 19:00\n from 2027-04-01 place Main hall"
+  with_tool(() => {
+    write_file("plan", choir_with(more))
+    expect run_command("check plan") == CommandResult {
+      exit_code: 1,
+      stdout: "Choir: Meets every Thursday from 19:00 to 20:00 between 7 January 2027 and "
+        + "28 February 2027, then every Thursday from 18:00 to 19:00 between 4 March 2027 and "
+        + "31 March 2027.\n",
+      stderr: "plan:10: this change from 2027-04-01 applies to no meeting of choir\n",
+    }
+  })
+}
+
+test "check reports a series that never meets" with scenarios {
+  with_tool(() => {
+    write_file("plan", choir_with(" ends 2027-01-13").replace("2027-01-01", "2027-01-08"))
+    expect run_command("check plan") == CommandResult {
+      exit_code: 1,
+      stdout: "Choir: Has no regular meetings.\n",
+      stderr: "plan:3: choir never meets\n",
+    }
+  })
+}
+
 test "build reports an unmatched exception outside its dates, and still writes" with scenarios {
   with_tool(() => {
     write_file("plan", choir_with(" cancel 2030-01-01"))

@@ -18,6 +18,41 @@ test "check says when each series meets" with scenarios {
   })
 }
 
+test "a sentence starts on the first date that its pattern gives" with scenarios {
+  with_tool(() => {
+    write_file("plan", riverside_with("""
+      series council: Council
+        for parents
+        meets last Thursday monthly
+        at 19:00 to 20:30
+        starts 2027-01-01
+      series board: Board
+        for parents
+        meets first and third Monday monthly
+        at 18:00 to 19:00
+        starts 2027-01-05
+      series stock: Stocktaking
+        for parents
+        meets last day every other month
+        at 22:00 to 01:00
+        starts 2027-02-01
+      series club: Club
+        for parents
+        meets Tuesday every 3 weeks
+        at 16:00 to 17:00
+        starts 2027-01-06
+      """))
+    stdout = """
+      Council: Meets on the last Thursday of every month from 19:00 to 20:30 starting 28 January 2027.
+      Board: Meets on the first and third Monday of every month from 18:00 to 19:00 starting 18 January 2027.
+      Stocktaking: Meets on the last day of every other month from 22:00 to 01:00 the next day starting 28 February 2027.
+      Club: Meets on Tuesday every 3rd week from 16:00 to 17:00 starting 12 January 2027.
+
+      """
+    expect run_command("check plan") == CommandResult { stdout }
+  })
+}
+
 test "a sentence for a late day every few months counts the months that lack it too"
     with scenarios {
   with_tool(() => {
