@@ -2,10 +2,12 @@
 // to the feeds', the grids' and the reports'. The model shares no code with the program.
 import time { Date }
 import ./clock_table { ClockTable }
+import ./dates { Span }
 import ./grid
 import ./helpers { day, offset_text }
 import ./ics
 import ./plan_file
+import ./read_back { property, vevents }
 import ./schedule { Schedule }
 import ./warnings
 
@@ -117,15 +119,11 @@ fn items_for(headings: [Heading], reader: Int, offsets: (Offset, Offset)) -> Lis
     .sorted_by(item => (item.start(offsets), item.id[..]))
 }
 
-fn property(event: Str, name: Str) -> Text {
-  event.lines().filter_map(line => line.strip_prefix(name)).join("|")
-}
-
-// Gives each event's identifier, and its whole dates if it has any.
+// Gives each entry's identifier, and its whole dates if it has any.
 fn read_feed(feed: Str) -> List<Text> {
-  feed.split_text("BEGIN:VEVENT").list()[1..].map(event => {
+  vevents(feed).map(vevent => {
     ["UID:", "DTSTART;VALUE=DATE:", "DTEND;VALUE=DATE:"]
-      .map(name => property(event, name))
+      .map(name => property(vevent, name))
       .join(" ")
   })
 }
@@ -136,9 +134,9 @@ fn Item.in_feed(self) -> Text {
 
 // Gives the entries of each published day, as their titles and whether they have hours.
 fn read_grid(page: Str) -> List<List<(Text, Bool)>> {
-  page.split_text("<td><b>").list()[1..].map(rest => {
-    rest.cut_text("</td>").0.split_text("<p>").list()[1..].map(entry => {
-      text = entry.trim_prefix("<s>").cut('<').0
+  read_back.cells(page).map(cell => {
+    cell.map(paragraph => {
+      text = paragraph.cut('<').0
       if text.cut_text("–").1 is some(after) { ("{after[6..]}", true) } else { ("{text}", false) }
     })
   })

@@ -1,5 +1,5 @@
-// Compares the feeds and grids of generated plans with a slow model, which shares no code with the
-// program.
+// Compares the meetings of generated series with a slow model, from the plan's text to the feeds',
+// the grids', the reports' and the sentences'. The model shares no code with the program.
 import time { Date }
 import ./clock_table { ClockTable }
 import ./dates { Span }
@@ -8,6 +8,7 @@ import ./grid
 import ./helpers { day, london }
 import ./ics
 import ./plan_file
+import ./read_back { property, vevents }
 import ./schedule { Schedule }
 import ./source { Mistake }
 import ./warnings
@@ -245,18 +246,14 @@ fn real_feeds(text: Str, first: Int, last: Int) -> List<List<Event>> {
   schedule = Schedule.expand(plan, ClockTable.read(london), window)
   plan.readers.map(reader => {
     feed = ics.feed("", schedule.for_reader(reader), Moment.epoch())
-    feed.split_text("BEGIN:VEVENT").list()[1..].map(event => Event {
-      start: property(event, "DTSTART:"),
-      end: property(event, "DTEND:"),
-      id: property(event, "UID:"),
-      place: property(event, "LOCATION:"),
-      is_cancelled: property(event, "STATUS:") == "CANCELLED",
+    vevents(feed).map(vevent => Event {
+      start: property(vevent, "DTSTART:"),
+      end: property(vevent, "DTEND:"),
+      id: property(vevent, "UID:"),
+      place: property(vevent, "LOCATION:"),
+      is_cancelled: property(vevent, "STATUS:") == "CANCELLED",
     })
   })
-}
-
-fn property(event: Str, name: Str) -> Text {
-  event.lines().filter_map(line => line.strip_prefix(name)).join("|")
 }
 
 test "feeds and reports match the model, and no edit changes an identifier" (
@@ -365,20 +362,15 @@ test "each day of the grid has the model's meetings, and no others" (drawn: Worl
   world = drawn.without_clashes()
   window = Span { first: date(0), last: date(69) }
   schedule = Schedule.expand(plan_file.read(world.text()), ClockTable.read(london), window)
-  page = grid.page("", schedule.occurrences, window).into_text()
-  cells = page.split_text("<td><b>").list()[1..].map(rest => rest.cut_text("</td>").0)
+  cells = read_back.cells(grid.page("", schedule.occurrences, window).into_text())
   expect cells.size == 70
 
   meetings =
     (world.regular_days() + world.extra_days()).filter_map(planned => world.meeting(planned))
   for number, cell in cells {
-    shown = cell.split_text("<p>").list()[1..].map(entry => {
-      (
-        entry.trim_prefix("<s>").first_bytes(2).to_int()
-          else panic("an entry begins with its hour"),
-        entry.contains("(cancelled)"),
-        entry.contains("(extra)"),
-      )
+    shown = cell.map(paragraph => {
+      hour = paragraph.first_bytes(2).to_int() else panic("a meeting begins with its hour")
+      (hour, paragraph.contains("(cancelled)"), paragraph.contains("(extra)"))
     })
 
     expected = meetings
