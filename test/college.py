@@ -4,15 +4,14 @@
 Nearly as much is written for both, so they should take about as long.
 """
 import os
-import resource
 import shutil
-import subprocess
+
+import harness
 
 PEOPLE = 10_000
 
 
-def build(classes):
-    """Returns the seconds that it spent computing, which the disk and other scripts hardly sway."""
+def seconds_to_build(classes):
     plan = ["calendar x.example: X"]
     for c in range(classes):
         plan += [f"audience c{c}: Class {c}", f"series c{c}: Class {c}", f"  for c{c}"]
@@ -20,23 +19,14 @@ def build(classes):
     for p in range(PEOPLE):
         plan += [f"person p{p}: P", "  in " + ", ".join(f"c{(5 * p + k) % classes}" for k in range(5))]
 
-    with open("plan", "w") as file:
-        file.write("\n".join(plan))
-
-    clock = os.path.join(os.path.dirname(__file__), "..", "example", "london.clock")
-    options = ["--clock", clock, "--from", "2027-01-01", "--to", "2027-12-31", "--out", "site"]
-    before = resource.getrusage(resource.RUSAGE_CHILDREN).ru_utime
-    subprocess.run([os.environ["PROGRAM"], "build", "plan", *options], check=True)
-    seconds = resource.getrusage(resource.RUSAGE_CHILDREN).ru_utime - before
-
+    seconds = harness.seconds_to_build_a_year(plan)
     assert len(os.listdir("site/people")) == 2 * PEOPLE
-    with open(f"site/people/p{PEOPLE - 1}.ics") as file:
-        names = [line[4:].split("_")[0] for line in file if line.startswith("UID:")]
+    names = [line[4:].split("_")[0] for line in harness.feed_lines(f"people/p{PEOPLE - 1}.ics", "UID:")]
     assert names == [f"c{c}" for c in range(classes - 5, classes)] * 52
 
     shutil.rmtree("site")
     return seconds
 
 
-few, many = build(50), build(2_500)
+few, many = seconds_to_build(50), seconds_to_build(2_500)
 assert many < 3 * few, f"2,500 classes took {many:.1f} s, and 50 took {few:.1f} s"

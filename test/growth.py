@@ -5,9 +5,9 @@ Each kind of plan is built with few audiences and with eight times as many. If a
 cost more as the rest of the plan grows, a byte takes up to eight times as long in the second.
 """
 import os
-import resource
 import shutil
-import subprocess
+
+import harness
 
 FEW, MANY = 250, 2_000
 WEEKLY = ["  meets every Monday", "  at 09:00 to 10:00", "  starts 2027-01-01"]
@@ -41,18 +41,11 @@ def people_in_all(names):
 
 def seconds_per_byte(kind, audiences):
     names = [f"a{n}" for n in range(audiences)]
-    with open("plan", "w") as file:
-        file.write("\n".join(["calendar c: C", *(f"audience {name}: A" for name in names), *kind(names)]))
-
-    clock = os.path.join(os.path.dirname(__file__), "..", "example", "london.clock")
-    options = ["--clock", clock, "--from", "2027-01-01", "--to", "2027-12-31", "--out", "site"]
+    plan = ["calendar c: C", *(f"audience {name}: A" for name in names), *kind(names)]
 
     # The few are built eight times, so that both measurements are long enough to be steady.
     runs = MANY // audiences
-    before = resource.getrusage(resource.RUSAGE_CHILDREN).ru_utime
-    for _ in range(runs):
-        subprocess.run([os.environ["PROGRAM"], "build", "plan", *options], check=True)
-    seconds = resource.getrusage(resource.RUSAGE_CHILDREN).ru_utime - before
+    seconds = sum(harness.seconds_to_build_a_year(plan) for _ in range(runs))
 
     size = sum(file.stat().st_size for folder in os.scandir("site") for file in os.scandir(folder))
     shutil.rmtree("site")

@@ -2,7 +2,8 @@
 """Builds five years of a large organization's feeds, and checks that one person's is exact."""
 import datetime
 import os
-import subprocess
+
+import harness
 
 AUDIENCES, PEOPLE, SERIES = 50, 100, 250
 WEEKDAYS = ["Monday", "Tuesday", "Wednesday", "Thursday", "Friday"]
@@ -33,12 +34,7 @@ for year in range(FIRST.year, LAST.year + 1):
     clock += [f"change {year}-03-10 02:00 to -04:00", f"change {year}-11-03 02:00 to -05:00"]
 clock += [f"ends {LAST}"]
 
-for name, lines in [("plan", plan), ("clock", clock)]:
-    with open(name, "w") as file:
-        file.write("\n".join(lines))
-
-arguments = f"build plan --clock clock --from {FIRST} --to {LAST} --out site".split()
-subprocess.run([os.environ["PROGRAM"], *arguments], check=True, timeout=120)
+harness.build(plan, FIRST, LAST, clock, timeout=120)
 assert len(os.listdir("site/audiences")) == 2 * AUDIENCES
 assert len(os.listdir("site/people")) == 2 * PEOPLE
 
@@ -54,8 +50,6 @@ for n in range(SERIES):
             start = datetime.datetime.combine(date, datetime.time(19)) + datetime.timedelta(hours=behind)
             expected.append((f"DTSTART:{start:%Y%m%dT%H%M%SZ}", f"UID:s{n}_{original}@large.example"))
 
-with open("site/people/p0.ics") as file:
-    lines = file.read().splitlines()
-starts = [line for line in lines if line.startswith("DTSTART:")]
-identifiers = [line for line in lines if line.startswith("UID:")]
+starts = harness.feed_lines("people/p0.ics", "DTSTART:")
+identifiers = harness.feed_lines("people/p0.ics", "UID:")
 assert list(zip(starts, identifiers)) == sorted(expected)

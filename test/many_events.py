@@ -1,8 +1,8 @@
 #!/usr/bin/env python3
 """Builds a year of a plan with many events and long breaks. This should take a second or two."""
 import datetime
-import os
-import subprocess
+
+import harness
 
 EVENTS, BREAKS = 40_000, 200
 FIRST, LAST = datetime.date(2027, 1, 1), datetime.date(2027, 12, 31)
@@ -15,23 +15,16 @@ for n in range(BREAKS):
     plan += [f"break b{n}: Break {n}", "  dates 0001-01-01 to 9999-12-30", "  only e0", "  shown to all"]
 plan += ["break closed: the closure", f"  dates {FIRST} to 9999-12-31"]
 plan += ["  except " + ", ".join(f"e{n}" for n in range(1, EVENTS))]
+clock = [f"starts {FIRST} at +00:00", f"ends {LAST}"]
 
-for name, lines in [("plan", plan), ("clock", [f"starts {FIRST} at +00:00", f"ends {LAST}"])]:
-    with open(name, "w") as file:
-        file.write("\n".join(lines))
-
-arguments = f"build plan --clock clock --from {FIRST} --to {LAST} --out site".split()
-result = subprocess.run([os.environ["PROGRAM"], *arguments], capture_output=True, text=True, timeout=30)
-assert result.returncode == 1
+result = harness.build(plan, FIRST, LAST, clock, exit_code=1, timeout=30)
 titles = [f"Break {n}" for n in range(BREAKS)] + ["the closure"]
 assert result.stderr.splitlines() == [f"plan:5: e0 falls in {title}" for title in titles]
 
-with open("site/audiences/all.ics") as file:
-    identifiers = [line for line in file.read().splitlines() if line.startswith("UID:")]
+identifiers = harness.feed_lines("audiences/all.ics", "UID:")
 names = [f"e{n}_event" for n in range(EVENTS)] + [f"b{n}_break" for n in range(BREAKS)]
 assert sorted(identifiers) == sorted(f"UID:{name}@large.example" for name in names)
 
-with open("site/audiences/all.html") as file:
-    page = file.read()
+page = harness.read("audiences/all.html")
 assert page.count("Event ") == EVENTS
 assert page.count("<p>Break ") == 365 * BREAKS

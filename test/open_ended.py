@@ -1,7 +1,6 @@
 #!/usr/bin/env python3
 """Checks a large plan that's closed until further notice. This should take well under a second."""
-import os
-import subprocess
+import harness
 
 SERIES = 250
 
@@ -20,11 +19,6 @@ for n in range(SERIES):
         "  from 2027-09-01 place Hall",
     ]
 
-with open("plan", "w") as file:
-    file.write("\n".join(plan))
-
-command = [os.environ["PROGRAM"], "check", "plan"]
-result = subprocess.run(command, capture_output=True, text=True, timeout=15)
-assert result.returncode == 1
+result = harness.check(plan, exit_code=1, timeout=15)
 assert result.stdout.count("except during the closure.") == SERIES
 assert result.stderr.count("applies to no meeting") == 2 * SERIES
