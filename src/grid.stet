@@ -1,4 +1,4 @@
-// Draws a reader's meetings and other entries as a web page that prints one month to a sheet.
+// Draws a reader's meetings and entries as a web page that prints one month to a sheet.
 import markup
 import time { Date, YearMonth }
 import ./dates { Span, minute_text }
@@ -25,9 +25,9 @@ pub fn page(title: Str, occurrences: [Occurrence], window: Span) -> Html {
 // Puts each occurrence under each of its published days. A day keeps the order that they came in.
 fn list_by_date(occurrences: [Occurrence], window: Span) -> Map<Date, List<Occurrence>> {
   var by_date = Map<Date, List<Occurrence>>()
-  for listed in occurrences {
-    published = listed.when.span().overlap(window) else continue
-    for date in published.dates() { by_date.get_or_insert(date, []).push(listed) }
+  for occurrence in occurrences {
+    published = occurrence.when.span().overlap(window) else continue
+    for date in published.dates() { by_date.get_or_insert(date, []).push(occurrence) }
   }
 
   by_date
@@ -37,12 +37,12 @@ fn sheet(title: Str, month: YearMonth, by_date: Map<Date, List<Occurrence>>, win
   blank: Html = "<td class='outside'></td>"
   var cells = List.filled(month.first_day().weekday() - 1, blank), legend = Map<Text, Html>()
   for date in month.first_day().through(month.last_day()) {
-    var entries = List<Html>()
-    if by_date.get(date) is some(meetings) {
-      for meeting in meetings {
-        entries.push(entry(meeting))
-        if meeting.about is :series(name, sentence) {
-          _ = legend.get_or_insert_by(name, () => legend_entry(meeting.title, sentence))
+    var paragraphs = List<Html>()
+    if by_date.get(date) is some(occurrences) {
+      for occurrence in occurrences {
+        paragraphs.push(paragraph(occurrence))
+        if occurrence.about is :series(name, sentence) {
+          _ = legend.get_or_insert_by(name, () => legend_item(occurrence.title, sentence))
         }
       }
     }
@@ -50,7 +50,7 @@ fn sheet(title: Str, month: YearMonth, by_date: Map<Date, List<Occurrence>>, win
     // A day that wasn't published is shaded, so that it doesn't look free.
     cells.push(
       if window.has(date) {
-        "<td><b>{date.day}</b>{entries}</td>"
+        "<td><b>{date.day}</b>{paragraphs}</td>"
       } else {
         "<td class='outside'>{date.day}</td>"
       }
@@ -86,14 +86,14 @@ fn heading(weekday: Weekday) -> Html { "<th>{weekday.title}</th>" }
 
 fn week(cells: [Html]) -> Html { "<tr>{cells.list()}</tr>\n" }
 
-fn entry(meeting: Occurrence) -> Html {
-  hours = if meeting.when is :timed(slot) { hours_prefix(slot) } else { "" }
-  place: Html = if meeting.place.is_empty() { "" } else { "<small>{meeting.place}</small>" }
-  match meeting.status {
-    :as_planned => "<p>{hours}{meeting.title}{place}</p>"
-    :extra => "<p>{hours}{meeting.title} <i>(extra)</i>{place}</p>"
-    :moved => "<p>{hours}{meeting.title} <i>(moved)</i>{place}</p>"
-    :cancelled => "<p><s>{hours}{meeting.title}</s> <i>(cancelled)</i></p>"
+fn paragraph(occurrence: Occurrence) -> Html {
+  hours = if occurrence.when is :timed(slot) { hours_prefix(slot) } else { "" }
+  place: Html = if occurrence.place.is_empty() { "" } else { "<small>{occurrence.place}</small>" }
+  match occurrence.status {
+    :as_planned => "<p>{hours}{occurrence.title}{place}</p>"
+    :extra => "<p>{hours}{occurrence.title} <i>(extra)</i>{place}</p>"
+    :moved => "<p>{hours}{occurrence.title} <i>(moved)</i>{place}</p>"
+    :cancelled => "<p><s>{hours}{occurrence.title}</s> <i>(cancelled)</i></p>"
   }
 }
 
@@ -103,4 +103,4 @@ fn hours_prefix(slot: Slot) -> Text {
   "{day}{minute_text(slot.local_start)}–{minute_text(slot.local_end)} "
 }
 
-fn legend_entry(title: Str, sentence: Str) -> Html { "<li><b>{title}:</b> {sentence}</li>" }
+fn legend_item(title: Str, sentence: Str) -> Html { "<li><b>{title}:</b> {sentence}</li>" }

@@ -9,8 +9,8 @@ pub fn offset_text(minutes: Int) -> Text {
   "{if minutes < 0 { "-" } else { "+" }}{dates.minute_text(minutes.abs())}"
 }
 
-pub fn times_of(meeting: Occurrence) -> Times {
-  :timed(slot) = meeting.when else panic("a meeting has hours")
+pub fn times_of(occurrence: Occurrence) -> Times {
+  :timed(slot) = occurrence.when else panic("the test gave it hours")
   slot.times
 }
 

@@ -1,7 +1,8 @@
 // Writes a feed in the iCalendar format (RFC 5545).
 //
-// Each meeting is an event of its own, in UTC, so no calendar app has to expand a pattern or know
-// the organization's clock changes. An all-day entry is in whole dates, which no clock can shift.
+// Each occurrence is a VEVENT of its own, so no calendar app has to expand a pattern. Its times are
+// in UTC, so none has to know the organization's clock changes. An all-day entry is in whole dates,
+// which no clock can shift.
 import time { Date }
 import zone
 import ./clock_table { Instant }
@@ -9,7 +10,7 @@ import ./occurrence { Occurrence }
 
 const max_line_bytes = 75
 
-// A calendar has to hold at least one component, so one with no events gets this.
+// A calendar has to hold at least one component, so one with no occurrences gets this.
 const placeholder = [
   "BEGIN:VTIMEZONE",
   "TZID:UTC",
@@ -30,7 +31,7 @@ pub fn feed(title: Str, occurrences: [Occurrence], now: Moment) -> Text {
   add_line(edit out, "X-WR-CALNAME:{escape(title)}")
 
   stamp = moment_text(now)
-  for meeting in occurrences { add_event(edit out, meeting, stamp) }
+  for occurrence in occurrences { add_vevent(edit out, occurrence, stamp) }
   if occurrences.is_empty() {
     for line in placeholder { add_line(edit out, line) }
   }
@@ -39,18 +40,18 @@ pub fn feed(title: Str, occurrences: [Occurrence], now: Moment) -> Text {
   out
 }
 
-fn add_event(edit out: Text, meeting: Occurrence, stamp: Str) {
+fn add_vevent(edit out: Text, occurrence: Occurrence, stamp: Str) {
   // Some apps ignore STATUS, so the title says it too.
-  (status, prefix) = if meeting.status is :cancelled {
+  (status, prefix) = if occurrence.status is :cancelled {
     ("CANCELLED", "Cancelled: ")
   } else {
     ("CONFIRMED", "")
   }
 
   add_line(edit out, "BEGIN:VEVENT")
-  add_line(edit out, "UID:{meeting.id}")
+  add_line(edit out, "UID:{occurrence.id}")
   add_line(edit out, "DTSTAMP:{stamp}")
-  match meeting.when {
+  match occurrence.when {
     :timed(slot) => {
       add_line(edit out, "DTSTART:{instant_text(slot.times.start)}")
       add_line(edit out, "DTEND:{instant_text(slot.times.end)}")
@@ -63,9 +64,9 @@ fn add_event(edit out: Text, meeting: Occurrence, stamp: Str) {
     }
   }
 
-  add_line(edit out, "SUMMARY:{prefix}{escape(meeting.title)}")
-  if not meeting.place.is_empty() { add_line(edit out, "LOCATION:{escape(meeting.place)}") }
-  if meeting.about is :series(_, sentence) | :event(sentence) {
+  add_line(edit out, "SUMMARY:{prefix}{escape(occurrence.title)}")
+  if not occurrence.place.is_empty() { add_line(edit out, "LOCATION:{escape(occurrence.place)}") }
+  if occurrence.about is :series(_, sentence) | :event(sentence) {
     add_line(edit out, "DESCRIPTION:{escape(sentence)}")
   }
 

@@ -21,8 +21,8 @@ pub fn feed_lines(name: Str) -> List<Text> {
     .map(line => "{line}")
 }
 
-// The lines of a feed from its first event to its last.
-pub fn event_lines(name: Str) -> List<Text> {
+// The lines of a feed from its first VEVENT to its last.
+pub fn vevent_lines(name: Str) -> List<Text> {
   lines = feed_lines(name)
   lines[5..lines.size - 2].list()
 }

@@ -1,4 +1,4 @@
-// One dated meeting or other entry, with everything that a feed or a grid shows of it.
+// An occurrence is one dated meeting or entry, with everything that a feed or a grid shows of it.
 import time { Date }
 import ./clock_table { ClockTable }
 import ./dates { Span }
@@ -97,14 +97,14 @@ pub proof fn ignores_extras(
   require identical(after, Series { ..before, extras: after.extras })
   require keeps_extras_apart(before), keeps_extras_apart(after), is_due(before, planned)
   claim meeting_date(after, planned) == meeting_date(before, planned)
-  claim every listed: Occurrence {
-    listed.is_meeting(calendar, after, planned, clock)
-      == listed.is_meeting(calendar, before, planned, clock)
+  claim every occurrence: Occurrence {
+    occurrence.is_meeting(calendar, after, planned, clock)
+      == occurrence.is_meeting(calendar, before, planned, clock)
   }
 }
 
 // The meeting that's planned for `planned` and listed under `date`.
-pub fn Occurrence.new(
+pub fn Occurrence.of_meeting(
   calendar: Str,
   series: Series,
   about: Frozen<About>,

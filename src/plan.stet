@@ -1,4 +1,4 @@
-// An organization's plan: its audiences, its people, its series of meetings and its other entries.
+// An organization's plan: its audiences, its people, its series of meetings and its entries.
 import ./entry { Entry, are_distinct_entries }
 import ./identity { is_aligned }
 import ./series { Period, Series, keeps_extras_apart }

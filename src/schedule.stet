@@ -1,4 +1,4 @@
-// Every meeting and other entry of a plan within a range of dates, and each reader's share of them.
+// A plan's meetings and entries within a range of dates, and each reader's share of them.
 import time { Date }
 import ./clock_table { ClockTable, Instant }
 import ./dates { Span }
@@ -33,9 +33,9 @@ spec fn has_distinct_ids(occurrences: [Occurrence]) -> Bool {
   every i in 0..occurrences.size, j in 0..i { occurrences[i].id != occurrences[j].id }
 }
 
-// Whether `meetings` has each meeting of the series whose date is in the window.
-spec fn has_all(
-  meetings: [Occurrence],
+// Whether `occurrences` has each meeting of the series whose date is in the window.
+spec fn has_all_meetings(
+  occurrences: [Occurrence],
   calendar: Str,
   series: Series,
   clock: ClockTable,
@@ -43,27 +43,32 @@ spec fn has_all(
 ) -> Bool {
   every planned: Date {
     if meeting_date(series, planned) is some(date) and window.first <= date <= window.last {
-      any meeting in meetings { meeting.is_meeting(calendar, series, planned, clock) }
+      any each in occurrences { each.is_meeting(calendar, series, planned, clock) }
     }
   }
 }
 
-spec fn is_from(meeting: Occurrence, calendar: Str, series: Series, clock: ClockTable) -> Bool {
-  any planned: Date { meeting.is_meeting(calendar, series, planned, clock) }
+spec fn is_meeting_of(
+  occurrence: Occurrence,
+  calendar: Str,
+  series: Series,
+  clock: ClockTable,
+) -> Bool {
+  any planned: Date { occurrence.is_meeting(calendar, series, planned, clock) }
 }
 
 spec fn share_a_day(a: Span, b: Span) -> Bool { max(a.first, b.first) <= min(a.last, b.last) }
 
-spec fn is_in(listed: Occurrence, window: Span) -> Bool {
-  match listed.when {
+spec fn is_in(occurrence: Occurrence, window: Span) -> Bool {
+  match occurrence.when {
     :all_day(span) => share_a_day(span, window)
     :timed(slot) => window.first <= slot.date <= window.last
   }
 }
 
-// Whether `listed` has each of the entries that has a day in the window, and nothing else.
+// Whether `occurrences` has each of the entries that has a day in the window, and nothing else.
 spec fn are_entries(
-  listed: [Occurrence],
+  occurrences: [Occurrence],
   calendar: Str,
   entries: [Entry],
   clock: ClockTable,
@@ -71,36 +76,38 @@ spec fn are_entries(
 ) -> Bool {
   (every entry in entries {
     if share_a_day(entry.span, window) {
-      any each in listed { each.is_entry(calendar, entry, clock) }
+      any each in occurrences { each.is_entry(calendar, entry, clock) }
     }
   })
-    and every each in listed {
+    and every each in occurrences {
       is_in(each, window) and any entry in entries { each.is_entry(calendar, entry, clock) }
     }
 }
 
-// Whether `listed` has all of the plan's meetings and entries in the window, and nothing else.
+// Whether `occurrences` has all of the plan's meetings and entries in the window, and nothing else.
 pub spec fn are_occurrences_of(
-  listed: [Occurrence],
+  occurrences: [Occurrence],
   plan: Plan,
   clock: ClockTable,
   window: Span,
 ) -> Bool {
-  (every series in plan.series { has_all(listed, plan.name, series, clock, window) })
+  (every series in plan.series {
+    has_all_meetings(occurrences, plan.name, series, clock, window)
+  })
     and (every entry in plan.entries {
       if share_a_day(entry.span, window) {
-        any each in listed { each.is_entry(plan.name, entry, clock) }
+        any each in occurrences { each.is_entry(plan.name, entry, clock) }
       }
     })
-    and every each in listed {
+    and every each in occurrences {
       is_in(each, window)
-        and ((any series in plan.series { is_from(each, plan.name, series, clock) })
+        and ((any series in plan.series { is_meeting_of(each, plan.name, series, clock) })
           or any entry in plan.entries { each.is_entry(plan.name, entry, clock) })
     }
 }
 
 // Whether a meeting in the window starts on the clock table's last day, and ends on the next.
-spec fn overruns(series: Series, clock: ClockTable, window: Span) -> Bool {
+spec fn series_overruns(series: Series, clock: ClockTable, window: Span) -> Bool {
   window.has(clock.covers.last) and any planned: Date {
     meeting_date(series, planned) == clock.covers.last
       and series.hours_of(planned).end < series.hours_of(planned).start
@@ -114,8 +121,8 @@ spec fn entry_overruns(entry: Entry, clock: ClockTable, window: Span) -> Bool {
     and hours.end < hours.start
 }
 
-spec fn starts_late(meeting: Occurrence) -> Bool {
-  meeting.when is :timed(slot) and slot.times.is_delayed and meeting.status is not :cancelled
+spec fn starts_late(occurrence: Occurrence) -> Bool {
+  occurrence.when is :timed(slot) and slot.times.is_delayed and occurrence.status is not :cancelled
 }
 
 // Lists the all-day entries in the plan's order, and then the rest in order of their start. The
@@ -130,27 +137,28 @@ pub fn Schedule.expand(plan: Plan, clock: ClockTable, window: Span) -> Schedule 
   }
 
   claim if succeeds {
-    result.warnings.size == result.occurrences.count(meeting => starts_late(meeting))
+    result.warnings.size == result.occurrences.count(each => starts_late(each))
   }
 
   claim fails
-    == ((any series in plan.series { overruns(series, clock, window) })
+    == ((any series in plan.series { series_overruns(series, clock, window) })
       or any entry in plan.entries { entry_overruns(entry, clock, window) })
 
   var occurrences = List<Occurrence>(), warnings = List<Mistake>()
   for at, series in plan.series {
     invariant every done in plan.series[..at] {
-      has_all(occurrences, plan.name, done, clock, window) and not overruns(done, clock, window)
+      has_all_meetings(occurrences, plan.name, done, clock, window)
+        and not series_overruns(done, clock, window)
     }
 
     invariant every meeting in occurrences {
       is_in(meeting, window)
-        and any done in plan.series[..at] { is_from(meeting, plan.name, done, clock) }
+        and any done in plan.series[..at] { is_meeting_of(meeting, plan.name, done, clock) }
     }
 
     meetings = expand_series(plan.name, series, clock, window, edit warnings)
     prove every done in plan.series[..at], ours in occurrences, theirs in meetings {
-      if is_from(ours, plan.name, done, clock) { ours.id != theirs.id }
+      if is_meeting_of(ours, plan.name, done, clock) { ours.id != theirs.id }
     } by {
       series_differ(plan.name, clock, done, ours, series, theirs)
     }
@@ -159,12 +167,13 @@ pub fn Schedule.expand(plan: Plan, clock: ClockTable, window: Span) -> Schedule 
   }
 
   entries = expand_entries(plan.name, plan.entries, clock, window, edit warnings)
-  prove every series in plan.series, meeting in occurrences, entry in plan.entries, listed in entries {
-    if is_from(meeting, plan.name, series, clock) and listed.is_entry(plan.name, entry, clock) {
-      meeting.id != listed.id
+  prove every series in plan.series, meeting in occurrences, entry in plan.entries, occurrence in entries {
+    if is_meeting_of(meeting, plan.name, series, clock)
+        and occurrence.is_entry(plan.name, entry, clock) {
+      meeting.id != occurrence.id
     }
   } by {
-    is_not_a_meeting(plan.name, clock, entry, listed, series, meeting)
+    is_not_a_meeting(plan.name, clock, entry, occurrence, series, meeting)
   }
 
   occurrences += entries
@@ -177,12 +186,12 @@ fn positions_by_audience(occurrences: [Occurrence]) -> Map<Text, List<Int>> {
   claim are_positions(result, occurrences)
 
   var found = Map<Text, List<Int>>()
-  for at, listed in occurrences {
-    for done, name in listed.audiences {
+  for at, occurrence in occurrences {
+    for done, name in occurrence.audiences {
       invariant every other: Text, position: Int {
         (found.get(other) is some(positions) and positions.has(position))
           == (0 <= position < at and occurrences[position].audiences.has(other)
-            or position == at and listed.audiences[..done].has(other))
+            or position == at and occurrence.audiences[..done].has(other))
       }
 
       found.get_or_insert(name, []).push(at)
@@ -193,10 +202,10 @@ fn positions_by_audience(occurrences: [Occurrence]) -> Map<Text, List<Int>> {
 }
 
 // All-day entries tie, so that a sort leaves them in the plan's order.
-fn rank(listed: Occurrence) -> (Bool, Instant, Str) {
-  match listed.when {
+fn rank(occurrence: Occurrence) -> (Bool, Instant, Str) {
+  match occurrence.when {
     :all_day(_) => (false, 0, "")
-    :timed(slot) => (true, slot.times.start, listed.id[..])
+    :timed(slot) => (true, slot.times.start, occurrence.id[..])
   }
 }
 
@@ -228,19 +237,19 @@ fn expand_entries(
       :period
     }
 
-    listed = Occurrence.of_entry(calendar, entry, about, clock)
+    occurrence = Occurrence.of_entry(calendar, entry, about, clock)
     if entry.hours is some(hours) {
-      check_hours(entry.name, entry.line, listed, hours, clock, edit warnings)
+      check_hours(entry.name, entry.line, occurrence, hours, clock, edit warnings)
     }
 
     // No earlier entry has its kind and its name, so none has its identifier.
     prove every earlier in entries[..at] {
-      entry_identifier(calendar, earlier.name, earlier.kind) != listed.id
+      entry_identifier(calendar, earlier.name, earlier.kind) != occurrence.id
     } by {
       identifier.entries_differ(calendar, earlier, entry)
     }
 
-    found.push(listed)
+    found.push(occurrence)
   }
 
   found
@@ -256,12 +265,12 @@ fn expand_series(
   proved require is_aligned(series.pattern) and not series.name.has('_')
   proved require keeps_extras_apart(series)
   claim if succeeds {
-    has_all(result, calendar, series, clock, window) and has_distinct_ids(result)
+    has_all_meetings(result, calendar, series, clock, window) and has_distinct_ids(result)
   }
 
   claim if succeeds {
     every meeting in result {
-      is_in(meeting, window) and is_from(meeting, calendar, series, clock)
+      is_in(meeting, window) and is_meeting_of(meeting, calendar, series, clock)
     }
   }
 
@@ -269,16 +278,16 @@ fn expand_series(
     warnings.size == old warnings.size + result.count(meeting => starts_late(meeting))
   }
 
-  claim fails == overruns(series, clock, window)
+  claim fails == series_overruns(series, clock, window)
 
   about = Frozen.of(About.series(series.name, english.sentence(series)))
   listings = series.listings(window)
   var meetings = List<Occurrence>()
   for planned, date in listings {
-    invariant every done, listed in listings {
+    invariant every done, its_date in listings {
       if not _rest.has(done) {
         (any meeting in meetings { meeting.is_meeting(calendar, series, done, clock) })
-          and not (listed == clock.covers.last
+          and not (its_date == clock.covers.last
             and series.hours_of(done).end < series.hours_of(done).start)
       }
     }
@@ -289,7 +298,7 @@ fn expand_series(
       }
     }
 
-    meeting = Occurrence(calendar, series, about, planned, date, clock)
+    meeting = Occurrence.of_meeting(calendar, series, about, planned, date, clock)
     check_hours(series.name, series.line, meeting, series.hours_of(planned), clock, edit warnings)
 
     prove every earlier in meetings, done: Date {
@@ -320,8 +329,8 @@ proof fn series_differ(
     not ours.name.has('_'),
     not theirs.name.has('_'),
     is_aligned(ours.pattern)
-  require is_from(our_meeting, calendar, ours, clock),
-    is_from(their_meeting, calendar, theirs, clock)
+  require is_meeting_of(our_meeting, calendar, ours, clock),
+    is_meeting_of(their_meeting, calendar, theirs, clock)
   claim our_meeting.id != their_meeting.id
 
   prove every a: Date, b: Date {
@@ -338,17 +347,18 @@ proof fn is_not_a_meeting(
   calendar: Str,
   clock: ClockTable,
   entry: Entry,
-  listed: Occurrence,
+  occurrence: Occurrence,
   series: Series,
   meeting: Occurrence,
 ) {
   require not entry.name.has('_'), not series.name.has('_')
-  require listed.is_entry(calendar, entry, clock), is_from(meeting, calendar, series, clock)
-  claim meeting.id != listed.id
+  require occurrence.is_entry(calendar, entry, clock),
+    is_meeting_of(meeting, calendar, series, clock)
+  claim meeting.id != occurrence.id
 
   // This holds for the meeting of any date, and so for this one.
   prove every planned: Date {
-    if meeting.is_meeting(calendar, series, planned, clock) { meeting.id != listed.id }
+    if meeting.is_meeting(calendar, series, planned, clock) { meeting.id != occurrence.id }
   } by {
     identifier.entry_differs_from_meeting(calendar, entry, series, planned)
   }
@@ -359,18 +369,18 @@ proof fn is_not_a_meeting(
 fn check_hours(
   name: Str,
   line: Int,
-  meeting: Occurrence,
+  occurrence: Occurrence,
   hours: Hours,
   clock: ClockTable,
   edit warnings: List<Mistake>,
 ) {
-  :timed(slot) = meeting.when else panic("what has hours is timed")
+  :timed(slot) = occurrence.when else panic("what has hours is timed")
   if slot.date == clock.covers.last and hours.end < hours.start {
     message = "{name}: the meeting on {slot.date} ends after the clock table does"
     fail Mistake { line, message }
   }
 
-  if slot.times.is_delayed and meeting.status is not :cancelled {
+  if slot.times.is_delayed and occurrence.status is not :cancelled {
     skipped = dates.minute_text(hours.start)
     message = "{name}: the clocks skip {skipped} on {slot.date}, so it starts late"
     warnings.push(Mistake { line, message })
@@ -378,12 +388,12 @@ fn check_hours(
 }
 
 pub fn Schedule.for_reader(self, reader: Reader) -> List<Occurrence> {
-  // However many of the reader's audiences a meeting is for, it's there once.
+  // However many of the reader's audiences an occurrence is for, it's there once.
   claim has_distinct_ids(result)
-  claim every meeting: Occurrence {
-    result.has(meeting)
-      == (@occurrences.has(meeting)
-        and any name in reader.audiences { meeting.audiences.has(name) })
+  claim every occurrence: Occurrence {
+    result.has(occurrence)
+      == (@occurrences.has(occurrence)
+        and any name in reader.audiences { occurrence.audiences.has(name) })
   }
 
   var positions = List<Int>()
@@ -399,8 +409,8 @@ pub fn Schedule.for_reader(self, reader: Reader) -> List<Occurrence> {
 
   positions.sort()
   positions.dedup()
-  prove every at, meeting in @occurrences {
-    positions.has(at) == any name in reader.audiences { meeting.audiences.has(name) }
+  prove every at, occurrence in @occurrences {
+    positions.has(at) == any name in reader.audiences { occurrence.audiences.has(name) }
   }
 
   positions.map(at => @occurrences[at])

@@ -46,7 +46,7 @@ data World {
   extras: List<Also>,
 }
 
-data Event { start: Text, end: Text, id: Text, place: Text, is_cancelled: Bool }
+data Vevent { start: Text, end: Text, id: Text, place: Text, is_cancelled: Bool }
 
 const weekdays = ["Monday", "Tuesday", "Wednesday", "Thursday", "Friday", "Saturday", "Sunday"]
 const ordinals = ["first", "second", "third", "fourth", "fifth"]
@@ -232,21 +232,21 @@ fn World.meeting(self, planned: Int) -> Meeting? {
   meeting
 }
 
-fn Meeting.event(self, id: Str) -> Event {
+fn Meeting.vevent(self, id: Str) -> Vevent {
   utc_hour = if @day >= 27 { @hour - 1 } else { @hour }
   start = "{date(@day)}T{utc_hour.zero_pad(2)}0000Z".replace("-", "")
   place = if @room is some(room) { "{room.name}" } else { "" }
-  Event { start, end: start.replace("0000Z", "4500Z"), id, place, is_cancelled: @is_cancelled }
+  Vevent { start, end: start.replace("0000Z", "4500Z"), id, place, is_cancelled: @is_cancelled }
 }
 
-// Runs the real code, and reads the events back out of the feeds of red, blue and pat.
-fn real_feeds(text: Str, first: Int, last: Int) -> List<List<Event>> {
+// Runs the real code, and reads the meetings back out of the feeds of red, blue and pat.
+fn real_feeds(text: Str, first: Int, last: Int) -> List<List<Vevent>> {
   plan = plan_file.read(text)
   window = Span { first: date(first), last: date(last) }
   schedule = Schedule.expand(plan, ClockTable.read(london), window)
   plan.readers.map(reader => {
     feed = ics.feed("", schedule.for_reader(reader), Moment.epoch())
-    vevents(feed).map(vevent => Event {
+    vevents(feed).map(vevent => Vevent {
       start: property(vevent, "DTSTART:"),
       end: property(vevent, "DTEND:"),
       id: property(vevent, "UID:"),
@@ -273,14 +273,14 @@ test "feeds and reports match the model, and no edit changes an identifier" (
 
   (a, b) = window else (0, 69)
   for reader, feed in real_feeds(world.text(), min(a, b), max(a, b)) {
-    var expected = List<Event>()
+    var expected = List<Vevent>()
     for planned, id in ids {
       meeting = world.meeting(planned) else continue
       is_theirs = reader == 2 or meeting.audiences is :both or Int(meeting.audiences) == reader
-      if is_theirs and is_between(meeting.day, a, b) { expected.push(meeting.event(id)) }
+      if is_theirs and is_between(meeting.day, a, b) { expected.push(meeting.vevent(id)) }
     }
 
-    expect feed == expected.sorted_by(event => (event.start[..], event.id[..]))
+    expect feed == expected.sorted_by(each => (each.start[..], each.id[..]))
   }
 
   reports = plan_file.read(world.text()).series.flat_map(warnings.of_series)

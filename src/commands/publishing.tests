@@ -2,7 +2,7 @@
 import zone
 import server/scenarios { CommandResult, run_command, write_file }
 import ../helpers { choir_with, gala, riverside_with, spring_choir_with }
-import ../main { build, event_lines, feed_lines, files_written, with_tool, written }
+import ../main { build, vevent_lines, feed_lines, files_written, with_tool, written }
 import ./samples { closure, in_january, january_meets, spring_choir_sentence, spring_club }
 
 test "build writes a whole feed" with scenarios {
@@ -136,7 +136,7 @@ test "an all-day event is one entry in whole dates, if any of its days is publis
         place The Alps
       """))
     expect build("plan", from, to) == CommandResult {}
-    expect event_lines("audiences/parents.ics").join("\n") == expected
+    expect vevent_lines("audiences/parents.ics").join("\n") == expected
     expect not written("audiences/staff.{each("ics", "html")}").contains("trip")
 
     expect build("plan", to: "2027-12-29") == CommandResult {}
@@ -205,8 +205,8 @@ test "a person gets each shown break and term date once, with no description" wi
         dates 2027-03-27 to 2027-04-02
       """))
     expect build("plan", "2027-03-01", "2027-03-31") == CommandResult {}
-    expect event_lines("audiences/staff.ics").join("\n") == expected
-    expect event_lines("people/ann.ics").join("\n").starts_with(expected)
+    expect vevent_lines("audiences/staff.ics").join("\n") == expected
+    expect vevent_lines("people/ann.ics").join("\n").starts_with(expected)
     expect written("people/ann.ics").count("BEGIN:VEVENT") == 3 + 4
   })
 }

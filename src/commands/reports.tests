@@ -1,7 +1,7 @@
 // The lines that are reported, with exit code 1, while the files are still written.
 import server/scenarios { CommandResult, run_command, write_file }
 import ../helpers { choir_with, riverside_with, spring_choir_with }
-import ../main { build, event_lines, feed_lines, with_tool, written }
+import ../main { build, vevent_lines, feed_lines, with_tool, written }
 import ./samples { choir_meets, closure, in_january, january_meets, spring_choir_sentence }
 
 test "check reports an exception that matches nothing, and exits with 1" with scenarios {
@@ -169,7 +169,7 @@ test "an event whose start the clocks skip is late, and is reported" with scenar
       """))
     stderr = "plan:4: stars: the clocks skip 01:30 on 2027-03-28, so it starts late\n"
     expect build("plan", "2027-03-01", "2027-03-31") == CommandResult { exit_code: 1, stderr }
-    expect event_lines("audiences/staff.ics").join("\n") == expected
+    expect vevent_lines("audiences/staff.ics").join("\n") == expected
     expect written("audiences/staff.html").contains("<b>28</b><p>02:30–03:30 Stargazing</p>")
     expect written("audiences/staff.html").contains("<ul></ul>")
   })
