@@ -52,7 +52,7 @@ None.
 - A cancelled meeting stays in the feeds and the grids, marked as cancelled, so that people who saw
   it learn that it's off. A meeting that falls in a break is left out.
 - A move changes only what it names. A meeting that's moved across the date of a change has the
-  details of its original date.
+  details of its planned date.
 - A `cancel` or `move` line doesn't follow its meeting to a new pattern. If Thursday's meeting is
   cancelled and a `from` line then makes it Wednesday's, it's published as on. The line is reported,
   and I decide.

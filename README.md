@@ -206,7 +206,7 @@ subscribers' calendars. The same goes for next year's breaks and terms.
 The proofs cover the middle of the job. Apart from the one about line endings, they begin once the
 plan and the clock table have been read. They end at the list of meetings and entries from which a
 feed or a grid is written. So below, "published" means that it's on that list. They cover the runs
-that finish. A meeting's "original date" is the one that its pattern or its `also` line gives it,
+that finish. A meeting's "planned date" is the one that its pattern or its `also` line gives it,
 before any move.
 
 Proved, for every input:
@@ -220,7 +220,7 @@ Proved, for every input:
   extra meeting and a regular one. Adding, editing or removing extras leaves each regular meeting's
   date, hours, place, title, audiences and identifier alone.
 - **Details.** A meeting has the hours and the place that its move names, or failing that, its `also`
-  line. Otherwise its hours, place, title and audiences are those in force on its original date. It's
+  line. Otherwise its hours, place, title and audiences are those in force on its planned date. It's
   marked as moved or cancelled just when it is. Any other extra meeting is marked as extra, and
   nothing else is.
 - **Events, breaks and terms.** Each entry that has a day from `--from` to `--to` is published once,
@@ -233,9 +233,9 @@ Proved, for every input:
 - **Distinct identifiers.** No two meetings or entries of a plan share one, whatever dates are
   published.
 - **Steady identifiers.** An identifier depends on just the calendar's name, its heading's name and:
-  for an entry, its kind; for an extra meeting, its original date; and for a regular meeting, its
-  original date and the series' patterns. A regular meeting also keeps it when you:
-  - add, edit or remove `from DATE meets …` lines that are dated after its original date, both
+  for an entry, its kind; for an extra meeting, its planned date; and for a regular meeting, its
+  planned date and the series' patterns. A regular meeting also keeps it when you:
+  - add, edit or remove `from DATE meets …` lines that are dated after its planned date, both
     before and after the edit;
   - add a `from DATE meets …` line that's dated after all the others, if the meeting's date stays, or
     if it's the only meeting to differ in that round of the patterns and just changes its day. Whether

@@ -115,7 +115,7 @@ fn limits(series: Series) -> List<Text> {
 
 fn interrupts(span: Span, series: Series) -> Bool {
   first = max(span.first, series.pattern.first.starts)
-  series.first_planned(Span { first, last: span.last }) is not none
+  series.first_regular_date(Span { first, last: span.last }) is not none
 }
 
 // Counts the extra, moved and cancelled meetings. It gives no dates, so a moved meeting's old one

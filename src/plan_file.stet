@@ -272,7 +272,7 @@ fn add_extra(edit found: Series, line: Line) {
     fail line.mistake("line {other.line} already adds an extra meeting on {date}")
   }
 
-  if found.is_planned(date) {
+  if found.is_regular_date(date) {
     fail line.mistake("{date} already names a regular meeting of {found.name}")
   }
 

@@ -78,15 +78,17 @@ pub fn Series.break_on(self, date: Date) -> read Period? {
   @breaks.first_where(period => period.span.has(date))
 }
 
-// Whether a regular meeting is planned for this date, before breaks and exceptions have their say.
-pub fn Series.is_planned(self, date: Date) -> Bool {
+// Whether this is a regular meeting's planned date, before breaks and exceptions have their say.
+pub fn Series.is_regular_date(self, date: Date) -> Bool {
   claim result == is_due(self, date)
 
   date <= (@ends else date) and @pattern.on(date).gives(date) and @is_in_term(date)
 }
 
 // Whether a meeting is known by this date, regular or extra, even if a break stops it.
-pub fn Series.names_a_meeting(self, date: Date) -> Bool { @is_planned(date) or @extras.has(date) }
+pub fn Series.names_a_meeting(self, date: Date) -> Bool {
+  @is_regular_date(date) or @extras.has(date)
+}
 
 pub fn Series.move_of(self, planned: Date) -> read Move? {
   :move(move) = (try @exceptions.get(planned)).action else return none
@@ -198,7 +200,7 @@ pub fn Series.listings(self, window: Span) -> Map<Date, Date> {
   found
 }
 
-// The first date in `span` on which a regular meeting is planned and there's no break.
+// The first regular date in `span` that isn't in a break.
 pub fn Series.first_meeting(self, span: Span) -> Date? {
   claim if result is some(first) {
     span.has(first) and is_due(self, first) and not is_during(@breaks, first)
@@ -217,7 +219,7 @@ pub fn Series.first_meeting(self, span: Span) -> Date? {
       if span.first <= other < from { not is_due(self, other) or is_during(@breaks, other) }
     }
 
-    date = try @first_planned(Span { first: from, last: span.last })
+    date = try @first_regular_date(Span { first: from, last: span.last })
     period = @break_on(date) else return date
 
     // A break may last until further notice, so this steps over it whole.
@@ -225,8 +227,8 @@ pub fn Series.first_meeting(self, span: Span) -> Date? {
   }
 }
 
-// The first date in `span` on which a regular meeting is planned, even if it's in a break.
-pub fn Series.first_planned(self, span: Span) -> Date? {
+// The first regular date in `span`, even if it's in a break.
+pub fn Series.first_regular_date(self, span: Span) -> Date? {
   claim if result is some(first) { span.has(first) and is_due(self, first) }
   claim every other: Date {
     if span.has(other) and is_due(self, other) { result is some(first) and first <= other }
@@ -239,7 +241,7 @@ pub fn Series.first_planned(self, span: Span) -> Date? {
       if span.first <= other < date { not is_due(self, other) }
     }
 
-    if @is_planned(date) { return date }
+    if @is_regular_date(date) { return date }
     date = try if @is_in_term(date) { date.plus_days(1) } else { @next_term_start(date) }
   }
 

@@ -24,7 +24,7 @@ type Rule = weekly(Weekday, Interval) | nth(Nth, Weekday) | last(Weekday)
 type Audiences = red | blue | both
 
 // An exception names a day outright, or picks one that the patterns give or that has an extra.
-type Pick = exactly(Day) | due(Day) | added(Day)
+type Pick = exactly(Day) | given(Day) | added(Day)
 
 type Room = hall | yard
 
@@ -86,23 +86,24 @@ fn columns(weekday: Int) -> List<List<Int>> {
   List.filled_by(92, n => n).filter(n => n % 7 == weekday).group_by(n => date(n).month).values()
 }
 
-fn World.due_days(self) -> List<Int> {
+fn World.pattern_days(self) -> List<Int> {
   (from, rule) = @new_rule else return @rule.days(0)
   @rule.days(0).filter(each => each <= from) + rule.days(from + 1)
 }
 
 fn World.is_regular(self, number: Int) -> Bool {
-  @due_days().has(number) and if @term is some((a, b)) { is_between(number, a, b) } else { true }
+  @pattern_days().has(number)
+    and if @term is some((a, b)) { is_between(number, a, b) } else { true }
 }
 
-fn World.regular_days(self) -> List<Int> { @due_days().filter(number => @is_regular(number)) }
+fn World.regular_days(self) -> List<Int> { @pattern_days().filter(number => @is_regular(number)) }
 fn World.extra_days(self) -> List<Int> { @extras.map(also => Int(also.day)) }
 
 fn World.picked(self, pick: Pick) -> Int {
-  due = @due_days()
+  given = @pattern_days()
   match pick {
     :exactly(n) => n
-    :due(n) => if due.is_empty() { n } else { due[n % due.size] }
+    :given(n) => if given.is_empty() { n } else { given[n % given.size] }
     :added(n) => if @extras.is_empty() { n } else { @extras[n % @extras.size].day }
   }
 }
@@ -264,11 +265,11 @@ test "feeds and reports match the model, and no edit changes an identifier" (
 
   // Each meeting has to have the identifier that it had before there were any edits.
   unedited = real_feeds(World { ..world, term: none, edits: [], extras: [] }.text(), 0, 91)[0]
-  due = world.due_days()
-  expect unedited.size == due.size
+  given = world.pattern_days()
+  expect unedited.size == given.size
 
   var ids = Map<Int, Text>()
-  for at, planned in due { ids[planned] = unedited[at].id }
+  for at, planned in given { ids[planned] = unedited[at].id }
   for planned in world.extra_days() { ids[planned] = "s_{date(planned)}_extra@c" }
 
   (a, b) = window else (0, 69)
@@ -305,7 +306,8 @@ data Shuffle { from: Few, to: Few, is_late: Bool?, room: Room? }
 
 fn World.shuffled(self, shuffles: [Shuffle]) -> World {
   world = @without_clashes()
-  days = world.extra_days().first_items(1).list() + world.due_days().filter(number => number <= 69)
+  days =
+    world.extra_days().first_items(1).list() + world.pattern_days().filter(number => number <= 69)
   if days.is_empty() { return world }
 
   moves = shuffles.first_items(4).map(each => {

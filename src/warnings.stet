@@ -317,6 +317,8 @@ fn has_regular_meeting(series: Series, span: Span) -> Bool {
   claim result == meets_in(series, span.first, span.last)
 
   series.first_meeting(span) is not none or series.exceptions.any((planned, _) => {
-    span.has(planned) and series.is_planned(planned) and series.listed_date(planned) is not none
+    span.has(planned)
+      and series.is_regular_date(planned)
+      and series.listed_date(planned) is not none
   })
 }

@@ -43,12 +43,12 @@ for n in range(SERIES):
     if not audiences_of(n) & {0, 1}:
         continue
     for days in range((LAST - FIRST).days + 1):
-        original = FIRST + datetime.timedelta(days)
-        date = original + datetime.timedelta(1 if original >= SWITCH else 0)
-        if original.weekday() == n % 4 and date <= LAST:
+        origin = FIRST + datetime.timedelta(days)
+        date = origin + datetime.timedelta(1 if origin >= SWITCH else 0)
+        if origin.weekday() == n % 4 and date <= LAST:
             behind = 4 if (3, 10) <= (date.month, date.day) < (11, 3) else 5
             start = datetime.datetime.combine(date, datetime.time(19)) + datetime.timedelta(hours=behind)
-            expected.append((f"DTSTART:{start:%Y%m%dT%H%M%SZ}", f"UID:s{n}_{original}@large.example"))
+            expected.append((f"DTSTART:{start:%Y%m%dT%H%M%SZ}", f"UID:s{n}_{origin}@large.example"))
 
 starts = harness.feed_lines("people/p0.ics", "DTSTART:")
 identifiers = harness.feed_lines("people/p0.ics", "UID:")
