@@ -8,8 +8,8 @@ import ./helpers { day, offset_text }
 import ./ics
 import ./plan_file
 import ./read_back { property, vevents }
+import ./reports
 import ./schedule { Schedule }
-import ./warnings
 
 // A day counted from Friday 26 March 2027. The clocks change as day 4 begins.
 type Day = Int where 0 <= it <= 9
@@ -191,6 +191,6 @@ test "the reports of events in breaks are the model's" (drawn: List<Heading>) {
     }
   }
 
-  reports = warnings.of_plan(plan_file.read(plan_text(headings)))
-  expect reports.map(report => "{report.line}: {report.message}") == expected
+  reported = reports.of_plan(plan_file.read(plan_text(headings)))
+  expect reported.map(report => "{report.line}: {report.message}") == expected
 }

@@ -8,9 +8,9 @@ import ./english
 import ./plan { Plan }
 import ./plan_file
 import ./publish
+import ./reports
 import ./schedule { Schedule, are_occurrences_of }
 import ./source { Mistake }
-import ./warnings
 
 // Expands a plan of recurring meetings into a calendar feed and a month grid for each audience.
 data Options { command: Command }
@@ -69,9 +69,9 @@ fn report(file: cli.File, mistakes: [Mistake]) {
 spec fn has_reported(exit_code: u8) -> Bool {
   any read_input<Plan>(_, _) returned plan {
     any report(_, mistakes) returned _ {
-      (every series in plan.series { warnings.tells_of_unmatched(mistakes, series) })
-        and (every series in plan.series { warnings.tells_of_doubles(mistakes, series) })
-        and warnings.tells_of_clashes(mistakes, plan)
+      (every series in plan.series { reports.tells_of_unmatched(mistakes, series) })
+        and (every series in plan.series { reports.tells_of_doubles(mistakes, series) })
+        and reports.tells_of_clashes(mistakes, plan)
         and (mistakes.is_empty() or exit_code == 1)
     }
   }
@@ -82,7 +82,7 @@ fn check_plan(file: cli.File) -> u8 {
 
   plan = read_input(file, plan_file.read)
   print_sentences(plan)
-  mistakes = warnings.of_plan(plan)
+  mistakes = reports.of_plan(plan)
   report(file, mistakes)
   if mistakes.is_empty() { 0 } else { 1 }
 }
@@ -117,8 +117,8 @@ fn build_feeds(file: cli.File, options: Build) -> u8 {
     fail Failure.bad_input(at_line(file, mistake))
   }
 
-  mistakes = warnings.of_plan(plan) + schedule.warnings
-  prove every series in plan.series { warnings.tells_of_unmatched(mistakes, series) }
+  mistakes = reports.of_plan(plan) + schedule.late_starts
+  prove every series in plan.series { reports.tells_of_unmatched(mistakes, series) }
   report(file, mistakes)
 
   leftovers = {

@@ -14,7 +14,7 @@ import ./source { Mistake }
 pub type Schedule {
   pub readonly window: Span,
   pub readonly occurrences: List<Occurrence>,
-  pub readonly warnings: List<Mistake>,
+  pub readonly late_starts: List<Mistake>,  // A report for each start that the clocks skip.
   by_audience: Map<Text, List<Int>>,  // So that no reader has to go through all of the occurrences.
 }
   // A calendar app would silently drop one of two events with the same identifier.
@@ -137,14 +137,14 @@ pub fn Schedule.expand(plan: Plan, clock: ClockTable, window: Span) -> Schedule 
   }
 
   claim if succeeds {
-    result.warnings.size == result.occurrences.count(each => starts_late(each))
+    result.late_starts.size == result.occurrences.count(each => starts_late(each))
   }
 
   claim fails
     == ((any series in plan.series { series_overruns(series, clock, window) })
       or any entry in plan.entries { entry_overruns(entry, clock, window) })
 
-  var occurrences = List<Occurrence>(), warnings = List<Mistake>()
+  var occurrences = List<Occurrence>(), late_starts = List<Mistake>()
   for at, series in plan.series {
     invariant every done in plan.series[..at] {
       has_all_meetings(occurrences, plan.name, done, clock, window)
@@ -156,7 +156,7 @@ pub fn Schedule.expand(plan: Plan, clock: ClockTable, window: Span) -> Schedule 
         and any done in plan.series[..at] { is_meeting_of(meeting, plan.name, done, clock) }
     }
 
-    meetings = expand_series(plan.name, series, clock, window, edit warnings)
+    meetings = expand_series(plan.name, series, clock, window, edit late_starts)
     prove every done in plan.series[..at], ours in occurrences, theirs in meetings {
       if is_meeting_of(ours, plan.name, done, clock) { ours.id != theirs.id }
     } by {
@@ -166,7 +166,7 @@ pub fn Schedule.expand(plan: Plan, clock: ClockTable, window: Span) -> Schedule 
     occurrences += meetings
   }
 
-  entries = expand_entries(plan.name, plan.entries, clock, window, edit warnings)
+  entries = expand_entries(plan.name, plan.entries, clock, window, edit late_starts)
   prove every series in plan.series, meeting in occurrences, entry in plan.entries, occurrence in entries {
     if is_meeting_of(meeting, plan.name, series, clock)
         and occurrence.is_entry(plan.name, entry, clock) {
@@ -179,7 +179,7 @@ pub fn Schedule.expand(plan: Plan, clock: ClockTable, window: Span) -> Schedule 
   occurrences += entries
   occurrences.sort_by(rank)
   by_audience = positions_by_audience(occurrences)
-  Schedule { window, occurrences, warnings, by_audience }
+  Schedule { window, occurrences, late_starts, by_audience }
 }
 
 fn positions_by_audience(occurrences: [Occurrence]) -> Map<Text, List<Int>> {
@@ -214,7 +214,7 @@ fn expand_entries(
   entries: [Entry],
   clock: ClockTable,
   window: Span,
-  edit warnings: List<Mistake>,
+  edit late_starts: List<Mistake>,
 ) -> List<Occurrence> {
   proved require are_distinct_entries(entries)
   claim if succeeds {
@@ -222,7 +222,7 @@ fn expand_entries(
   }
 
   claim if succeeds {
-    warnings.size == old warnings.size + result.count(each => starts_late(each))
+    late_starts.size == old late_starts.size + result.count(each => starts_late(each))
   }
 
   claim fails == any entry in entries { entry_overruns(entry, clock, window) }
@@ -239,7 +239,7 @@ fn expand_entries(
 
     occurrence = Occurrence.of_entry(calendar, entry, about, clock)
     if entry.hours is some(hours) {
-      check_hours(entry.name, entry.line, occurrence, hours, clock, edit warnings)
+      check_hours(entry.name, entry.line, occurrence, hours, clock, edit late_starts)
     }
 
     // No earlier entry has its kind and its name, so none has its identifier.
@@ -260,7 +260,7 @@ fn expand_series(
   series: Series,
   clock: ClockTable,
   window: Span,
-  edit warnings: List<Mistake>,
+  edit late_starts: List<Mistake>,
 ) -> List<Occurrence> {
   proved require is_aligned(series.pattern) and not series.name.has('_')
   proved require keeps_extras_apart(series)
@@ -275,7 +275,7 @@ fn expand_series(
   }
 
   claim if succeeds {
-    warnings.size == old warnings.size + result.count(meeting => starts_late(meeting))
+    late_starts.size == old late_starts.size + result.count(meeting => starts_late(meeting))
   }
 
   claim fails == series_overruns(series, clock, window)
@@ -299,7 +299,14 @@ fn expand_series(
     }
 
     meeting = Occurrence.of_meeting(calendar, series, about, planned, date, clock)
-    check_hours(series.name, series.line, meeting, series.hours_of(planned), clock, edit warnings)
+    check_hours(
+      series.name,
+      series.line,
+      meeting,
+      series.hours_of(planned),
+      clock,
+      edit late_starts,
+    )
 
     prove every earlier in meetings, done: Date {
       if done != planned and earlier.is_meeting(calendar, series, done, clock) {
@@ -372,7 +379,7 @@ fn check_hours(
   occurrence: Occurrence,
   hours: Hours,
   clock: ClockTable,
-  edit warnings: List<Mistake>,
+  edit late_starts: List<Mistake>,
 ) {
   :timed(slot) = occurrence.when else panic("what has hours is timed")
   if slot.date == clock.covers.last and hours.end < hours.start {
@@ -383,7 +390,7 @@ fn check_hours(
   if slot.times.is_delayed and occurrence.status is not :cancelled {
     skipped = dates.minute_text(hours.start)
     message = "{name}: the clocks skip {skipped} on {slot.date}, so it starts late"
-    warnings.push(Mistake { line, message })
+    late_starts.push(Mistake { line, message })
   }
 }
 

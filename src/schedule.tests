@@ -39,7 +39,7 @@ test "a meeting whose start is skipped keeps its length, and is reported" {
   text = choir_with(" move 2027-01-07 to 2027-03-28 at 01:45 to 02:15")
   schedule = expanded(text, "2027-03-28", "2027-03-28")
   expect summaries(schedule.occurrences) == ["choir_2027-01-07 03-28T01:45 03-28T02:15 moved"]
-  expect schedule.warnings == [
+  expect schedule.late_starts == [
     Mistake { line: 3, message: "choir: the clocks skip 01:45 on 2027-03-28, so it starts late" },
   ]
 }
@@ -119,7 +119,7 @@ test "an event that runs past midnight is published with the date on which it st
 test "an event's skipped start isn't reported if it's cancelled or unpublished" {
   (more, last) = each(("\n cancelled", "2027-03-28"), ("", "2027-03-27"))
   text = choir_with(gala("2027-03-28", " at 01:30 to 02:30{more}"))
-  expect expanded(text, "2027-03-01", last).warnings.is_empty()
+  expect expanded(text, "2027-03-01", last).late_starts.is_empty()
 }
 
 test "a published event can't run past the end of the clock table" {
@@ -173,7 +173,7 @@ test "an extra meeting doesn't share an identifier with the regular one that onc
 
 test "an extra meeting is under the same rules for the clocks" {
   text = choir_with(" also 2027-03-28 at 01:45 to 02:15\n also 2027-12-31 at 22:00 to 02:00")
-  expect expanded(text, "2027-03-28", "2027-03-28").warnings == [
+  expect expanded(text, "2027-03-28", "2027-03-28").late_starts == [
     Mistake { line: 3, message: "choir: the clocks skip 01:45 on 2027-03-28, so it starts late" },
   ]
 

@@ -9,9 +9,9 @@ import ./helpers { day, london }
 import ./ics
 import ./plan_file
 import ./read_back { property, vevents }
+import ./reports
 import ./schedule { Schedule }
 import ./source { Mistake }
-import ./warnings
 
 // A day counted from Monday 1 March 2027. The clocks go forward on day 27.
 type Day = Int where 0 <= it <= 69
@@ -284,18 +284,19 @@ test "feeds and reports match the model, and no edit changes an identifier" (
     expect feed == expected.sorted_by(each => (each.start[..], each.id[..]))
   }
 
-  reports = plan_file.read(world.text()).series.flat_map(warnings.of_series)
+  reported = plan_file.read(world.text()).series.flat_map(reports.of_series)
   for change in world.edits {
     if change is :cancel(pick) | :move(pick, _, _, _) {
       planned = world.picked(pick)
       verb = if change is :cancel(_) { "cancel" } else { "move" }
-      is_reported = reports.any(report => report.message.contains(" to {verb} on {date(planned)}:"))
+      is_reported =
+        reported.any(report => report.message.contains(" to {verb} on {date(planned)}:"))
       expect is_reported == (world.meeting(planned) is none)
     }
   }
 
   stopped = world.extra_days().filter(planned => world.meeting(planned) is none)
-  expect reports.map(report => report.message).filter(message => message.contains("extra"))
+  expect reported.map(report => report.message).filter(message => message.contains("extra"))
     == stopped.map(planned => "s has no extra meeting on {date(planned)}: that's during B")
 }
 
@@ -341,8 +342,8 @@ test "each move is reported once if its meeting has another's date and start, an
     }
   }
 
-  reports = warnings.of_plan(plan_file.read(text)).filter(each => each.message.contains("listed"))
-  expect reports.sorted_by(each => each.line) == expected.sorted_by(each => each.line)
+  reported = reports.of_plan(plan_file.read(text)).filter(each => each.message.contains("listed"))
+  expect reported.sorted_by(each => each.line) == expected.sorted_by(each => each.line)
 }
 
 test "an 'also' line is refused if, and only if, its date already names a meeting" (
