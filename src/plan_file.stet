@@ -1,10 +1,10 @@
 // Reads a plan file. README.md describes the format.
 import time { Date }
-import unicode
 import ./blocks { Block, Kind, read_names }
 import ./dates { Span }
 import ./entry { Entry, EntryKind, are_distinct_entries }
 import ./identity { is_aligned }
+import ./lost_hours { read_without_hours }
 import ./pattern { Pattern }
 import ./plan { Break, Plan, Reader }
 import ./series { Action, Exception, Extra, Hours, Move, Period, Series, keeps_extras_apart }
@@ -246,8 +246,8 @@ fn add_change(edit found: Series, line: Int, phrase: Str, audiences: Set<Text>) 
   is_added = match detail {
     "meets" => found.pattern.add(Change { line, from, value: Pattern.read(text, from) })
     "at" => found.hours.add(Change { line, from, value: read_hours(text) })
-    "title" => found.title.add(Change { line, from, value: read_new_title(text) })
-    "place" => found.place.add(Change { line, from, value: read_new_place(text) })
+    "title" => found.title.add(Change { line, from, value: read_without_hours(text, :title) })
+    "place" => found.place.add(Change { line, from, value: read_without_hours(text, :place) })
     "for" =>
       found.audiences.add(Change { line, from, value: read_names(text, "audience", audiences) })
     else => fail bad_phrase("'{detail}' isn't one of: meets, at, title, place, for")
@@ -305,50 +305,8 @@ fn cut_at_and_in(phrase: Str) -> (Str, Str?, Str?) {
 
 // The place may name a time only if the hours came before it.
 fn read_in(place: Str?, hours: Str?) -> Text? {
-  place.map(text => if hours is none { read_new_place(text) } else { "{text}" })
+  place.map(text => if hours is none { read_without_hours(text, :place) } else { "{text}" })
 }
-
-// A place or a title runs to the end of its line, so hours that came after it would be lost in it.
-fn read_new_place(phrase: Str) -> Text {
-  if has_hours(phrase) {
-    fail bad_phrase(
-      "hours can't follow a place: put them before 'in', or on a 'from' line of their own"
-    )
-  }
-
-  "{phrase}"
-}
-
-fn read_new_title(phrase: Str) -> Text {
-  if has_hours(phrase) {
-    fail bad_phrase("hours can't follow a title: put them on a 'from' line of their own")
-  }
-
-  "{phrase}"
-}
-
-// Whether the word "at" or "from" comes before a time, even after a bracket or a dash.
-fn has_hours(phrase: Str) -> Bool {
-  lower = unicode.nfc(phrase).lower_ascii()  // An accent may be written apart from its letter.
-  words = unicode.split_where(lower, is_any_space).filter(word => not word.is_empty())
-  any at in 1..words.size {
-    unicode.split_suffix_where(words[at - 1], unicode.is_letter).1 is "at" | "from"
-      and begins_with_time(words[at], words.get(at + 1) else "")
-  }
-}
-
-// "am" or "pm" may be in the next word.
-fn begins_with_time(word: Str, next: Str) -> Bool {
-  (digits, rest) = unicode.split_prefix_where(word, char => char.is_digit())
-  if digits.is_empty() { return false }
-
-  (letters, _) =
-    unicode.split_prefix_where(if rest.is_empty() { next } else { rest }, unicode.is_letter)
-  rest.starts_with(":") or rest.bytes is ['.', '0'..='9', ..] or letters is "am" | "pm"
-}
-
-// Unicode doesn't count the two spaces of zero width as white space.
-fn is_any_space(char: Char) -> Bool { char.is_space() or char is '\u{200b}' | '\u{feff}' }
 
 fn read_hours(phrase: Str) -> Hours {
   [first, "to", last] = phrase.words().list()
