@@ -1,5 +1,5 @@
 // The outline of a plan file: headings such as "series choir: Choir", each with indented details.
-import ./source { BadPhrase, Line, bad_phrase }
+import ./source { BadPhrase, Line }
 
 pub table Kind | details: Str {
   calendar     | ""
@@ -111,15 +111,4 @@ pub fn Block.optional<T: Owned>(self, keyword: Str, reader: fn(Str) -> T fails B
 pub fn Block.required<T: Owned>(self, keyword: Str, reader: fn(Str) -> T fails BadPhrase) -> T {
   @optional(keyword, reader)
     else fail @heading.mistake("{@kind.keyword()} {@name} has no '{keyword}' line")
-}
-
-// Reads a list of names, each of which has to be one of `known`.
-pub fn read_names(phrase: Str, noun: Str, known: Set<Text>) -> List<Text> {
-  names = source.list_words(phrase)
-  if names.is_empty() { fail bad_phrase("expected a name") }
-  for name in names {
-    if not known.has(name) { fail bad_phrase("there's no {noun} called '{name}'") }
-  }
-
-  Set.of(names).keys()
 }

@@ -1,13 +1,15 @@
-// Reads a plan file. README.md describes the format.
+// Makes a plan from the headings of a plan file, whose format README.md describes. blocks.stet
+// finds the headings, and phrases.stet reads what their lines say.
 import time { Date }
-import ./blocks { Block, Kind, read_names }
+import ./blocks { Block, Kind }
 import ./dates { Span }
 import ./entry { Entry, EntryKind, are_distinct_entries }
 import ./identity { is_aligned }
 import ./lost_hours { read_without_hours }
 import ./pattern { Pattern }
+import ./phrases { read_end, read_hours, read_names, read_span }
 import ./plan { Break, Plan, Reader }
-import ./series { Action, Exception, Extra, Hours, Move, Period, Series, keeps_extras_apart }
+import ./series { Action, Exception, Period, Series, keeps_extras_apart }
 import ./source { Line, Mistake, bad_phrase, first_word, read_date }
 import ./timeline { Change, Timeline }
 
@@ -123,7 +125,7 @@ fn read_entries(block: Block, declared: Declared) -> List<Entry> {
   if block.kind is not :holiday | :term { return [] }
 
   audiences =
-    block.optional("shown", phrase => read_shown(phrase, declared.audiences)) else return []
+    block.optional("shown", phrase => phrases.read_shown(phrase, declared.audiences)) else return []
   span = block.required("dates", read_span)
   check_all_day(block, span)
   if block.kind is :holiday {
@@ -135,11 +137,6 @@ fn read_entries(block: Block, declared: Declared) -> List<Entry> {
     new_entry(block, :term_start, "{block.title} begins", first_day, audiences),
     new_entry(block, :term_end, "{block.title} ends", last_day, audiences),
   ]
-}
-
-fn read_shown(phrase: Str, known: Set<Text>) -> List<Text> {
-  ("to", names) = first_word(phrase) else fail bad_phrase("expected 'shown to AUDIENCE'")
-  read_names(names, "audience", known)
 }
 
 fn new_entry(
@@ -206,7 +203,7 @@ fn read_series(block: Block, declared: Declared) -> Series {
     place: Timeline.new(block.optional("place", phrase => "{phrase}") else ""),
     audiences: Timeline.new(audiences),
     ends: block.optional("ends", phrase => read_end(phrase, starts)),
-    terms: block.optional("during", phrase => read_during(phrase, declared.terms)) else [],
+    terms: block.optional("during", phrase => phrases.read_during(phrase, declared.terms)) else [],
     breaks: declared.breaks.filter(each => each.applies_to(block.name)).map(each => each.period),
   }
 
@@ -215,7 +212,7 @@ fn read_series(block: Block, declared: Declared) -> Series {
       "from" => line.read(phrase => add_change(edit found, line.number, phrase, declared.audiences))
       "cancel" => add_exception(edit found, line, line.read(read_date), :cancel)
       "move" => {
-        (planned, move) = line.read(read_move)
+        (planned, move) = line.read(phrases.read_move)
         add_exception(edit found, line, planned, :move(move))
       }
       else => {}  // These are read elsewhere.
@@ -267,7 +264,7 @@ fn add_exception(edit found: Series, line: Line, planned: Date, take action: Act
 }
 
 fn add_extra(edit found: Series, line: Line) {
-  (date, extra) = line.read(phrase => read_extra(line.number, phrase))
+  (date, extra) = line.read(phrase => phrases.read_extra(line.number, phrase))
   if found.extras.get(date) is some(other) {
     fail line.mistake("line {other.line} already adds an extra meeting on {date}")
   }
@@ -277,63 +274,4 @@ fn add_extra(edit found: Series, line: Line) {
   }
 
   found.extras[date] = extra
-}
-
-fn read_extra(line: Int, phrase: Str) -> (Date, Extra) {
-  (days, hours, place) = cut_at_and_in(phrase)
-  [date] = days.words().list()
-    else fail bad_phrase("expected 'also DATE', then perhaps 'at TIME to TIME' and 'in PLACE'")
-  (read_date(date), Extra { line, hours: hours.map(read_hours), place: read_in(place, hours) })
-}
-
-fn read_move(phrase: Str) -> (Date, Move) {
-  (days, hours, place) = cut_at_and_in(phrase)
-  [planned, "to", to] = days.words().list() else fail bad_phrase(
-    "expected 'move DATE to DATE', then perhaps 'at TIME to TIME' and 'in PLACE'"
-  )
-
-  move = Move { to: read_date(to), hours: hours.map(read_hours), place: read_in(place, hours) }
-  (read_date(planned), move)
-}
-
-// Splits "DAYS at HOURS in PLACE", in which the hours and the place are optional.
-fn cut_at_and_in(phrase: Str) -> (Str, Str?, Str?) {
-  (timing, place) = phrase.cut_text(" in ")
-  (days, hours) = timing.cut_text(" at ")
-  (days, hours, place)
-}
-
-// The place may name a time only if the hours came before it.
-fn read_in(place: Str?, hours: Str?) -> Text? {
-  place.map(text => if hours is none { read_without_hours(text, :place) } else { "{text}" })
-}
-
-fn read_hours(phrase: Str) -> Hours {
-  [first, "to", last] = phrase.words().list()
-    else fail bad_phrase("'{phrase}' isn't a pair of times such as '19:00 to 20:30'")
-  start = source.read_minute(first)
-  end = source.read_minute(last)
-  if start == end {
-    fail bad_phrase("a meeting can't start and end at the same time")
-  }
-
-  Hours { start, end }
-}
-
-fn read_span(phrase: Str) -> Span {
-  (first, last) = phrase.cut_text(" to ")
-  start = read_date(first)
-  Span { first: start, last: read_end(last else first, start) }
-}
-
-fn read_end(word: Str, start: Date) -> Date {
-  end = read_date(word)
-  if end < start { fail bad_phrase("this ends before it starts") }
-  end
-}
-
-fn read_during(phrase: Str, terms: Map<Text, Period>) -> List<Period> {
-  if phrase == "term" and not terms.is_empty() { return terms.values() }
-  names = read_names(phrase, "term", Set.of(terms.keys()))
-  terms.filter((name, _) => names.has(name)).values()
 }

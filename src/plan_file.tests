@@ -1,4 +1,5 @@
 import ./helpers { choir_with, day, gala, school }
+import ./series { Extra, Hours, Move }
 
 pub fn refusal(text: Str) -> Text {
   _ = read(text) catch mistake { return "{mistake.line}: {mistake.message}" }
