@@ -101,14 +101,22 @@ pub fn Block.all(self, keyword: Str) -> List<Line> {
   @details.filter(line => line.keyword == keyword)
 }
 
-// Reads a detail that may be given once at most.
-pub fn Block.optional<T: Owned>(self, keyword: Str, reader: fn(Str) -> T fails BadPhrase) -> T? {
-  lines = @all(keyword)
+// The line of a detail that may be given once at most.
+fn Block.find(self, keyword: Str) -> Line? {
+  var lines = @all(keyword)
   if lines.get(1) is some(second) { fail second.mistake("'{keyword}' is given twice") }
-  (try lines.first()).read(reader)
+  lines.pop()
+}
+
+// The line of a detail that has to be given just once.
+pub fn Block.line(self, keyword: Str) -> Line {
+  @find(keyword) else fail @heading.mistake("{@kind.keyword()} {@name} has no '{keyword}' line")
+}
+
+pub fn Block.optional<T: Owned>(self, keyword: Str, reader: fn(Str) -> T fails BadPhrase) -> T? {
+  (try @find(keyword)).read(reader)
 }
 
 pub fn Block.required<T: Owned>(self, keyword: Str, reader: fn(Str) -> T fails BadPhrase) -> T {
-  @optional(keyword, reader)
-    else fail @heading.mistake("{@kind.keyword()} {@name} has no '{keyword}' line")
+  @line(keyword).read(reader)
 }

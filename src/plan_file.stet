@@ -18,7 +18,16 @@ data Declared {
   audiences: Set<Text>,
   series: Set<Text>,
   terms: Map<Text, Period>,
-  breaks: List<Break>,
+  breaks: Map<Text, Break>,
+}
+
+// What was read from the heading, if it's a term's or a break's.
+fn Declared.period_of(self, block: Block) -> read Period? {
+  match block.kind {
+    :term => @terms.get(block.name)
+    :holiday => (try @breaks.get(block.name)).period
+    else => none
+  }
 }
 
 pub fn read(text: Str) -> Plan {
@@ -36,8 +45,11 @@ pub fn read(text: Str) -> Plan {
   declared = Declared {
     audiences: names_of(all, :audience),
     series: series_names,
-    terms: Map.of_pairs(of_kind(all, :term).map(block => (block.name, read_term(block)))),
-    breaks: of_kind(all, :holiday).map(block => read_break(block, noun, subjects)),
+    terms: Map.of(of_kind(all, :term), block => (block.name, read_term(block))),
+    breaks: Map.of(
+      of_kind(all, :holiday),
+      block => (block.name, read_break(block, noun, subjects)),
+    ),
   }
 
   Plan {
@@ -47,7 +59,7 @@ pub fn read(text: Str) -> Plan {
       + of_kind(all, :person).map(block => read_person(block, declared.audiences)),
     series: of_kind(all, :series).map(block => read_series(block, declared)),
     entries: read_all_entries(all, declared),
-    breaks: declared.breaks,
+    breaks: declared.breaks.values(),
   }
 }
 
@@ -67,7 +79,8 @@ fn read_person(block: Block, known: Set<Text>) -> Reader {
 }
 
 fn read_period(block: Block) -> Period {
-  Period { title: block.title, span: block.required("dates", read_span) }
+  line = block.line("dates")
+  Period { title: block.title, span: line.read(read_span), dates_line: line.number }
 }
 
 fn read_term(block: Block) -> Period {
@@ -122,37 +135,30 @@ fn read_entries(block: Block, declared: Declared) -> List<Entry> {
   claim if succeeds and not block.name.has('_') { are_distinct_entries(result) }
 
   if block.kind is :event { return [read_event(block, declared)] }
-  if block.kind is not :holiday | :term { return [] }
 
+  period = declared.period_of(block) else return []
   audiences =
     block.optional("shown", phrase => phrases.read_shown(phrase, declared.audiences)) else return []
-  span = block.required("dates", read_span)
-  check_all_day(block, span)
-  if block.kind is :holiday {
-    return [new_entry(block, :holiday, block.title, span, audiences)]
-  }
+  check_all_day(period.span, period.dates_line)
+  if block.kind is :holiday { return [shown_entry(block, :holiday, period, audiences)] }
 
-  (first_day, last_day) = (Span { ..span, last: span.first }, Span { ..span, first: span.last })
+  (first, last) = (period.span.first, period.span.last)
+  begins = Period { ..period, title: "{period.title} begins", span: Span { first, last: first } }
+  ends = Period { ..period, title: "{period.title} ends", span: Span { first: last, last } }
   [
-    new_entry(block, :term_start, "{block.title} begins", first_day, audiences),
-    new_entry(block, :term_end, "{block.title} ends", last_day, audiences),
+    shown_entry(block, :term_start, begins, audiences),
+    shown_entry(block, :term_end, ends, audiences),
   ]
 }
 
-fn new_entry(
-  block: Block,
-  kind: EntryKind,
-  title: Str,
-  span: Span,
-  audiences: List<Text>,
-) -> Entry {
+fn shown_entry(block: Block, kind: EntryKind, period: Period, audiences: List<Text>) -> Entry {
   Entry {
     kind,
     name: block.name,
     line: block.heading.number,
-    dates_line: dates_line(block).number,
-    title,
-    span,
+    dates_line: period.dates_line,
+    title: period.title,
+    span: period.span,
     audiences,
   }
 }
@@ -163,28 +169,32 @@ fn read_event(block: Block, declared: Declared) -> Entry {
   }
 
   audiences = block.required("for", phrase => read_names(phrase, "audience", declared.audiences))
-  span = block.required("dates", read_span)
+  dates_line = block.line("dates")
+  span = dates_line.read(read_span)
   hours = block.optional("at", phrase => {
     if span.first != span.last { fail bad_phrase("an event of several days can't have 'at'") }
     read_hours(phrase)
   })
 
-  if hours is none { check_all_day(block, span) }
+  if hours is none { check_all_day(span, dates_line.number) }
   Entry {
-    ..new_entry(block, :event, block.title, span, audiences),
+    kind: :event,
+    name: block.name,
+    line: block.heading.number,
+    dates_line: dates_line.number,
+    title: block.title,
+    span,
     hours,
     place: block.optional("place", phrase => "{phrase}") else "",
+    audiences,
     is_cancelled: block.optional("cancelled", _ => true) else false,
   }
 }
 
-// The block's dates have to have been read.
-fn dates_line(block: Block) -> Line { block.all("dates")[0] }
-
 // A feed gives the day after an all-day entry's last, so there has to be one.
-fn check_all_day(block: Block, span: Span) {
+fn check_all_day(span: Span, line: Int) {
   if span.last == dates.last_date {
-    fail dates_line(block).mistake("an all-day entry has to end before {dates.last_date}")
+    fail Mistake { line, message: "an all-day entry has to end before {dates.last_date}" }
   }
 }
 
@@ -204,7 +214,9 @@ fn read_series(block: Block, declared: Declared) -> Series {
     audiences: Timeline.new(audiences),
     ends: block.optional("ends", phrase => read_end(phrase, starts)),
     terms: block.optional("during", phrase => phrases.read_during(phrase, declared.terms)) else [],
-    breaks: declared.breaks.filter(each => each.applies_to(block.name)).map(each => each.period),
+    breaks: declared.breaks.filter_map((_, each) => {
+      if each.applies_to(block.name) { each.period } else { none }
+    }),
   }
 
   for line in block.details {

@@ -11,7 +11,7 @@ import ./timeline { Timeline }
 pub data Hours { start: Minute, end: Minute } where start != end
 
 // A term or a break.
-pub data Period { title: Text, span: Span }
+pub data Period { title: Text, span: Span, dates_line: Int }
 
 pub data Move { to: Date, hours: Hours? = none, place: Text? = none }
 pub type Action = cancel | move(Move)

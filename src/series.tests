@@ -3,6 +3,10 @@ import ./timeline { Change }
 
 fn span(first: Str, last: Str) -> Span { Span { first: day(first), last: day(last) } }
 
+fn period(first: Str, last: Str) -> Period {
+  Period { title: "Some days", span: span(first, last), dates_line: 1 }
+}
+
 // Its dates in March 2027 are the 4th, 11th, 18th and 25th.
 fn thursdays() -> Series {
   Series {
@@ -29,7 +33,7 @@ test "a series meets on its last day, and no later" {
 }
 
 test "terms and breaks include both of their ends" {
-  middle = Period { title: "Middle", span: span("2027-03-11", "2027-03-18") }
+  middle = period("2027-03-11", "2027-03-18")
   expect Series { ..thursdays(), terms: [middle] }.days_in_march() == [11, 18]
   expect Series { ..thursdays(), breaks: [middle] }.days_in_march() == [4, 25]
 }
@@ -44,7 +48,7 @@ test "a meeting can be moved within the window, out of it and into it" {
 
 test "a meeting can be moved out of a break or into one" {
   var series = thursdays()
-  series.breaks.push(Period { title: "Rest", span: span("2027-03-08", "2027-03-21") })
+  series.breaks.push(period("2027-03-08", "2027-03-21"))
   series.move("2027-03-11", "2027-03-01")
   series.move("2027-03-25", "2027-03-20")
   expect series.days_in_march() == [1, 4, 20]
@@ -68,8 +72,8 @@ test "an extra meeting is held out of term, before the start and after the end, 
     ..thursdays(),
     pattern: Timeline.new(Pattern.read("every Thursday", day("2027-03-08"))),
     ends: day("2027-03-25"),
-    terms: [Period { title: "Term", span: span("2027-03-01", "2027-03-14") }],
-    breaks: [Period { title: "Rest", span: span("2027-03-20", "2027-03-22") }],
+    terms: [period("2027-03-01", "2027-03-14")],
+    breaks: [period("2027-03-20", "2027-03-22")],
   }
 
   for date in ["2027-03-04", "2027-03-18", "2027-03-20", "2027-03-30", "2027-04-01"] {
