@@ -1,14 +1,16 @@
 // The outline of a plan file: headings such as "series choir: Choir", each with indented details.
 import ./source { BadPhrase, Line }
 
-pub table Kind | details: Str {
-  calendar     | ""
-  audience     | ""
-  person       | "in"
-  term         | "dates shown"
-  holiday      | "dates only except shown"
-  series       | "for meets at starts ends during place from cancel move also"
-  event        | "for dates at place cancelled"
+// The keywords that may go under each kind of heading. A phrase has to follow each of `phrased`,
+// and nothing may follow one of `bare`.
+pub table Kind | phrased: Str              | bare: Str {
+  calendar     | ""                        | ""
+  audience     | ""                        | ""
+  person       | "in"                      | ""
+  term         | "dates shown"             | ""
+  holiday      | "dates only except shown" | ""
+  series       | "for meets at starts ends during place from cancel move also" | ""
+  event        | "for dates at place"      | "cancelled"
 }
 
 pub data Block { kind: Kind, heading: Line, name: Text, title: Text, details: List<Line> = [] }
@@ -83,15 +85,16 @@ fn is_name(word: Str) -> Bool {
 }
 
 fn Block.add_detail(edit self, line: Line) {
-  if not @kind.details.words().has(line.keyword) {
-    allowed = if @kind.details.is_empty() { "nothing" } else { @kind.details.replace(" ", ", ") }
+  if @kind.phrased.words().has(line.keyword) {
+    if line.rest.is_empty() {
+      fail line.mistake("something has to follow '{line.keyword}'")
+    }
+  } else if @kind.bare.words().has(line.keyword) {
+    if not line.rest.is_empty() { fail line.mistake("nothing can follow '{line.keyword}'") }
+  } else {
+    keywords = @kind.phrased.words().list() + @kind.bare.words().list()
+    allowed = if keywords.is_empty() { "nothing" } else { keywords.join(", ") }
     fail line.mistake("'{line.keyword}' can't go under '{@kind.keyword()}', which takes: {allowed}")
-  }
-
-  if line.keyword == "cancelled" {
-    if not line.rest.is_empty() { fail line.mistake("nothing can follow 'cancelled'") }
-  } else if line.rest.is_empty() {
-    fail line.mistake("something has to follow '{line.keyword}'")
   }
 
   @details.push(line)
