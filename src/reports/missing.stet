@@ -1,0 +1,77 @@
+// Reports each `cancel`, `move` or `also` line whose meeting isn't listed, and says why it isn't.
+part of reports
+
+// Whether `mistakes` blames each line that cancels or moves a meeting which doesn't exist, and
+// each that adds one which isn't held.
+pub spec fn tells_of_unmatched(mistakes: [Mistake], series: Series) -> Bool {
+  (every planned, exception in series.exceptions {
+    if meeting_date(series, planned) is none {
+      any mistake in mistakes { mistake.line == exception.line }
+    }
+  })
+    and every planned, extra in series.extras {
+      if meeting_date(series, planned) is none {
+        any mistake in mistakes { mistake.line == extra.line }
+      }
+    }
+}
+
+fn unmatched_exceptions(series: Series) -> List<Mistake> {
+  // An exception is reported if its meeting isn't listed, and no other line is.
+  claim every planned, exception in series.exceptions {
+    if series.listed_date(planned) is none {
+      any found in result { found.line == exception.line }
+    }
+  }
+
+  claim every found in result {
+    any planned, exception in series.exceptions {
+      found.line == exception.line and series.listed_date(planned) is none
+    }
+  }
+
+  var unmatched = List<Mistake>()
+  for planned, exception in series.exceptions {
+    if series.listed_date(planned) is none {
+      unmatched.push(Mistake { line: exception.line, message: explain(series, planned, exception) })
+    }
+  }
+
+  unmatched
+}
+
+fn stopped_extras(series: Series) -> List<Mistake> {
+  series.extras.filter_map((planned, extra) => {
+    if series.listed_date(planned) is not none { return none }
+
+    message = "{series.name} has no extra meeting on {planned}: {why_stopped(series, planned)}"
+    Mistake { line: extra.line, message }
+  })
+}
+
+fn explain(series: Series, date: Date, exception: Exception) -> Text {
+  verb = if exception.action is :cancel { "cancel" } else { "move" }
+  "{series.name} has no meeting to {verb} on {date}: {why_none(series, date)}"
+}
+
+fn why_none(series: Series, date: Date) -> Text {
+  // If a break has stopped a changed meeting, say so, whatever else was moved to its date.
+  is_stopped = series.names_a_meeting(date) and series.move_of(date) is not none
+  if not is_stopped {
+    moved = series.exceptions.keys().first_where(planned => series.listed_date(planned) == date)
+    if moved is some(planned) { return "the one that was moved there is known as {planned}" }
+  }
+
+  if series.extras.has(date) { return why_stopped(series, date) }
+  if date < series.pattern.first.starts { return "that's before the series starts" }
+  if date > (series.ends else date) { return "that's after the series ends" }
+  if not series.pattern.on(date).gives(date) { return "the pattern doesn't give that date" }
+  if not series.is_in_term(date) { return "that's out of term" }
+
+  why_stopped(series, date)
+}
+
+fn why_stopped(series: Series, date: Date) -> Text {
+  period = series.break_on(date) else panic("nothing else can keep a meeting from being listed")
+  "that's during {period.title}"
+}
