@@ -69,7 +69,7 @@ fn report(file: cli.File, mistakes: [Mistake]) {
 spec fn has_reported(exit_code: u8) -> Bool {
   any read_input<Plan>(_, _) returned plan {
     any report(_, mistakes) returned _ {
-      (every series in plan.series { reports.tells_of_unmatched(mistakes, series) })
+      (every series in plan.series { reports.tells_of_missing(mistakes, series) })
         and (every series in plan.series { reports.tells_of_doubles(mistakes, series) })
         and reports.tells_of_clashes(mistakes, plan)
         and (mistakes.is_empty() or exit_code == 1)
@@ -118,7 +118,7 @@ fn build_feeds(file: cli.File, options: Build) -> u8 {
   }
 
   mistakes = reports.of_plan(plan) + schedule.late_starts
-  prove every series in plan.series { reports.tells_of_unmatched(mistakes, series) }
+  prove every series in plan.series { reports.tells_of_missing(mistakes, series) }
   report(file, mistakes)
 
   leftovers = {

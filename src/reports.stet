@@ -13,23 +13,13 @@ import ./timeline { Timeline }
 // A report may blame a heading or a change, but an exception or an extra only if it has no meeting,
 // or if it moves one to another's date and start.
 spec fn may_blame(series: Series, line: Int) -> Bool {
-  line == series.line
-    or changes_on(series.pattern, line)
-    or changes_on(series.hours, line)
-    or changes_on(series.title, line)
-    or changes_on(series.place, line)
-    or changes_on(series.audiences, line)
-    or (any planned, exception in series.exceptions {
-      exception.line == line and meeting_date(series, planned) is none
-    })
+  blames_a_heading_or_change(series, line)
+    or blames_a_missing_meeting(series, line)
     or blames_a_double(series, line)
-    or any planned, extra in series.extras {
-      extra.line == line and meeting_date(series, planned) is none
-    }
 }
 
 pub fn of_plan(plan: Plan) -> List<Mistake> {
-  claim every series in plan.series { tells_of_unmatched(result, series) }
+  claim every series in plan.series { tells_of_missing(result, series) }
   claim every series in plan.series { tells_of_doubles(result, series) }
   claim tells_of_clashes(result, plan)
   claim every mistake in result {
@@ -48,23 +38,9 @@ pub fn of_plan(plan: Plan) -> List<Mistake> {
 
 // This looks at the series' whole life, and not only at the dates that are being published.
 pub fn of_series(series: Series) -> List<Mistake> {
-  claim tells_of_unmatched(result, series)
+  claim tells_of_missing(result, series)
   claim tells_of_doubles(result, series)
   claim every mistake in result { may_blame(series, mistake.line) }
 
-  extras = series.listed_extras()
-  var found = unmatched_exceptions(series) + stopped_extras(series)
-  found += doubled_moves(series)
-  found += idle_changes(series, series.pattern, [])  // No pattern applies to an extra meeting.
-  found += idle_changes(series, series.hours, extras)
-  found += idle_changes(series, series.title, extras)
-  found += idle_changes(series, series.place, extras)
-  found += idle_changes(series, series.audiences, extras)
-
-  life = Span { first: series.pattern.first.starts, last: dates.last_date }
-  if extras.is_empty() and not has_regular_meeting(series, life) {
-    found.push(Mistake { line: series.line, message: "{series.name} never meets" })
-  }
-
-  found
+  unmatched_exceptions(series) + stopped_extras(series) + doubled_moves(series) + idle_lines(series)
 }

@@ -1,8 +1,36 @@
 // Reports each `from` line that applies to no meeting, and each series that never meets.
 part of reports
 
+// Whether this is the line of the series' heading or of one of its changes.
+spec fn blames_a_heading_or_change(series: Series, line: Int) -> Bool {
+  line == series.line
+    or changes_on(series.pattern, line)
+    or changes_on(series.hours, line)
+    or changes_on(series.title, line)
+    or changes_on(series.place, line)
+    or changes_on(series.audiences, line)
+}
+
 spec fn changes_on<T>(timeline: Timeline<T>, line: Int) -> Bool {
   any change in timeline.changes { change.line == line }
+}
+
+fn idle_lines(series: Series) -> List<Mistake> {
+  claim every mistake in result { blames_a_heading_or_change(series, mistake.line) }
+
+  extras = series.listed_extras()
+  var found = idle_changes(series, series.pattern, [])  // No pattern applies to an extra meeting.
+  found += idle_changes(series, series.hours, extras)
+  found += idle_changes(series, series.title, extras)
+  found += idle_changes(series, series.place, extras)
+  found += idle_changes(series, series.audiences, extras)
+
+  life = Span { first: series.pattern.first.starts, last: dates.last_date }
+  if extras.is_empty() and not has_regular_meeting(series, life) {
+    found.push(Mistake { line: series.line, message: "{series.name} never meets" })
+  }
+
+  found
 }
 
 // `extras` are the planned dates of the extra meetings that such a change can apply to.

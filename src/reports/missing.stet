@@ -3,7 +3,7 @@ part of reports
 
 // Whether `mistakes` blames each line that cancels or moves a meeting which doesn't exist, and
 // each that adds one which isn't held.
-pub spec fn tells_of_unmatched(mistakes: [Mistake], series: Series) -> Bool {
+pub spec fn tells_of_missing(mistakes: [Mistake], series: Series) -> Bool {
   (every planned, exception in series.exceptions {
     if meeting_date(series, planned) is none {
       any mistake in mistakes { mistake.line == exception.line }
@@ -13,6 +13,16 @@ pub spec fn tells_of_unmatched(mistakes: [Mistake], series: Series) -> Bool {
       if meeting_date(series, planned) is none {
         any mistake in mistakes { mistake.line == extra.line }
       }
+    }
+}
+
+// Whether this is one of those lines.
+spec fn blames_a_missing_meeting(series: Series, line: Int) -> Bool {
+  (any planned, exception in series.exceptions {
+    exception.line == line and meeting_date(series, planned) is none
+  })
+    or any planned, extra in series.extras {
+      extra.line == line and meeting_date(series, planned) is none
     }
 }
 
