@@ -59,17 +59,22 @@ fn doubled_moves(series: Series) -> List<Mistake> {
   doubled
 }
 
-spec fn groups_exceptions(by_start: Map<(Date, Minute), List<Date>>, series: Series) -> Bool {
+// The planned dates of the meetings that have an exception, under the date and the start that they
+// end up with. A move can come from anywhere, so without this each would have to be compared with
+// all of the others.
+type ByStart = Map<(Date, Minute), List<Date>>
+
+spec fn groups_exceptions(by_start: ByStart, series: Series) -> Bool {
   every start: (Date, Minute), planned: Date {
     (by_start.get(start) is some(group) and group.has(planned))
       == (series.exceptions.has(planned) and start_of(series, planned) == start)
   }
 }
 
-fn exceptions_by_start(series: Series) -> Map<(Date, Minute), List<Date>> {
+fn exceptions_by_start(series: Series) -> ByStart {
   claim groups_exceptions(result, series)
 
-  var by_start = Map<(Date, Minute), List<Date>>()
+  var by_start = ByStart()
   for planned, _ in series.exceptions {
     invariant every start: (Date, Minute), done: Date {
       (by_start.get(start) is some(group) and group.has(done))
@@ -82,15 +87,17 @@ fn exceptions_by_start(series: Series) -> Map<(Date, Minute), List<Date>> {
   by_start
 }
 
-// Any other meeting on its date either has an exception or was planned for that date.
-fn is_doubled(series: Series, by_start: Map<(Date, Minute), List<Date>>, planned: Date) -> Bool {
+// Any other meeting on its date was either planned for that date, or moved there by an exception.
+fn is_doubled(series: Series, by_start: ByStart, planned: Date) -> Bool {
   proved require groups_exceptions(by_start, series)
   claim result == any other: Date { coincide(series, planned, other) }
 
   start = start_of(series, planned) else return false
   (date, _) = start
-  date != planned and start_of(series, date) == start
-    or by_start.get(start) is some(group) and group.any(other => other != planned)
+  if date != planned and start_of(series, date) == start { return true }
+
+  group = by_start.get(start) else return false
+  group.any(other => other != planned)
 }
 
 // The date and the start, as written, of the meeting that's known as `planned`, if it's listed.

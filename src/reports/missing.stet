@@ -54,34 +54,41 @@ fn stopped_extras(series: Series) -> List<Mistake> {
   series.extras.filter_map((planned, extra) => {
     if series.listed_date(planned) is not none { return none }
 
-    message = "{series.name} has no extra meeting on {planned}: {why_stopped(series, planned)}"
+    message = "{series.name} has no extra meeting on {planned}: {why_none(series, planned)}"
     Mistake { line: extra.line, message }
   })
 }
 
 fn explain(series: Series, date: Date, exception: Exception) -> Text {
   verb = if exception.action is :cancel { "cancel" } else { "move" }
-  "{series.name} has no meeting to {verb} on {date}: {why_none(series, date)}"
-}
-
-fn why_none(series: Series, date: Date) -> Text {
-  // If a break has stopped a changed meeting, say so, whatever else was moved to its date.
-  is_stopped = series.names_a_meeting(date) and series.move_of(date) is not none
-  if not is_stopped {
-    moved = series.exceptions.keys().first_where(planned => series.listed_date(planned) == date)
-    if moved is some(planned) { return "the one that was moved there is known as {planned}" }
+  reason = match probably_meant(series, date) {
+    some(planned) => "the one that was moved there is known as {planned}"
+    none => why_none(series, date)
   }
 
-  if series.extras.has(date) { return why_stopped(series, date) }
-  if date < series.pattern.first.starts { return "that's before the series starts" }
-  if date > (series.ends else date) { return "that's after the series ends" }
-  if not series.pattern.on(date).gives(date) { return "the pattern doesn't give that date" }
-  if not series.is_in_term(date) { return "that's out of term" }
-
-  why_stopped(series, date)
+  "{series.name} has no meeting to {verb} on {date}: {reason}"
 }
 
-fn why_stopped(series: Series, date: Date) -> Text {
-  period = series.break_on(date) else panic("nothing else can keep a meeting from being listed")
-  "that's during {period.title}"
+// An unmatched line may have named a moved meeting by its new date. If so, this is its planned one.
+fn probably_meant(series: Series, date: Date) -> Date? {
+  // A move that a break stops has named its meeting rightly, whatever else was moved to that date.
+  if series.move_of(date) is not none and series.names_a_meeting(date) { return none }
+
+  series.exceptions.keys().first_where(planned => series.listed_date(planned) == date)
+}
+
+// Why no meeting that's listed has this planned date.
+fn why_none(series: Series, date: Date) -> Text {
+  if series.names_a_meeting(date) {
+    period = series.break_on(date) else panic("nothing else can keep a meeting from being listed")
+    "that's during {period.title}"
+  } else if date < series.pattern.first.starts {
+    "that's before the series starts"
+  } else if date > (series.ends else date) {
+    "that's after the series ends"
+  } else if not series.pattern.on(date).gives(date) {
+    "the pattern doesn't give that date"
+  } else {
+    "that's out of term"
+  }
 }
