@@ -8,7 +8,7 @@ import ./identifier { entry_identifier }
 import ./identity { is_aligned }
 import ./occurrence { About, Occurrence }
 import ./plan { Plan, Reader }
-import ./series { Hours, Series, keeps_extras_apart, meeting_date }
+import ./series { Series, keeps_extras_apart, meeting_date }
 import ./source { Mistake }
 
 pub type Schedule {
@@ -238,9 +238,8 @@ fn expand_entries(
     }
 
     occurrence = Occurrence.of_entry(calendar, entry, about, clock)
-    if entry.hours is some(hours) {
-      check_hours(entry.name, entry.line, occurrence, hours, clock, edit late_starts)
-    }
+    refuse_overrun(entry.name, entry.line, occurrence, clock)
+    if late_start(entry.name, entry.line, occurrence) is some(report) { late_starts.push(report) }
 
     // No earlier entry has its kind and its name, so none has its identifier.
     prove every earlier in entries[..at] {
@@ -299,14 +298,8 @@ fn expand_series(
     }
 
     meeting = Occurrence.of_meeting(calendar, series, about, planned, date, clock)
-    check_hours(
-      series.name,
-      series.line,
-      meeting,
-      series.hours_of(planned),
-      clock,
-      edit late_starts,
-    )
+    refuse_overrun(series.name, series.line, meeting, clock)
+    if late_start(series.name, series.line, meeting) is some(report) { late_starts.push(report) }
 
     prove every earlier in meetings, done: Date {
       if done != planned and earlier.is_meeting(calendar, series, done, clock) {
@@ -371,27 +364,22 @@ proof fn is_not_a_meeting(
   }
 }
 
-// Refuses hours that outlast the clock table, and reports a start that the clocks skip. `name` and
-// `line` are those of the heading to blame, and `hours` are as they're written.
-fn check_hours(
-  name: Str,
-  line: Int,
-  occurrence: Occurrence,
-  hours: Hours,
-  clock: ClockTable,
-  edit late_starts: List<Mistake>,
-) {
-  :timed(slot) = occurrence.when else panic("what has hours is timed")
-  if slot.date == clock.covers.last and hours.end < hours.start {
+// Refuses hours that outlast the clock table. `name` and `line` are those of the heading to blame.
+fn refuse_overrun(name: Str, line: Int, occurrence: Occurrence, clock: ClockTable) {
+  :timed(slot) = occurrence.when else return
+  if slot.date == clock.covers.last and slot.hours.end < slot.hours.start {
     message = "{name}: the meeting on {slot.date} ends after the clock table does"
     fail Mistake { line, message }
   }
+}
 
-  if slot.times.is_delayed and occurrence.status is not :cancelled {
-    skipped = dates.minute_text(hours.start)
-    message = "{name}: the clocks skip {skipped} on {slot.date}, so it starts late"
-    late_starts.push(Mistake { line, message })
-  }
+// The report of a start that the clocks skip, which blames the heading too.
+fn late_start(name: Str, line: Int, occurrence: Occurrence) -> Mistake? {
+  :timed(slot) = occurrence.when else return none
+  if not slot.times.is_delayed or occurrence.status is :cancelled { return none }
+
+  skipped = dates.minute_text(slot.hours.start)
+  Mistake { line, message: "{name}: the clocks skip {skipped} on {slot.date}, so it starts late" }
 }
 
 pub fn Schedule.for_reader(self, reader: Reader) -> List<Occurrence> {

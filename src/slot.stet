@@ -7,6 +7,7 @@ import ./series { Hours }
 // Some hours on the date that they're listed under.
 pub data Slot {
   date: Date,
+  hours: Hours,  // As they're written, whatever the clocks do.
   times: Times,
   local_date: Date,  // This is `date`, unless a clock change delays the start past midnight.
   local_start: Minute,
@@ -18,6 +19,7 @@ pub data Times { start: Instant, end: Instant, is_delayed: Bool }
 
 pub spec fn Slot.fits(self, date: Date, hours: Hours, clock: ClockTable) -> Bool {
   @date == date
+    and @hours == hours
     and @times.fit(date, hours, clock)
     and time.epoch_day(@local_date) * 1440 + @local_start == clock.shows(@times.start)
     and @local_end == clock.shows(@times.end).floor_mod(1440)
@@ -29,6 +31,7 @@ pub fn Slot.new(date: Date, hours: Hours, clock: ClockTable) -> Slot {
   times = Times.on(date, hours, clock)
   Slot {
     date,
+    hours,
     times,
     local_date: clock.date_at(times.start),
     local_start: clock.minute_at(times.start),
