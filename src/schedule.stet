@@ -1,4 +1,6 @@
 // A plan's meetings and entries within a range of dates, and each reader's share of them.
+part proofs/schedule
+
 import time { Date }
 import ./clock_table { ClockTable, Instant }
 import ./dates { Span }
@@ -66,22 +68,28 @@ spec fn is_in(occurrence: Occurrence, window: Span) -> Bool {
   }
 }
 
-// Whether `occurrences` has each of the entries that has a day in the window, and nothing else.
-spec fn are_entries(
+// Whether `occurrences` has each of the entries that has a day in the window.
+spec fn has_all_entries(
   occurrences: [Occurrence],
   calendar: Str,
   entries: [Entry],
   clock: ClockTable,
   window: Span,
 ) -> Bool {
-  (every entry in entries {
+  every entry in entries {
     if share_a_day(entry.span, window) {
       any each in occurrences { each.is_entry(calendar, entry, clock) }
     }
-  })
-    and every each in occurrences {
-      is_in(each, window) and any entry in entries { each.is_entry(calendar, entry, clock) }
-    }
+  }
+}
+
+spec fn is_entry_of(
+  occurrence: Occurrence,
+  calendar: Str,
+  entries: [Entry],
+  clock: ClockTable,
+) -> Bool {
+  any entry in entries { occurrence.is_entry(calendar, entry, clock) }
 }
 
 // Whether `occurrences` has all of the plan's meetings and entries in the window, and nothing else.
@@ -94,15 +102,11 @@ pub spec fn are_occurrences_of(
   (every series in plan.series {
     has_all_meetings(occurrences, plan.name, series, clock, window)
   })
-    and (every entry in plan.entries {
-      if share_a_day(entry.span, window) {
-        any each in occurrences { each.is_entry(plan.name, entry, clock) }
-      }
-    })
+    and has_all_entries(occurrences, plan.name, plan.entries, clock, window)
     and every each in occurrences {
       is_in(each, window)
         and ((any series in plan.series { is_meeting_of(each, plan.name, series, clock) })
-          or any entry in plan.entries { each.is_entry(plan.name, entry, clock) })
+          or is_entry_of(each, plan.name, plan.entries, clock))
     }
 }
 
@@ -218,7 +222,13 @@ fn expand_entries(
 ) -> List<Occurrence> {
   proved require are_distinct_entries(entries)
   claim if succeeds {
-    are_entries(result, calendar, entries, clock, window) and has_distinct_ids(result)
+    has_all_entries(result, calendar, entries, clock, window) and has_distinct_ids(result)
+  }
+
+  claim if succeeds {
+    every each in result {
+      is_in(each, window) and is_entry_of(each, calendar, entries, clock)
+    }
   }
 
   claim if succeeds {
@@ -315,53 +325,6 @@ fn expand_series(
   }
 
   meetings
-}
-
-proof fn series_differ(
-  calendar: Str,
-  clock: ClockTable,
-  ours: Series,
-  our_meeting: Occurrence,
-  theirs: Series,
-  their_meeting: Occurrence,
-) {
-  require ours.name != theirs.name,
-    not ours.name.has('_'),
-    not theirs.name.has('_'),
-    is_aligned(ours.pattern)
-  require is_meeting_of(our_meeting, calendar, ours, clock),
-    is_meeting_of(their_meeting, calendar, theirs, clock)
-  claim our_meeting.id != their_meeting.id
-
-  prove every a: Date, b: Date {
-    if our_meeting.is_meeting(calendar, ours, a, clock)
-        and their_meeting.is_meeting(calendar, theirs, b, clock) {
-      our_meeting.id != their_meeting.id
-    }
-  } by {
-    identifier.meetings_differ(calendar, ours, a, theirs, b)
-  }
-}
-
-proof fn is_not_a_meeting(
-  calendar: Str,
-  clock: ClockTable,
-  entry: Entry,
-  occurrence: Occurrence,
-  series: Series,
-  meeting: Occurrence,
-) {
-  require not entry.name.has('_'), not series.name.has('_')
-  require occurrence.is_entry(calendar, entry, clock),
-    is_meeting_of(meeting, calendar, series, clock)
-  claim meeting.id != occurrence.id
-
-  // This holds for the meeting of any date, and so for this one.
-  prove every planned: Date {
-    if meeting.is_meeting(calendar, series, planned, clock) { meeting.id != occurrence.id }
-  } by {
-    identifier.entry_differs_from_meeting(calendar, entry, series, planned)
-  }
 }
 
 // Refuses hours that outlast the clock table. `name` and `line` are those of the heading to blame.
