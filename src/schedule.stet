@@ -239,6 +239,12 @@ fn expand_entries(
 
   var found = List<Occurrence>()
   for at, entry in entries {
+    invariant has_all_entries(found, calendar, entries[..at], clock, window)
+    invariant has_distinct_ids(found)
+    invariant every each in found {
+      is_in(each, window) and is_entry_of(each, calendar, entries[..at], clock)
+    }
+
     if entry.span.overlap(window) is none { continue }
 
     about: About = if entry.kind is :event {
@@ -292,6 +298,7 @@ fn expand_series(
   about = Frozen.of(About.series(series.name, english.sentence(series)))
   listings = series.listings(window)
   var meetings = List<Occurrence>()
+  spec var planned_dates = List<Date>()  // Naming each meeting's date spares the prover a search.
   for planned, date in listings {
     invariant every done, its_date in listings {
       if not _rest.has(done) {
@@ -301,10 +308,10 @@ fn expand_series(
       }
     }
 
-    invariant every meeting in meetings {
-      is_in(meeting, window) and any done: Date {
-        not _rest.has(done) and meeting.is_meeting(calendar, series, done, clock)
-      }
+    invariant planned_dates.size == meetings.size and every at, meeting in meetings {
+      is_in(meeting, window)
+        and not _rest.has(planned_dates[at])
+        and meeting.is_meeting(calendar, series, planned_dates[at], clock)
     }
 
     meeting = Occurrence.of_meeting(calendar, series, about, planned, date, clock)
@@ -319,9 +326,8 @@ fn expand_series(
       identifier.meetings_differ(calendar, series, done, series, planned)
     }
 
-    // This spares the prover a long search for the date in the second invariant.
-    prove meeting.is_meeting(calendar, series, planned, clock) and is_in(meeting, window)
     meetings.push(meeting)
+    spec planned_dates += [planned]
   }
 
   meetings
