@@ -100,7 +100,9 @@ pub proof fn entry_differs_from_meeting(
   claim entry_identifier(calendar, entry.name, entry.kind)
     != meeting_identifier(calendar, series, planned)
 
-  // The meeting is either a regular or an extra one.
+  // The meeting may be a regular one.
   entry_is_not_regular(calendar, entry, series.name, identity_of(series.pattern, planned))
+
+  // Or it may be an extra one.
   entry_is_not_extra(calendar, entry, series.name, planned)
 }

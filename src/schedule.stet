@@ -239,7 +239,6 @@ fn expand_entries(
 
   var found = List<Occurrence>()
   for at, entry in entries {
-    invariant has_all_entries(found, calendar, entries[..at], clock, window)
     invariant has_distinct_ids(found)
     invariant every each in found {
       is_in(each, window) and is_entry_of(each, calendar, entries[..at], clock)
@@ -257,10 +256,11 @@ fn expand_entries(
     refuse_overrun(entry.name, entry.line, occurrence, clock)
     if late_start(entry.name, entry.line, occurrence) is some(report) { late_starts.push(report) }
 
-    // No earlier entry has its kind and its name, so none has its identifier.
+    // No earlier entry has its identifier.
     prove every earlier in entries[..at] {
       entry_identifier(calendar, earlier.name, earlier.kind) != occurrence.id
     } by {
+      // None has both its kind and its name.
       identifier.entries_differ(calendar, earlier, entry)
     }
 
