@@ -23,8 +23,8 @@ pub fn page(title: Str, occurrences: [Occurrence], window: Span) -> Html {
 }
 
 // Puts each occurrence under each of its published days. A day keeps the order that they came in.
-fn list_by_date(occurrences: [Occurrence], window: Span) -> Map<Date, List<Occurrence>> {
-  var by_date = Map<Date, List<Occurrence>>()
+fn list_by_date(occurrences: [Occurrence], window: Span) -> Map<Date, List<read Occurrence>> {
+  var by_date = Map<Date, List<read Occurrence>>()
   for occurrence in occurrences {
     published = occurrence.when.span().overlap(window) else continue
     for date in published.dates() { by_date.get_or_insert(date, []).push(occurrence) }
@@ -33,7 +33,12 @@ fn list_by_date(occurrences: [Occurrence], window: Span) -> Map<Date, List<Occur
   by_date
 }
 
-fn sheet(title: Str, month: YearMonth, by_date: Map<Date, List<Occurrence>>, window: Span) -> Html {
+fn sheet(
+  title: Str,
+  month: YearMonth,
+  by_date: Map<Date, List<read Occurrence>>,
+  window: Span,
+) -> Html {
   blank: Html = "<td class='outside'></td>"
   var cells = List.filled(month.first_day().weekday() - 1, blank), legend = Map<Text, Html>()
   for date in month.first_day().through(month.last_day()) {
