@@ -94,7 +94,7 @@ test "a new meeting on a date that another came from gets its own identity" {
   expect origin(timeline, "2027-03-04") == "2027-03-04#2"
 }
 
-// Each is the Tuesday that the meeting had before the change was added. See NOTES.md.
+// Each is the Tuesday that the meeting had before the change was added. See README.md.
 test "a start in the other week changes the identities after a change of pattern" {
   (starts, expected) = each(
     ("2027-01-05", "2027-02-02"),
@@ -106,7 +106,7 @@ test "a start in the other week changes the identities after a change of pattern
   expect origin(timeline, "2027-02-03") == expected
 }
 
-// The meeting on the 15th stays, but no longer has a Thursday to come from. See NOTES.md.
+// The meeting on the 15th stays, but no longer has a Thursday to come from. See README.md.
 test "a change of pattern that's dated before another can change the identities after both" {
   first = ("2027-01-01", "every Thursday")
   last = ("2027-09-06", "every Wednesday")
